@@ -1,0 +1,82 @@
+// The list of pack sizes, which is a CSV file with a row for each product.
+import csv
+import unicode
+import ./input { Millimeters, Mistake, parse_millimeters }
+
+pub data Pack {
+  code: Text,
+  name: Text = "",
+  width: Millimeters,
+  height: Millimeters,
+  depth: Millimeters,
+  min_stock: Size = 0,  // A drawing that shows this product has to hold at least this many packs.
+}
+
+// The packs, by their codes.
+pub type Catalog = Map<Text, Pack>
+
+const required_columns: List<Text> = ["code", "width", "height", "depth"]
+
+pub fn parse(text: Str) -> Catalog {
+  parse_rows(text) catch csv.ParseError(e) {
+    fail Mistake { line: e.line, message: "{e.kind.message()}" }
+  }
+}
+
+fn parse_rows(text: Str) -> Catalog {
+  var reader = csv.named_reader(text, csv.guess_separator(text))
+  reader.rename_columns(name => name.trim().lower_ascii().replace(" ", "_").replace("-", "_"))
+  for column in required_columns {
+    if not reader.names.has(column) {
+      fail Mistake { line: reader.line, message: "there's no column named '{column}'" }
+    }
+  }
+
+  var catalog = Map<Text, Pack>()
+  while reader.next() {
+    if reader.row.all(cell => cell.is_blank()) { continue }
+    pack = parse_pack(reader)
+    if catalog.has(pack.code) {
+      fail Mistake { line: reader.line, message: "{pack.code} is listed twice" }
+    }
+
+    catalog[pack.code] = pack
+  }
+
+  catalog
+}
+
+fn parse_pack(reader: csv.Reader) -> Pack {
+  line = reader.line
+  code = cell(reader, "code")
+  if not is_drawable(code) {
+    fail Mistake {
+      line,
+      message: "a code must be one word that doesn't begin with #, = or [, not '{code}'",
+    }
+  }
+
+  Pack {
+    code,
+    name: unicode.words(cell(reader, "name")).join(" "),
+    width: parse_millimeters(cell(reader, "width"), "the width of {code}", line),
+    height: parse_millimeters(cell(reader, "height"), "the height of {code}", line),
+    depth: parse_millimeters(cell(reader, "depth"), "the depth of {code}", line),
+    min_stock: parse_min_stock(cell(reader, "min_stock"), line),
+  }
+}
+
+// An optional column that's left out reads as if its cells were empty.
+fn cell(reader: csv.Reader, column: Str) -> Text { unicode.trim(reader.get(column) else "") }
+
+// In a drawing, these characters begin a comment, a shelf's board and a gap.
+fn is_drawable(code: Str) -> Bool {
+  first = code.get(0) else return false
+  first is not '#' | '=' | '[' and not code.chars.any(c => c.is_space() or c.is_unsafe_to_print())
+}
+
+fn parse_min_stock(text: Str, line: Int) -> Size {
+  if text.is_empty() { return 0 }
+  if text.parse_digits(10) is some(number) and Size.of(number) is some(count) { return count }
+  fail Mistake { line, message: "min_stock must be a number of packs, not '{text}'" }
+}

@@ -1,0 +1,39 @@
+const header = "code,width,height,depth\n"
+
+fn mistake_in(text: Str) -> Text {
+  _ = parse(text) catch e { return "{e.line}: {e.message}" }
+  "no mistake"
+}
+
+test "columns are found by name, and others are ignored" {
+  catalog =
+    parse("Depth, Code ,price,Name,height,width,Min stock\n60, TEA ,2.10,Green tea,140,70,12")
+  expect catalog.values()
+    == [Pack { code: "TEA", name: "Green tea", width: 70, height: 140, depth: 60, min_stock: 12 }]
+}
+
+test "a spreadsheet's export is read as it is" {
+  catalog = parse("\u{feff}code;width;height;depth\r\nKÄSE;1;2;3\r\n;;;\r\n")
+  expect catalog.values() == [Pack { code: "KÄSE", width: 1, height: 2, depth: 3 }]
+}
+
+test "a name is kept to one line" {
+  catalog = parse("code,name,width,height,depth\nA,\"Green\ntea\",1,2,3\n")
+  expect catalog.values()[0].name == "Green tea"
+}
+
+test "a mistake is reported with its line" {
+  expect mistake_in("") == "1: there's no column named 'code'"
+  expect mistake_in("code,width,height\n") == "1: there's no column named 'depth'"
+  expect mistake_in("{header}A,1,2,3\nA,1,2,3") == "3: A is listed twice"
+  expect mistake_in("{header}A,1,2.5,3")
+    == "2: the height of A must be whole millimeters from 1 to 1000000, not '2.5'"
+  expect mistake_in("code,width,height,depth,min_stock\nA,1,2,3,-1")
+    == "2: min_stock must be a number of packs, not '-1'"
+  expect mistake_in("{header}\"A,1,2,3") == "2: a quote isn't closed"
+}
+
+test "a code that couldn't be drawn is refused" {
+  code = each("", "A B", "#1", "=A", "[5]", "A\u{1b}")
+  expect mistake_in("{header}{code},1,2,3").starts_with("2: a code must be one word")
+}
