@@ -1,0 +1,22 @@
+// Packs that sit on each other, and where they stand along a shelf.
+import ./input { Millimeters }
+import ./packs { Pack }
+
+// The packs that are seen from the front, from the bottom up. A pack by itself is a stack of one.
+pub data Stack { packs: List<Pack> } where packs.size > 0
+
+// A stack takes the room of its widest pack.
+pub fn Stack.width(self) -> Millimeters {
+  claim every pack in @packs { pack.width <= result }
+  claim any pack in @packs { pack.width == result }
+
+  widest = @packs.max_by(pack => pack.width) else panic("a stack has a pack")
+  widest.width
+}
+
+pub fn Stack.height(self) -> Int { @packs.sum(pack => Int(pack.height)) }
+
+// `left` is the distance in millimeters from the shelf's left end to the stack's left edge.
+pub data PlacedStack { left: Int, stack: Stack }
+
+pub fn PlacedStack.right(self) -> Int { @left + @stack.width() }
