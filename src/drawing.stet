@@ -1,0 +1,136 @@
+// Reads a front view of some shelves. Each has rows of codes, and then the board that they stand
+// on:
+//
+//     TEA TEA
+//     TEA TEA [40] OAT
+//     === Top: width 900, headroom 320, depth 400 ===
+import unicode
+import ./input { Millimeters, Mistake, parse_millimeters }
+import ./packs { Catalog, Pack }
+import ./shelf { Fixture, Item }
+import ./stack { Stack }
+
+// A shelf as it was drawn, which may not fit. `line` is where its board is.
+pub data DrawnShelf { line: Int, fixture: Fixture, items: List<Item> }
+
+type Row { line: Int, text: Str }
+
+// `column` counts places on screen and not bytes, so words that look lined up are lined up.
+type Word { column: Int, text: Str }
+
+const board_example = "=== Top: width 900, headroom 320, depth 400 ==="
+
+pub fn parse(text: Str, catalog: Catalog) -> List<DrawnShelf> {
+  var shelves = List<DrawnShelf>(), names = Set<Text>(), rows = List<Row>()
+  for index, written in text.lines() {
+    line = index + 1
+    trimmed = unicode.trim(written)
+    if trimmed.is_empty() or trimmed.starts_with("#") { continue }
+    if not trimmed.starts_with("=") {
+      rows.push(Row { line, text: written })
+      continue
+    }
+
+    fixture = parse_board(trimmed, line)
+    if names.has(fixture.name) {
+      fail Mistake { line, message: "there's already a shelf named {fixture.name}" }
+    }
+
+    names.add(fixture.name)
+    shelves.push(DrawnShelf { line, fixture, items: parse_goods(rows, catalog) })
+    rows.clear()
+  }
+
+  if rows.last() is some(row) {
+    fail Mistake { line: row.line, message: "these goods need a board below them: {board_example}" }
+  }
+
+  if shelves.is_empty() {
+    fail Mistake { line: 1, message: "there are no shelves. Draw one like this: {board_example}" }
+  }
+
+  shelves
+}
+
+fn parse_board(text: Str, line: Int) -> Fixture {
+  malformed = Mistake { line, message: "a board is drawn like this: {board_example}" }
+  (label, some(measurements)) = text.trim_chars("=").cut_last(':') else fail malformed
+  name = unicode.words(label).join(" ")
+  if name.is_empty() { fail malformed }
+  spaced = measurements.replace(",", " ")
+  ["width", width, "headroom", headroom, "depth", depth] = unicode.words(spaced) else fail malformed
+
+  Fixture {
+    name,
+    width: parse_millimeters(width, "the width", line),
+    headroom: parse_millimeters(headroom, "the headroom", line),
+    depth: parse_millimeters(depth, "the depth", line),
+  }
+}
+
+// The bottom row sets the order of the stacks, and each row above it adds a pack to some of them.
+fn parse_goods(rows: [Row], catalog: Catalog) -> List<Item> {
+  bottom = rows.last() else return []
+  var items = List<Item>()
+  var below = Map<Int, Int>()  // For each column of the row below, the index of its item.
+  for word in bottom.words() {
+    below[word.column] = items.size
+    items.push(parse_item(word.text, bottom.line, catalog))
+  }
+
+  for row in reverse rows[..rows.size - 1] {
+    var reached = Map<Int, Int>()
+    for word in row.words() {
+      if word.text.starts_with("[") {
+        fail Mistake { line: row.line, message: "a gap belongs in the bottom row" }
+      }
+
+      pack = find_pack(word.text, row.line, catalog)
+      at = below.get(word.column) else fail unsupported(word, row.line)
+      if edit items[at] is :stack(stack) {
+        stack.packs.push(pack)
+      } else {
+        fail unsupported(word, row.line)
+      }
+
+      reached[word.column] = at
+    }
+
+    below = reached
+  }
+
+  items
+}
+
+fn unsupported(word: Word, line: Int) -> Mistake {
+  what = "{word.text} in column {word.column + 1}"
+  Mistake { line, message: "{what} sits on nothing. Line its first letter up with a code below" }
+}
+
+fn Row.words(self) -> List<Word> {
+  if @text.trim_end().has('\t') {
+    fail Mistake { line: @line, message: "line codes up with spaces, since tabs vary in width" }
+  }
+
+  var words = List<Word>(), rest = @text, column = 0
+  loop {
+    (spaces, from_word) = unicode.split_prefix_where(rest, c => c.is_space())
+    (text, after) = unicode.split_prefix_where(from_word, c => not c.is_space())
+    if text.is_empty() { return words }
+    column += unicode.display_width(spaces)
+    words.push(Word { column, text })
+    column += unicode.display_width(text)
+    rest = after
+  }
+}
+
+fn parse_item(text: Str, line: Int, catalog: Catalog) -> Item {
+  gap = text.strip_prefix("[") else return :stack(Stack { packs: [find_pack(text, line, catalog)] })
+  width = gap.strip_suffix("]")
+    else fail Mistake { line, message: "a gap is drawn like [40], not '{text}'" }
+  :gap(parse_millimeters(width, "a gap", line))
+}
+
+fn find_pack(code: Str, line: Int, catalog: Catalog) -> Pack {
+  catalog.get(code) else fail Mistake { line, message: "{code} isn't in the pack list" }
+}

@@ -1,0 +1,73 @@
+import ./samples { jam, oats, tea }
+
+const cheese = Pack { ..jam, code: "KÄSE" }
+const matcha = Pack { ..tea, code: "抹茶" }
+const catalog: Catalog = Map.of([jam, oats, tea, cheese, matcha], pack => (pack.code, pack))
+const board = "=== Top: width 900, headroom 320, depth 400 ==="
+
+fn stack_of(packs: [Pack]) -> Item { :stack(Stack { packs: copy packs }) }
+
+fn items_in(rows: Str) -> List<Item> { parse("{rows}\n{board}", catalog)[0].items }
+
+fn mistake_in(text: Str) -> Text {
+  _ = parse(text, catalog) catch e { return "{e.line}: {e.message}" }
+  "no mistake"
+}
+
+test "each board carries the rows above it" {
+  text = "# Spring\r\n\r\nTEA [40] OAT\r\n{board}\r\n= Bay 2:  low: width 3 headroom 2 depth 1\r\n"
+  expect parse(text, catalog) == [
+    DrawnShelf {
+      line: 4,
+      fixture: Fixture { name: "Top", width: 900, headroom: 320, depth: 400 },
+      items: [stack_of([tea]), :gap(40), stack_of([oats])],
+    },
+    DrawnShelf {
+      line: 5,
+      fixture: Fixture { name: "Bay 2: low", width: 3, headroom: 2, depth: 1 },
+      items: [],
+    },
+  ]
+}
+
+test "a code sits on the one that starts in its column" {
+  rows = """
+                 JAM
+    TEA          TEA
+    TEA TEA [40] OAT
+    """
+  expect items_in(rows)
+    == [stack_of([tea, tea]), stack_of([tea]), :gap(40), stack_of([oats, tea, jam])]
+}
+
+test "spaces between codes take no room on the shelf" {
+  expect items_in("  TEA        OAT\t") == items_in("TEA OAT")
+}
+
+test "columns are counted as they look on screen" {
+  expect items_in("          JAM\nKÄSE\u{a0}抹茶 OAT")
+    == [stack_of([cheese]), stack_of([matcha]), stack_of([oats, jam])]
+}
+
+test "a pack can't float" {
+  rows = each("    JAM\nTEA", "    JAM\nTEA  OAT", "    JAM\nTEA [9]", "    JAM\nTEA\nTEA OAT")
+  expect mistake_in("{rows}\n{board}")
+    == "1: JAM in column 5 sits on nothing. Line its first letter up with a code below"
+}
+
+test "a mistake in the goods is reported with its line" {
+  expect mistake_in("\ntea\n{board}") == "2: tea isn't in the pack list"
+  expect mistake_in("[5]\nTEA\n{board}") == "1: a gap belongs in the bottom row"
+  expect mistake_in("[5 ]\n{board}") == "1: a gap is drawn like [40], not '[5'"
+  expect mistake_in("[0]\n{board}")
+    == "1: a gap must be whole millimeters from 1 to 1000000, not '0'"
+  expect mistake_in("TEA\tOAT\n{board}") == "1: line codes up with spaces, since tabs vary in width"
+}
+
+test "a mistake in the boards is reported with its line" {
+  expect mistake_in("# Nothing") == "1: there are no shelves. Draw one like this: {board}"
+  expect mistake_in("{board}\nTEA") == "2: these goods need a board below them: {board}"
+  expect mistake_in("{board}\n{board}") == "2: there's already a shelf named Top"
+  malformed = each("=====", "= : width 1 headroom 1 depth 1", "= A: width 1 depth 1")
+  expect mistake_in(malformed) == "1: a board is drawn like this: {board}"
+}
