@@ -12,6 +12,10 @@ pub data Pack {
   min_stock: Size = 0,  // A drawing that shows this product has to hold at least this many packs.
 }
 
+pub fn Pack.label(self) -> Text {
+  if @name.is_empty() { @code } else { "{@code} ({@name})" }
+}
+
 // The packs, by their codes.
 pub type Catalog = Map<Text, Pack>
 

@@ -16,6 +16,15 @@ pub fn Stack.width(self) -> Millimeters {
 
 pub fn Stack.height(self) -> Int { @packs.sum(pack => Int(pack.height)) }
 
+// Names the packs from the top down, as in "JAM on TEA (Green tea) 2 high".
+pub fn Stack.describe(self) -> Text {
+  runs = @packs.chunks_by(pack => pack.code).map(run => {
+    if run.size == 1 { run[0].label() } else { "{run[0].label()} {run.size} high" }
+  })
+
+  runs.reversed().join(" on ")
+}
+
 // `left` is the distance in millimeters from the shelf's left end to the stack's left edge.
 pub data PlacedStack { left: Int, stack: Stack }
 

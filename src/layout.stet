@@ -1,0 +1,52 @@
+// Decides whether a whole drawing is accepted, and says why if it isn't.
+import ./drawing { DrawnShelf }
+import ./shelf { Fixture, Misfit, Shelf }
+import ./stock
+
+// `line` is none for a problem with the drawing as a whole.
+pub data Problem { line: Int? = none, message: Text }
+pub data Refusal { problems: List<Problem> }
+
+// Fails with every misfit on every shelf, so that the buyer can mend them all at once.
+pub fn arrange(drawing: [DrawnShelf]) -> List<Shelf> {
+  claim if succeeds { result.size == drawing.size }
+
+  var shelves = List<Shelf>(), problems = List<Problem>()
+  for drawn in drawing {
+    shelf = Shelf.arrange(drawn.fixture, drawn.items) catch e {
+      for message in Set.of(e.misfits.map(misfit => explain(misfit, drawn.fixture))) {
+        problems.push(Problem {
+          line: drawn.line,
+          message: "shelf {drawn.fixture.name}: {message}",
+        })
+      }
+
+      continue
+    }
+
+    shelves.push(shelf)
+  }
+
+  if shelves.size < drawing.size { fail Refusal { problems } }
+  shelves
+}
+
+fn explain(misfit: Misfit, fixture: Fixture) -> Text {
+  (what, measure, needed, available) = match misfit {
+    :too_wide(width) => ("the row", "width", width, fixture.width)
+    :too_tall(stack) => (stack.describe(), "headroom", stack.height(), fixture.headroom)
+    :too_deep(pack) => (pack.label(), "depth", Int(pack.depth), fixture.depth)
+  }
+
+  "{what} needs {needed} mm of {measure} and has {available}, so it's {needed - available} mm over"
+}
+
+pub fn check_min_stock(shelves: [Shelf]) {
+  short = stock.count(shelves).values().filter(holding => holding.is_short())
+  problems = short.map(holding => {
+    room = "there's room for {holding.capacity.with_noun("pack")} of {holding.pack.label()}"
+    Problem { message: "{room}, but its minimum stock is {holding.pack.min_stock.with_commas()}" }
+  })
+
+  if not problems.is_empty() { fail Refusal { problems } }
+}
