@@ -85,3 +85,38 @@ pub fn Shelf.arrange(fixture: Fixture, items: [Item]) -> Shelf {
   if not misfits.is_empty() { fail DoesNotFit { misfits } }
   Shelf { fixture, stacks }
 }
+
+// Whether no goods stand between these two distances from the left end.
+pub fn Shelf.is_clear(self, left: Int, right: Int) -> Bool {
+  @stacks.all(placed => right <= placed.left or placed.right() <= left)
+}
+
+// Returns false, and changes nothing, unless exactly this stack stands there.
+pub fn Shelf.remove(edit self, placed: PlacedStack) -> Bool {
+  claim result == (old @stacks).has(placed)
+  claim every other: PlacedStack {
+    @stacks.has(other) == ((old @stacks).has(other) and other != placed)
+  }
+
+  claim @fixture == old @fixture
+
+  at = @stacks.find(placed) else return false
+  @stacks.remove(at)
+  true
+}
+
+// Returns false, and changes nothing, if the stack doesn't fit there or the space is occupied.
+pub fn Shelf.place(edit self, placed: PlacedStack) -> Bool {
+  claim every other: PlacedStack {
+    @stacks.has(other) == ((old @stacks).has(other) or (result and other == placed))
+  }
+
+  claim @fixture == old @fixture
+
+  if placed.left < 0 or placed.left > @fixture.width - placed.stack.width() { return false }
+  if not @fixture.misfits(placed.stack).is_empty() { return false }
+  if not @is_clear(placed.left, placed.right()) { return false }
+  at = @stacks.find_where(other => other.left > placed.left) else @stacks.size
+  @stacks.insert(at, placed)
+  true
+}
