@@ -1,0 +1,48 @@
+import ./samples { all_pictures, sketch }
+
+fn pairs_for(before: Str, after: Str) -> List<(Int, Int)> {
+  pair_up(sketch(before).stacks, sketch(after).stacks).map(pair => (pair.before, pair.after))
+}
+
+test "of two blocks that swap, the one with more packs remains" {
+  expect pairs_for("abb", "bba") == [(1, 0), (2, 1)]
+  expect pairs_for("Ab", "bA") == [(0, 1)]
+}
+
+test "an unchanged block remains, even if more could slide without it" {
+  expect pairs_for("aaab", "......baaa") == [(3, 0)]
+}
+
+test "a block that grows or shrinks stays where it is" {
+  expect pairs_for("..aa", "aaaa") == [(0, 1), (1, 2)]
+  expect pairs_for("aaaa", "..aa") == [(1, 0), (2, 1)]
+}
+
+test "a block that shifts by one pack slides whole" {
+  expect pairs_for("aaa", "baaa") == [(0, 1), (1, 2), (2, 3)]
+}
+
+test "the nearer of two equal stacks is the one that slides" {
+  expect pairs_for("a......a", ".......a") == [(1, 0)]
+}
+
+// Tries every way to keep stacks in order.
+fn most_facings(before: [PlacedStack], after: [PlacedStack]) -> Int {
+  if before.is_empty() or after.is_empty() { return 0 }
+  skipping = max(most_facings(before[1..], after), most_facings(before, after[1..]))
+  if before[0].stack != after[0].stack { return skipping }
+  max(skipping, before[0].stack.packs.size + most_facings(before[1..], after[1..]))
+}
+
+test "where nothing is pinned, no other choice keeps more packs on the shelf" {
+  pictures = all_pictures("abA", 4)
+
+  // The leading gap puts every new stack in a place where no old one stands.
+  afters = pictures.map(picture => sketch(".{picture}").stacks)
+  for before in pictures.map(picture => sketch(picture).stacks) {
+    for after in afters {
+      kept = pair_up(before, after).sum(pair => before[pair.before].stack.packs.size)
+      expect kept == most_facings(before, after)
+    }
+  }
+}
