@@ -12,7 +12,7 @@ pub fn Block.stacks(self) -> List<PlacedStack> {
   List.filled_by(@count, at => PlacedStack { left: @left + at * width, stack: @stack })
 }
 
-pub fn Block.is_continued_by(self, next: PlacedStack) -> Bool {
+fn Block.is_continued_by(self, next: PlacedStack) -> Bool {
   next.left == @right() and next.stack == @stack
 }
 

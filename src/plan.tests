@@ -1,0 +1,63 @@
+import ./samples { all_pictures, sketch }
+
+fn steps_for(before: Str, after: Str) -> List<Step> { Plan(sketch(before), sketch(after)).steps }
+
+// The only block in a sketch.
+fn block(picture: Str) -> Block { blocks_of(sketch(picture).stacks)[0] }
+
+test "an unchanged shelf needs no steps" {
+  plan = Plan(sketch("aa.B"), sketch("aa.B"))
+  expect plan.steps == []
+  expect plan.staying == [block("aa"), block(".....B")]
+}
+
+test "goods are removed, then slid and then placed" {
+  expect steps_for("aabb", "bbc")
+    == [:remove(block("aa")), :slide(block("....bb"), 0), :place(block("....c"))]
+}
+
+test "the block in front slides first" {
+  expect steps_for("ab", ".ab") == [:slide(block("..b"), 3), :slide(block("a"), 1)]
+  expect steps_for(".ab", "ab") == [:slide(block(".a"), 0), :slide(block("...b"), 2)]
+}
+
+test "a block parts to let another in" {
+  expect steps_for("aaa", "abaa") == [:slide(block("..aa"), 4), :place(block("..b"))]
+}
+
+test "a stack that changes height is rebuilt" {
+  expect steps_for("aa", "aA") == [:remove(block("..a")), :place(block("..A"))]
+}
+
+test "a block that moves and changes size slides in one piece" {
+  before = ".".repeat(each(0..6)) + "a".repeat(each(1..5))
+  after = ".".repeat(each(0..6)) + "a".repeat(each(1..5))
+  expect steps_for(before, after).count(step => step is :slide(_, _)) <= 1
+}
+
+test "every pair of small shelves has a plan that passes the checks" {
+  shelves = all_pictures("abA.", 4).map(picture => sketch(picture))
+  for before in shelves {
+    for after in shelves { expect leads_to(before, Plan(before, after).steps, after) }
+  }
+}
+
+test "the checks reject wrong steps" {
+  (before, after) = (sketch("ab"), sketch("ba"))
+  expect leads_to(
+    before,
+    [:remove(block("a")), :slide(block("..b"), 0), :place(block("..a"))],
+    after,
+  )
+  expect not leads_to(before, [:remove(block("a")), :slide(block("..b"), 0)], after)
+  expect not leads_to(
+    before,
+    [:remove(block("a")), :place(block("..a")), :slide(block("..b"), 0)],
+    after,
+  )
+  expect not leads_to(before, [:slide(block("a"), 4)], sketch("..ba"))
+
+  needless: List<Step> = [:remove(block("a")), :place(block("a"))]
+  expect leads_to(before, needless, before)
+  expect not spares_unchanged_blocks(before, needless, before)
+}
