@@ -6,11 +6,14 @@ import ./fit_report
 import ./input { Mistake }
 import ./layout { Refusal }
 import ./packs { Catalog }
+import ./reset { Reset }
+import ./reset_list
 import ./shelf { Shelf }
 
-// Checks drawings of supermarket shelves.
+// Checks drawings of supermarket shelves, and lists the steps from one drawing to the next.
 type Command =
   | check(packs: cli.File, drawing: cli.File)  // check widths, headroom and stock capacity
+  | reset(packs: cli.File, before: cli.File, after: cli.File)  // print instructions for the staff
 
 Command is cli.Cli
 
@@ -34,7 +37,8 @@ fn main() -> u8 {
 
 fn run(command: Command) {
   output = match command {
-    :check(pack_list, file) => check_drawing(read_catalog(pack_list), file)
+    :check(pack_list, file) => fit_report.render(read_proposal(file, read_catalog(pack_list)))
+    :reset(pack_list, before, after) => list_reset(read_catalog(pack_list), before, after)
   }
 
   io.with_stdout(print => print(output)) catch e {
@@ -42,10 +46,19 @@ fn run(command: Command) {
   }
 }
 
-fn check_drawing(catalog: Catalog, file: cli.File) -> Text {
+// The old drawing may be short of stock, since that can be the reason for the reset.
+fn list_reset(catalog: Catalog, old_file: cli.File, new_file: cli.File) -> Text {
+  before = read_shelves(old_file, catalog)
+  after = read_proposal(new_file, catalog)
+  reset = Reset(before, after) catch e { fail refusal_of(new_file, e) }
+  reset_list.render(reset)
+}
+
+// Reads a drawing that has to hold the minimum stock, as well as fit.
+fn read_proposal(file: cli.File, catalog: Catalog) -> List<Shelf> {
   shelves = read_shelves(file, catalog)
   layout.check_min_stock(shelves) catch e { fail refusal_of(file, e) }
-  fit_report.render(shelves)
+  shelves
 }
 
 fn read_catalog(file: cli.File) -> Catalog {

@@ -75,3 +75,77 @@ test "input that can't be read exits with 2" with scenarios {
     expect run_command("check packs").exit_code == 2
   })
 }
+
+test "reset prints the instructions, shelf by shelf" with scenarios {
+  list = """
+    Measure from the left end of each shelf. Pack counts are for full shelves.
+
+    FETCH FROM THE STOCKROOM
+      12 packs of TEA (Green tea)
+      10 packs of MUS (Muesli)
+      2 packs of HON (Honey)
+
+    MAKE ROOM
+      Shelf Top
+           Leave  TEA (Green tea) 2 high, 2 wide, at 0-140 mm
+        1. Remove COCO (Cocoa), 2 wide, from 140-320 mm (8 packs)
+        2. Remove HON (Honey), 2 wide, from 660-810 mm (10 packs)
+        3. Slide  COF (Coffee), 3 wide, from 320-620 mm to 210-510 mm (110 mm left)
+      Shelf Bottom
+           Leave  OAT (Oats), 3 wide, at 0-420 mm
+           Leave  JAM (Plum jam) 2 high, 3 wide, at 560-800 mm
+        4. Remove OAT (Oats), 1 wide, from 420-560 mm (5 packs)
+
+    FILL
+      Shelf Top
+        5. Place  TEA (Green tea) 2 high, 1 wide, at 140-210 mm (12 packs)
+        6. Place  MUS (Muesli), 2 wide, at 550-870 mm (10 packs)
+      Shelf Bottom
+        7. Place  HON (Honey) 2 high, 1 wide, at 420-495 mm (12 packs)
+
+    RETURN TO THE STOCKROOM
+      8 packs of COCO (Cocoa)
+      5 packs of OAT (Oats)
+    """
+  with_examples(() => {
+    expect run_command("reset packs winter spring") == CommandResult { stdout: "{list}\n" }
+  })
+}
+
+fn board(name: Str) -> Text { "= {name}: width 200, headroom 200, depth 80\n" }
+
+test "shelves are matched by name and not by order" with scenarios {
+  with_examples(() => {
+    write_file("old", "JAM\n{board("A")}HON\n{board("B")}")
+    write_file("new", "HON\n{board("B")}JAM\n{board("A")}")
+    expect run_command("reset packs old new")
+      == CommandResult { stdout: "Nothing to do. The shelves already match the new drawing.\n" }
+  })
+}
+
+test "both drawings have to show the same shelves" with scenarios {
+  problems = """
+    new: shelf A has width 200, headroom 201, depth 80, but the old drawing says width 200, headroom 200, depth 80
+    new: shelf C is only in the new drawing
+    new: shelf B is only in the old drawing
+    """
+  with_examples(() => {
+    write_file("old", board("A") + board("B"))
+    write_file("new", "= A: width 200, headroom 201, depth 80\n{board("C")}")
+    expect run_command("reset packs old new") == failed(1, problems)
+  })
+}
+
+test "both drawings have to fit, but only the new one needs its minimum stock" with scenarios {
+  with_examples(() => {
+    write_file("good", "JAM\n{board("A")}")
+    write_file("wide", "JAM JAM JAM\n{board("A")}")
+    write_file("short", "COF\n{board("A")}")
+    too_wide = "wide:2: shelf A: the row needs 240 mm of width and has 200, so it's 40 mm over"
+    expect run_command("reset packs good wide") == failed(1, too_wide)
+    expect run_command("reset packs wide good") == failed(1, too_wide)
+    expect run_command("reset packs good short")
+      == failed(1, "short: there's room for 1 pack of COF (Coffee), but its minimum stock is 10")
+    expect run_command("reset packs short good").exit_code == 0
+  })
+}

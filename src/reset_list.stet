@@ -1,0 +1,98 @@
+// What `reset` prints for the staff.
+//
+// Every shelf is cleared before any is filled, so goods that change shelves are at hand when
+// they're needed.
+import printf
+import ./block { Block }
+import ./plan { Plan }
+import ./reset { Quantity, Reset }
+import ./shelf { Fixture }
+import ./step { Step }
+import ./stock
+
+// The steps are numbered through the whole list.
+type Page { text: Text = "", step_count: Int = 0 }
+
+pub fn render(reset: Reset) -> Text {
+  if reset.plans.all(plan => plan.steps.is_empty()) {
+    return "Nothing to do. The shelves already match the new drawing.\n"
+  }
+
+  var page = Page {}
+  page.add_line("Measure from the left end of each shelf. Pack counts are for full shelves.")
+  page.add_quantities("FETCH FROM THE STOCKROOM", reset.to_fetch)
+  page.add_heading("MAKE ROOM")
+  for plan in reset.plans { page.add_clearing(plan) }
+  if reset.plans.any(plan => plan.steps.any(is_placement)) { page.add_heading("FILL") }
+  for plan in reset.plans { page.add_filling(plan) }
+  page.add_quantities("RETURN TO THE STOCKROOM", reset.to_return)
+  page.text
+}
+
+fn is_placement(step: Step) -> Bool { step is :place(_) }
+
+fn Page.add_line(edit self, line: Str) { @text.add("{printf.replace_control_chars(line)}\n") }
+
+fn Page.add_heading(edit self, heading: Str) {
+  @add_line("")
+  @add_line(heading)
+}
+
+fn Page.add_quantities(edit self, heading: Str, quantities: [Quantity]) {
+  if quantities.is_empty() { return }
+  @add_heading(heading)
+  for quantity in quantities {
+    @add_line("  {quantity.count.with_noun("pack")} of {quantity.pack.label()}")
+  }
+}
+
+fn Page.add_clearing(edit self, plan: Plan) {
+  fixture = plan.before.fixture
+  if plan.steps.is_empty() {
+    @add_line("  Shelf {fixture.name}: no changes")
+  } else if plan.before.stacks.is_empty() {
+    @add_line("  Shelf {fixture.name}: already empty")
+  } else {
+    @add_line("  Shelf {fixture.name}")
+    for block in plan.staying {
+      @add_line("       Leave  {contents(block)}, at {position(block)}")
+    }
+
+    @add_steps(plan.steps.filter(step => not is_placement(step)), fixture)
+  }
+}
+
+fn Page.add_filling(edit self, plan: Plan) {
+  placements = plan.steps.filter(is_placement)
+  if placements.is_empty() { return }
+  @add_line("  Shelf {plan.after.fixture.name}")
+  @add_steps(placements, plan.after.fixture)
+}
+
+fn Page.add_steps(edit self, steps: [Step], fixture: Fixture) {
+  for step in steps {
+    @step_count += 1
+    @add_line("{"{@step_count}".pad_start(5)}. {instruction(step, fixture)}")
+  }
+}
+
+fn instruction(step: Step, fixture: Fixture) -> Text {
+  match step {
+    :remove(block) =>
+      "Remove {contents(block)}, from {position(block)} ({packs_in(block, fixture)})"
+    :place(block) => "Place  {contents(block)}, at {position(block)} ({packs_in(block, fixture)})"
+    :slide(block, to) => {
+      direction = if to < block.left { "left" } else { "right" }
+      path = "from {position(block)} to {position(block.moved_to(to))}"
+      "Slide  {contents(block)}, {path} ({(to - block.left).abs()} mm {direction})"
+    }
+  }
+}
+
+fn contents(block: Block) -> Text { "{block.stack.describe()}, {block.count} wide" }
+
+fn position(block: Block) -> Text { "{block.left}-{block.right()} mm" }
+
+fn packs_in(block: Block, fixture: Fixture) -> Text {
+  (block.count * stock.packs_per_level(block.stack, fixture.depth).sum()).with_noun("pack")
+}
