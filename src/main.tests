@@ -1,5 +1,6 @@
 // These tests run the real main on a simulated machine.
 import server/scenarios { CommandResult, run_command, write_file }
+import ./clerk
 
 const pack_list: [u8] = embed "../examples/packs.csv"
 const winter: [u8] = embed "../examples/winter.txt"
@@ -147,5 +148,22 @@ test "both drawings have to fit, but only the new one needs its minimum stock" w
     expect run_command("reset packs good short")
       == failed(1, "short: there's room for 1 pack of COF (Coffee), but its minimum stock is 10")
     expect run_command("reset packs short good").exit_code == 0
+  })
+}
+
+test "a clerk who follows the list ends with the new layout and an empty trolley" (
+  first: List<clerk.Edit>,
+  others: List<List<clerk.Edit>>,
+) with scenarios {
+  shelves = [first] + others
+  before = shelves.map(edits => clerk.slots_of(edits, is_new: false))
+  after = shelves.map(edits => clerk.slots_of(edits, is_new: true))
+  scenarios.run(main, autostart: false, () => {
+    write_file("packs", clerk.pack_list)
+    write_file("old", clerk.draw(before))
+    write_file("new", clerk.draw(after))
+    outcome = run_command("reset packs old new")
+    expect outcome.exit_code == 0
+    clerk.expect_list_works(outcome.stdout, before, after)
   })
 }
