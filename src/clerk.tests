@@ -12,6 +12,7 @@ pub table Slot | top: Str | bottom: Str | width: Int | wording: Str | packs: Str
   c            | ""       | "C"         | 3          | "C"          | "C"
   two_a        | "A"      | "A"         | 2          | "A 2 high"   | "AA"
   b_on_c       | "B"      | "C"         | 3          | "B on C"     | "BBC"
+  c_on_a       | "C"      | "A"         | 3          | "C on A"     | "CA"
   gap          | ""       | "[1]"       | 1          | ""           | ""
 }
 
@@ -104,12 +105,13 @@ fn Clerk.obey(edit self, instruction: Str) {
   [wording, wide, place] = instruction[7..].split(',').list() else panic("a step has three parts")
   slot = Slot.all.first_where(each => each.wording == wording) else panic("the goods are known")
   count = number(wide.trim().trim_suffix(" wide"))
-  goods = cells_of(List.filled(count, slot))
   ends = place.words().filter(word => word.has('-')).flat_map(word => word.split('-').map(number))
   (left, packs) = (ends[0], slot.packs.repeat(count))
-  expect ends[1] == left + goods.size
-
+  goods = cells_of(List.filled(count, slot))
   empty = List.filled(goods.size, Cell {})
+  is_top = place.contains(" top ")
+  if not is_top { expect ends[1] == left + goods.size }
+
   if instruction.starts_with("Slide") {
     shift = ends[2] - left
     expect shift != 0 and ends[3] == ends[1] + shift
@@ -124,10 +126,34 @@ fn Clerk.obey(edit self, instruction: Str) {
 
   expect place.contains("({packs.size} pack")
   is_removal = instruction.starts_with("Remove")
-  if is_removal { @exchange(left, goods, empty) } else { @exchange(left, empty, goods) }
+  if is_top {
+    var edge = left
+    for _ in 0..count { edge += @change_top(edge, slot, is_removal) }
+    expect ends[1] == edge
+  } else if is_removal {
+    @exchange(left, goods, empty)
+  } else {
+    @exchange(left, empty, goods)
+  }
+
   for code in packs.chars {
     @load("{code}", if is_removal { 1 } else { -1 })
   }
+}
+
+// Takes `top` off the stack at `left`, or puts it on. Returns the width of the stack with its top.
+fn Clerk.change_top(edit self, left: Int, top: Slot, is_removal: Bool) -> Int {
+  bottom = @shelves[@current][left].slot.bottom
+  tall = cells_of([slot_with(top.bottom, bottom)])
+  var low = cells_of([slot_with("", bottom)])
+  low.grow_to(tall.size, Cell {})
+  if is_removal { @exchange(left, tall, low) } else { @exchange(left, low, tall) }
+  tall.size
+}
+
+fn slot_with(top: Str, bottom: Str) -> Slot {
+  Slot.all.first_where(slot => slot.top == top and slot.bottom == bottom)
+    else panic("the list only builds stacks that are drawn")
 }
 
 fn Clerk.exchange(edit self, left: Int, found: [Cell], put: [Cell]) {

@@ -124,6 +124,27 @@ test "shelves are matched by name and not by order" with scenarios {
   })
 }
 
+test "goods are left alone when only the product on top of them changes" with scenarios {
+  shelf = "= A: width 900, headroom 300, depth 90"
+  steps = """
+    MAKE ROOM
+      Shelf A
+           Leave  COCO (Cocoa), 1 wide, at 160-250 mm
+        1. Remove JAM (Plum jam), 2 wide, from 0-160 mm (2 packs)
+        2. Remove JAM (Plum jam), 1 wide, off the top at 160-250 mm (1 pack)
+
+    FILL
+      Shelf A
+        3. Place  HON (Honey), 1 wide, on top at 160-250 mm (1 pack)
+        4. Place  JAM (Plum jam), 2 wide, at 250-410 mm (2 packs)
+    """
+  with_examples(() => {
+    write_file("old", "        JAM\nJAM JAM COCO\n{shelf}")
+    write_file("new", "      HON\n[160] COCO JAM JAM\n{shelf}")
+    expect run_command("reset packs old new").stdout.contains(steps)
+  })
+}
+
 test "both drawings have to show the same shelves" with scenarios {
   problems = """
     new: shelf A has width 200, headroom 201, depth 80, but the old drawing says width 200, headroom 200, depth 80

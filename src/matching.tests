@@ -26,12 +26,21 @@ test "the nearer of two equal stacks is the one that slides" {
   expect pairs_for("a......a", ".......a") == [(1, 0)]
 }
 
+// A sketch's stacks each hold one product.
+fn shared_facings(a: PlacedStack, b: PlacedStack) -> Int {
+  if a.stack.packs[0] == b.stack.packs[0] { min(a.stack.packs.size, b.stack.packs.size) } else { 0 }
+}
+
 // Tries every way to keep stacks in order.
 fn most_facings(before: [PlacedStack], after: [PlacedStack]) -> Int {
   if before.is_empty() or after.is_empty() { return 0 }
   skipping = max(most_facings(before[1..], after), most_facings(before, after[1..]))
-  if before[0].stack != after[0].stack { return skipping }
-  max(skipping, before[0].stack.packs.size + most_facings(before[1..], after[1..]))
+  shared = shared_facings(before[0], after[0])
+  if shared == 0 {
+    skipping
+  } else {
+    max(skipping, shared + most_facings(before[1..], after[1..]))
+  }
 }
 
 test "where nothing is pinned, no other choice keeps more packs on the shelf" {
@@ -41,7 +50,8 @@ test "where nothing is pinned, no other choice keeps more packs on the shelf" {
   afters = pictures.map(picture => sketch(".{picture}").stacks)
   for before in pictures.map(picture => sketch(picture).stacks) {
     for after in afters {
-      kept = pair_up(before, after).sum(pair => before[pair.before].stack.packs.size)
+      kept =
+        pair_up(before, after).sum(pair => shared_facings(before[pair.before], after[pair.after]))
       expect kept == most_facings(before, after)
     }
   }

@@ -1,11 +1,11 @@
 // The steps that reset one shelf. They're tried on a copy of the shelf before anyone sees them.
 import ./block { Block, blocks_of }
-import ./matching { Pair, pair_up }
+import ./matching { pair_up }
 import ./shelf { Shelf }
 import ./stack { PlacedStack }
 import ./step { Step }
 
-// The steps are removals, then slides, and then placements. No step touches the `staying` blocks.
+// The steps are removals, then slides, and then placements. No step moves the `staying` blocks.
 pub type Plan {
   pub readonly before: Shelf,
   pub readonly after: Shelf,
@@ -19,24 +19,24 @@ pub fn Plan.new(before: Shelf, after: Shelf) -> Plan {
   require before.fixture == after.fixture
 
   pairs = pair_up(before.stacks, after.stacks)
+  var old_bases = List.filled(before.stacks.size, 0), new_bases = List.filled(after.stacks.size, 0)
+  var remaining = List<Remnant>()
+  for pair in pairs {
+    (source, target) = (before.stacks[pair.before], after.stacks[pair.after])
+    base = source.stack.packs.common_prefix(target.stack.packs).size
+    old_bases[pair.before] = base
+    new_bases[pair.after] = base
+    remaining.push(Remnant { placed: source.below(base), shift: target.left - source.left })
+  }
+
   var steps = List<Step>()
-  for block in blocks_without(before.stacks, pairs.map(pair => pair.before)) {
-    steps.push(:remove(block))
+  for (block, base) in blocks_above(before.stacks, old_bases) {
+    steps.push(if base == 0 { :remove(block) } else { :remove_top(block, base) })
   }
 
-  // Remaining stacks keep their order, so a block can only be in the way of one that's going in the
-  // same direction behind it. The one in front goes first.
-  moves = moves_of(pairs, before.stacks, after.stacks)
-  for move in moves {
-    if move.to < move.block.left { steps.push(:slide(move.block, move.to)) }
-  }
-
-  for move in reverse moves {
-    if move.to > move.block.left { steps.push(:slide(move.block, move.to)) }
-  }
-
-  for block in blocks_without(after.stacks, pairs.map(pair => pair.after)) {
-    steps.push(:place(block))
+  steps.append(slides(remaining))
+  for (block, base) in blocks_above(after.stacks, new_bases) {
+    steps.push(if base == 0 { :place(block) } else { :place_top(block, base) })
   }
 
   if not leads_to(before, steps, after) { panic("the steps must produce the new shelf") }
@@ -44,34 +44,41 @@ pub fn Plan.new(before: Shelf, after: Shelf) -> Plan {
     panic("unchanged blocks must be left alone")
   }
 
-  staying = moves.filter(move => move.to == move.block.left).map(move => move.block)
+  staying = blocks_of(remaining.filter(each => each.shift == 0).map(each => each.placed))
   Plan { before, after, steps, staying }
 }
 
-// A block that remains on the shelf, and where its left edge ends up.
-type Move { block: Block, to: Int }
+// What's left of an old stack after the removals, and how far to the right it has to go.
+type Remnant { placed: PlacedStack, shift: Int }
 
-// Gathers the paired stacks into blocks that travel together.
-fn moves_of(pairs: [Pair], before: [PlacedStack], after: [PlacedStack]) -> List<Move> {
-  var moves = List<Move>()
-  for run in pairs.chunks_by(pair => after[pair.after].left - before[pair.before].left) {
-    shift = after[run[0].after].left - before[run[0].before].left
-    for block in blocks_of(run.map(pair => before[pair.before])) {
-      moves.push(Move { block, to: block.left + shift })
+// `bases` says how many levels of each stack remain on the shelf throughout. Returns the blocks
+// that have packs above those, each with its base.
+fn blocks_above(stacks: [PlacedStack], bases: [Int]) -> List<(Block, Int)> {
+  var found = List<(Block, Int)>(), first = 0
+  for run in bases.chunks_by(base => base) {
+    for block in blocks_of(stacks[first..first + run.size]) {
+      if run[0] < block.stack.packs.size { found.push((block, run[0])) }
+    }
+
+    first += run.size
+  }
+
+  found
+}
+
+// Remaining stacks keep their order, so a block can only be in the way of one that's going in the
+// same direction behind it. The one in front goes first.
+fn slides(remaining: [Remnant]) -> List<Step> {
+  var leftward = List<Step>(), rightward = List<Step>()
+  for run in remaining.chunks_by(each => each.shift) {
+    shift = run[0].shift
+    for block in blocks_of(run.map(each => each.placed)) {
+      if shift < 0 { leftward.push(:slide(block, block.left + shift)) }
+      if shift > 0 { rightward.push(:slide(block, block.left + shift)) }
     }
   }
 
-  moves
-}
-
-fn blocks_without(stacks: [PlacedStack], indexes: [Int]) -> List<Block> {
-  excluded = Set.of(indexes)
-  var others = List<PlacedStack>()
-  for index, placed in stacks {
-    if not excluded.has(index) { others.push(placed) }
-  }
-
-  blocks_of(others)
+  leftward + rightward.reversed()
 }
 
 // Whether each step is possible in its turn, and the last leaves exactly the new shelf.

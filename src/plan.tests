@@ -25,8 +25,9 @@ test "a block parts to let another in" {
   expect steps_for("aaa", "abaa") == [:slide(block("..aa"), 4), :place(block("..b"))]
 }
 
-test "a stack that changes height is rebuilt" {
-  expect steps_for("aa", "aA") == [:remove(block("..a")), :place(block("..A"))]
+test "a block that changes height keeps its lower packs" {
+  expect steps_for("aaa", "aAA") == [:place_top(block("..AA"), 1)]
+  expect steps_for("AA", ".aa") == [:remove_top(block("AA"), 1), :slide(block("aa"), 1)]
 }
 
 test "a block that moves and changes size slides in one piece" {

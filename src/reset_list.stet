@@ -29,7 +29,7 @@ pub fn render(reset: Reset) -> Text {
   page.text
 }
 
-fn is_placement(step: Step) -> Bool { step is :place(_) }
+fn is_placement(step: Step) -> Bool { step is :place(_) | :place_top(_, _) }
 
 fn Page.add_line(edit self, line: Str) { @text.add("{printf.replace_control_chars(line)}\n") }
 
@@ -78,9 +78,10 @@ fn Page.add_steps(edit self, steps: [Step], fixture: Fixture) {
 
 fn instruction(step: Step, fixture: Fixture) -> Text {
   match step {
-    :remove(block) =>
-      "Remove {contents(block)}, from {position(block)} ({packs_in(block, fixture)})"
-    :place(block) => "Place  {contents(block)}, at {position(block)} ({packs_in(block, fixture)})"
+    :remove(block) => "Remove {goods_above(0, block, "from", fixture)}"
+    :remove_top(block, base) => "Remove {goods_above(base, block, "off the top at", fixture)}"
+    :place(block) => "Place  {goods_above(0, block, "at", fixture)}"
+    :place_top(block, base) => "Place  {goods_above(base, block, "on top at", fixture)}"
     :slide(block, to) => {
       direction = if to < block.left { "left" } else { "right" }
       path = "from {position(block)} to {position(block.moved_to(to))}"
@@ -93,6 +94,9 @@ fn contents(block: Block) -> Text { "{block.stack.describe()}, {block.count} wid
 
 fn position(block: Block) -> Text { "{block.left}-{block.right()} mm" }
 
-fn packs_in(block: Block, fixture: Fixture) -> Text {
-  (block.count * stock.packs_per_level(block.stack, fixture.depth).sum()).with_noun("pack")
+// Says what a block has above its lowest `base` levels, where that is and how many packs it takes.
+fn goods_above(base: Int, block: Block, preposition: Str, fixture: Fixture) -> Text {
+  goods = "{block.stack.above(base).describe()}, {block.count} wide"
+  packs = block.count * stock.packs_per_level(block.stack, fixture.depth)[base..].sum()
+  "{goods}, {preposition} {position(block)} ({packs.with_noun("pack")})"
 }

@@ -16,6 +16,15 @@ pub fn Stack.width(self) -> Millimeters {
 
 pub fn Stack.height(self) -> Int { @packs.sum(pack => Int(pack.height)) }
 
+pub fn Stack.below(self, level: Int) -> Stack { Stack { packs: copy @packs[..level] } }
+
+pub fn Stack.above(self, level: Int) -> Stack { Stack { packs: copy @packs[level..] } }
+
+// The packs of the bottom product, up to where another product sits on them.
+pub fn Stack.foundation(self) -> Stack {
+  @below(@packs.find_where(pack => pack.code != @packs[0].code) else @packs.size)
+}
+
 // Names the packs from the top down, as in "JAM on TEA (Green tea) 2 high".
 pub fn Stack.describe(self) -> Text {
   runs = @packs.chunks_by(pack => pack.code).map(run => {
@@ -29,3 +38,7 @@ pub fn Stack.describe(self) -> Text {
 pub data PlacedStack { left: Int, stack: Stack }
 
 pub fn PlacedStack.right(self) -> Int { @left + @stack.width() }
+
+pub fn PlacedStack.below(self, level: Int) -> PlacedStack {
+  PlacedStack { left: @left, stack: @stack.below(level) }
+}

@@ -3,22 +3,30 @@ import ./block { Block }
 import ./shelf { Shelf }
 import ./stack { PlacedStack }
 
-pub type Step = remove(Block) | slide(Block, to: Int) | place(Block)
+// In the steps for a top, the block is at its full height, and its lowest `base` levels remain.
+pub type Step =
+  | remove(Block)
+  | remove_top(Block, base: Int)
+  | slide(Block, to: Int)
+  | place(Block)
+  | place_top(Block, base: Int)
 
-// The stacks that leave their places.
+// The stacks that the step changes, as they stand before it.
 fn Step.departures(self) -> List<PlacedStack> {
   match self {
-    :remove(block) | :slide(block, _) => block.stacks()
+    :remove(block) | :remove_top(block, _) | :slide(block, _) => block.stacks()
     :place(_) => []
+    :place_top(block, base) => block.stacks().map(placed => placed.below(base))
   }
 }
 
-// The stacks that come to rest, in their new places.
+// The stacks that the step changes, as they stand after it.
 fn Step.arrivals(self) -> List<PlacedStack> {
   match self {
     :remove(_) => []
+    :remove_top(block, base) => block.stacks().map(placed => placed.below(base))
     :slide(block, to) => block.moved_to(to).stacks()
-    :place(block) => block.stacks()
+    :place(block) | :place_top(block, _) => block.stacks()
   }
 }
 
@@ -26,6 +34,7 @@ fn Step.arrivals(self) -> List<PlacedStack> {
 pub fn Step.span(self) -> (Int, Int) {
   match self {
     :remove(block) | :place(block) => (block.left, block.right())
+    :remove_top(block, _) | :place_top(block, _) => (block.left, block.right())
     :slide(block, to) => (min(block.left, to), max(block.right(), block.moved_to(to).right()))
   }
 }

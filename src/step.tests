@@ -29,6 +29,20 @@ test "goods are only placed in free space that they fit" {
   expect lefts_after(:place(block_of(jam, each(139, 141, 441), 2))) is none
 }
 
+test "packs can be put on top where there's headroom, and taken off again" {
+  jams = Block { left: 0, stack: Stack { packs: [jam, jam] }, count: 1 }
+  headroom = each(219, 220)
+  fixture = Fixture { name: "Top", width: 80, headroom, depth: 400 }
+  start = Shelf.arrange(fixture, [:stack(Stack { packs: [jam] })])
+  var shelf = copy start
+  expect Step.place_top(jams, 1).follow(edit shelf) == (headroom == 220)
+  if headroom == 220 {
+    expect shelf.stacks == jams.stacks()
+    expect Step.remove_top(jams, 1).follow(edit shelf)
+    expect shelf == start
+  }
+}
+
 test "a block can slide up to its neighbor, but not into it, over it or off the shelf" {
   expect lefts_after(:slide(block_of(tea, 0, 2), 10)) == [10, 80, 300]
   expect lefts_after(:slide(block_of(tea, 0, 2), 160)) == [160, 230, 300]
