@@ -1,0 +1,44 @@
+#!/bin/sh
+# Runs the built program on a whole store, on a very long shelf and with output that can't be saved.
+set -e
+
+awk 'BEGIN {
+  print "code,width,height,depth"
+  for (code = 0; code < 100; code++) printf "P%02d,50,100,80\n", code
+}' > packs
+
+# draw SHELVES PACKS FIRST: each shelf is exactly full, and its codes count up from FIRST.
+draw() {
+  awk -v shelves="$1" -v packs="$2" -v first="$3" 'BEGIN {
+    for (shelf = 0; shelf < shelves; shelf++) {
+      for (at = 0; at < packs; at++) printf "P%02d ", (first + at) % 100
+      printf "\n= S%d: width %d, headroom 100, depth 400\n", shelf, packs * 50
+    }
+  }'
+}
+
+expect_count() {
+  count=$(grep -c "$1" out || true)
+  [ "$count" = "$2" ] || { echo "expected $2 lines with '$1', but got $count"; exit 1; }
+}
+
+# Each shelf loses its first pack and gains a last one, and all the others slide.
+try_reset() {
+  draw "$1" "$2" 0 > old
+  draw "$1" "$2" 1 > new
+  "$PROGRAM" check packs new > out
+  expect_count '^Everything fits' 1
+  "$PROGRAM" reset packs old new > out
+  expect_count Remove "$1"
+  expect_count 'Slide.*(50 mm left)' $(($1 * ($2 - 1)))
+  expect_count Place "$1"
+}
+
+try_reset 5000 25
+try_reset 1 5000
+
+if [ -w /dev/full ]; then
+  code=0
+  "$PROGRAM" check packs new > /dev/full 2> out || code=$?
+  [ "$code" = 3 ] || { echo "expected exit code 3 for lost output, but got $code"; exit 1; }
+fi
