@@ -16,3 +16,18 @@
 3. No instruction puts goods in occupied space, or slides them through other goods.
 4. A block whose position and contents are unchanged is left alone.
 5. Stock capacity never counts packs that the shelf isn't deep enough to hold.
+
+## Other rules
+- A length is a whole number of millimeters from 1 to 1,000,000.
+- A code is one word, in which case matters. It can't begin with `#`, `=` or `[`.
+- The pack list's columns may be in any order and case, and unknown ones are ignored.
+- A drawing needs at least one shelf, no two shelves share a name, and codes aren't lined up by tabs.
+- A gap at the right end of a row counts toward the width that the row needs.
+- A pack may overhang a smaller one below it, and the stack then takes the width of its widest pack.
+- A higher level of a stack holds packs only as far back as the level below reaches, but at least one.
+- A product that isn't drawn needn't meet its minimum stock, and nor need a reset's old drawing.
+- Shelves are matched by name, and listed in the new drawing's order.
+- An unchanged block stays even if moving it would save work elsewhere. Around such blocks, a reset
+  keeps as many facings on the shelf as it can, then slides the fewest, and then the least distance.
+- When a stack changes only at its top, the packs below may stay or slide.
+- The stockroom lists are net amounts, and assume that the shelves are full.

@@ -2,3 +2,114 @@
 
 `shelves` checks text drawings of supermarket shelves against real pack sizes, and turns the
 difference between two drawings into instructions for the staff who move the goods.
+
+Build it with `stet build -o tmp/shelves`.
+
+## The files
+
+The pack list is CSV, with sizes in whole millimeters. `name` and `min_stock`, the fewest packs that
+a drawing with that product must hold, are optional.
+
+```
+code,name,width,height,depth,min_stock
+TEA,Green tea,70,140,60,24
+COF,Coffee,100,180,80,10
+COCO,Cocoa,90,150,90,
+```
+
+A drawing shows the shelves from the front, with a code for each pack that you'd see.
+
+```
+# Breakfast bay, spring
+
+TEA TEA TEA
+TEA TEA TEA COF COF COF [40] MUS MUS
+=== Top: width 900, headroom 300, depth 400 ===
+
+            HON      JAM JAM JAM
+OAT OAT OAT HON [65] JAM JAM JAM
+=== Bottom: width 900, headroom 280, depth 450 ===
+```
+
+- A line that begins with `=` is a shelf's board, and the rows above it stand on it.
+- A code sits on the code below it that starts in the same column.
+- Packs stand side by side from the left end. `[40]` leaves a gap of 40 mm, and spaces take no room.
+- A line that begins with `#` is a comment.
+
+## Checking a drawing
+
+```
+$ tmp/shelves check examples/packs.csv examples/spring.txt
+Shelf   Width  Filled  Free  Headroom  Tallest  Packs
+Top       900     830    70       300      280     61
+Bottom    900     735   165       280      260     57
+
+Product          Facings  Capacity  Minimum
+TEA (Green tea)        6        36       24
+COF (Coffee)           3        15       10
+MUS (Muesli)           2        10        -
+OAT (Oats)             3        15       12
+HON (Honey)            2        12        -
+JAM (Plum jam)         6        30        -
+
+Everything fits. Lengths are in millimeters.
+```
+
+## Resetting the shelves
+
+```
+$ tmp/shelves reset examples/packs.csv examples/winter.txt examples/spring.txt
+Measure from the left end of each shelf. Pack counts are for full shelves.
+
+FETCH FROM THE STOCKROOM
+  12 packs of TEA (Green tea)
+  10 packs of MUS (Muesli)
+  2 packs of HON (Honey)
+
+MAKE ROOM
+  Shelf Top
+       Leave  TEA (Green tea) 2 high, 2 wide, at 0-140 mm
+    1. Remove COCO (Cocoa), 2 wide, from 140-320 mm (8 packs)
+    2. Remove HON (Honey), 2 wide, from 660-810 mm (10 packs)
+    3. Slide  COF (Coffee), 3 wide, from 320-620 mm to 210-510 mm (110 mm left)
+  Shelf Bottom
+       Leave  OAT (Oats), 3 wide, at 0-420 mm
+       Leave  JAM (Plum jam) 2 high, 3 wide, at 560-800 mm
+    4. Remove OAT (Oats), 1 wide, from 420-560 mm (5 packs)
+
+FILL
+  Shelf Top
+    5. Place  TEA (Green tea) 2 high, 1 wide, at 140-210 mm (12 packs)
+    6. Place  MUS (Muesli), 2 wide, at 550-870 mm (10 packs)
+  Shelf Bottom
+    7. Place  HON (Honey) 2 high, 1 wide, at 420-495 mm (12 packs)
+
+RETURN TO THE STOCKROOM
+  8 packs of COCO (Cocoa)
+  5 packs of OAT (Oats)
+```
+
+Each step handles one block: identical stacks that stand side by side. Both drawings have to show the
+same shelves, with the same measurements.
+
+The exit code is 1 if a drawing is refused, 2 if a file or the command line can't be understood, and
+3 if the output couldn't be written.
+
+## How far you can trust it
+
+**Proved, for every input:**
+- No accepted shelf exceeds its width, headroom or depth, and no two stacks on it overlap.
+- A shelf is never said not to fit when it does, and each stack stands where the packs and gaps to
+  its left end.
+- No level of a stack is counted as holding more packs than fit in the shelf's depth, and the bottom
+  level is counted as full.
+
+**Checked on every run.** Each shelf's steps are tried on a copy before anything is printed, and the
+program stops unless:
+- they produce exactly the new layout
+- they never put goods in occupied space, or slide them through other goods
+- they leave alone every block whose position and contents are unchanged.
+
+**Only tested:** that the steps always pass those checks, that they keep as much as they can on the
+shelf, reading the files, adding up stock and comparing it with the minimum, and the printed words.
+For those words, a model of a clerk follows the lists for generated drawings, a millimeter at a time.
