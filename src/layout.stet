@@ -1,6 +1,6 @@
 // Decides whether a whole drawing is accepted, and says why if it isn't.
 import ./drawing { DrawnShelf }
-import ./shelf { Fixture, Misfit, Shelf }
+import ./shelf { Fixture, Misfit, Shelf, fits }
 import ./stock
 
 // `line` is none for a problem with the drawing as a whole.
@@ -9,7 +9,11 @@ pub data Refusal { problems: List<Problem> }
 
 // Fails with every misfit on every shelf, so that the buyer can mend them all at once.
 pub fn arrange(drawing: [DrawnShelf]) -> List<Shelf> {
+  claim succeeds == every drawn in drawing { fits(drawn.fixture, drawn.items) }
   claim if succeeds { result.size == drawing.size }
+  claim if succeeds {
+    every at, drawn in drawing { result[at].fixture == drawn.fixture }
+  }
 
   var shelves = List<Shelf>(), problems = List<Problem>()
   for drawn in drawing {

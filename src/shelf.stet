@@ -30,7 +30,16 @@ pub spec fn has_room(fixture: Fixture, stack: Stack) -> Bool {
     and every pack in stack.packs { pack.depth <= fixture.depth }
 }
 
+pub spec fn fits(fixture: Fixture, items: [Item]) -> Bool {
+  items.sum(item => item.width()) <= fixture.width and every item in items {
+    if item is :stack(stack) { has_room(fixture, stack) }
+  }
+}
+
 fn Item.width(self) -> Int {
+  claim if self is :gap(width) { result == width }
+  claim if self is :stack(stack) { result == stack.width() }
+
   match self {
     :gap(width) => width
     :stack(stack) => stack.width()
@@ -51,11 +60,7 @@ fn Fixture.misfits(self, stack: Stack) -> List<Misfit> {
 
 // Sets the items side by side from the left end, or fails with everything that doesn't fit.
 pub fn Shelf.arrange(fixture: Fixture, items: [Item]) -> Shelf {
-  claim succeeds
-    == (items.sum(item => item.width()) <= fixture.width and every item in items {
-      if item is :stack(stack) { has_room(fixture, stack) }
-    })
-
+  claim succeeds == fits(fixture, items)
   claim if succeeds { result.fixture == fixture }
 
   // Each stack stands where the items before it end, and there are no others.
