@@ -1,33 +1,55 @@
 // A model of a clerk who follows the printed list on real shelves, a millimeter at a time. It calls
 // nothing of the program's, so it doesn't share the program's mistakes.
+//
+// A slot is a stack's codes from the bottom up, such as "CCB", or "" for a gap of 1 mm.
 
-pub const pack_list = "code,width,height,depth\nA,2,1,10\nB,2,1,5\nC,3,1,10\n"
+pub const pack_list = "code,width,height,depth\nA,2,1,10\nB,2,1,5\nC,3,1,10\nD,1,1,3\n"
 const shelf_width = 40
+const shelf_depth = 10
+const headroom = 4
 const max_slots = 12
 
-// What can be drawn on a shelf that's 10 mm deep. `packs` has a letter for each pack that it holds.
-pub table Slot | top: Str | bottom: Str | width: Int | wording: Str | packs: Str {
-  a            | ""       | "A"         | 2          | "A"          | "A"
-  b            | ""       | "B"         | 2          | "B"          | "BB"
-  c            | ""       | "C"         | 3          | "C"          | "C"
-  two_a        | "A"      | "A"         | 2          | "A 2 high"   | "AA"
-  b_on_c       | "B"      | "C"         | 3          | "B on C"     | "BBC"
-  c_on_a       | "C"      | "A"         | 3          | "C on A"     | "CA"
-  gap          | ""       | "[1]"       | 1          | ""           | ""
+pub table Product | code: Str | width: Int | depth: Int {
+  a               | "A"       | 2          | 10
+  b               | "B"       | 2          | 5
+  c               | "C"       | 3          | 10
+  d               | "D"       | 1          | 3
+}
+
+// Half of the tallest stack at most. With so few of these, equal stacks are common.
+pub type Pile = nothing | one(Product) | two_of(Product) | mixed(Product, Product)
+
+fn Pile.slot(self) -> Text {
+  match self {
+    :nothing => ""
+    :one(product) => product.code
+    :two_of(product) => product.code.repeat(2)
+    :mixed(lower, upper) => lower.code + upper.code
+  }
 }
 
 // A shelf is generated as edits, so that its two drawings usually have something in common.
-pub type Edit = keep(Slot) | keep_two(Slot) | add(Slot) | drop(Slot) | change(Slot, Slot)
+pub type Edit =
+  | keep(Pile)
+  | keep_two(Pile)
+  | add(Pile)
+  | drop(Pile)
+  | change(Pile, Pile)
+  | change_top(base: Pile, before: Pile, after: Pile)
+  | change_two_tops(base: Pile, before: Pile, after: Pile)
 
-pub fn slots_of(edits: [Edit], is_new: Bool) -> List<Slot> {
-  var slots = List<Slot>()
+pub fn slots_of(edits: [Edit], is_new: Bool) -> List<Text> {
+  var slots = List<Text>()
   for each_edit in edits {
+    count = if each_edit is :keep_two(_) | :change_two_tops(_, _, _) { 2 } else { 1 }
     match each_edit {
-      :keep(slot) => slots.push(slot)
-      :keep_two(slot) => slots.extend([slot, slot])
-      :add(slot) => if is_new { slots.push(slot) }
-      :drop(slot) => if not is_new { slots.push(slot) }
-      :change(before, after) => slots.push(if is_new { after } else { before })
+      :keep(pile) | :keep_two(pile) => slots.grow_by(count, pile.slot())
+      :add(pile) => if is_new { slots.push(pile.slot()) }
+      :drop(pile) => if not is_new { slots.push(pile.slot()) }
+      :change(before, after) => slots.push(if is_new { after.slot() } else { before.slot() })
+      :change_top(base, before, after) | :change_two_tops(base, before, after) => {
+        slots.grow_by(count, base.slot() + if is_new { after.slot() } else { before.slot() })
+      }
     }
   }
 
@@ -36,25 +58,57 @@ pub fn slots_of(edits: [Edit], is_new: Bool) -> List<Slot> {
 }
 
 // The shelves are named by their indexes.
-pub fn draw(shelves: [List<Slot>]) -> Text {
+pub fn draw(shelves: [List<Text>]) -> Text {
   var text = ""
   for index, slots in shelves {
-    text.add("{slots.map(slot => slot.top.pad_end(4)).join("")}\n")
-    text.add("{slots.map(slot => slot.bottom.pad_end(4)).join("")}\n")
-    text.add("= {index}: width {shelf_width}, headroom 2, depth 10\n")
+    for level in reverse 0..headroom {
+      blank = if level == 0 { "[1] " } else { "    " }
+      for slot in slots {
+        if slot.get(level) is some(code) { text.add("{Char(code)}   ") } else { text.add(blank) }
+      }
+
+      text.add("\n")
+    }
+
+    text.add("= {index}: width {shelf_width}, headroom {headroom}, depth {shelf_depth}\n")
   }
 
   text
 }
 
-// One millimeter of a shelf: what stands on it, and how far that reaches to the left of it.
-data Cell { slot: Slot = :gap, offset: Int = 0 }
-
-fn cells_of(slots: [Slot]) -> List<Cell> {
-  slots.flat_map(slot => List.filled_by(slot.width, offset => Cell { slot, offset }))
+fn products_in(slot: Str) -> List<Product> {
+  slot.bytes.map(code => {
+    Product.all.first_where(product => product.code[0] == code) else panic("the goods are known")
+  })
 }
 
-fn whole_shelf(slots: [Slot]) -> List<Cell> {
+fn width_of(slot: Str) -> Int { products_in(slot).map(product => product.width).max() else 1 }
+
+// Fills a stack from front to back, and returns a code for each pack above its lowest `base`
+// levels.
+fn packs_above(slot: Str, base: Int) -> Text {
+  var packs = "", support = shelf_depth
+  for level, product in products_in(slot) {
+    var reach = 0
+    while reach == 0 or reach + product.depth <= support {
+      reach += product.depth
+      if level >= base { packs.add(product.code) }
+    }
+
+    support = reach
+  }
+
+  packs
+}
+
+// One millimeter of a shelf: what stands on it, and how far that reaches to the left of it.
+data Cell { slot: Text = "", offset: Int = 0 }
+
+fn cells_of(slots: [Text]) -> List<Cell> {
+  slots.flat_map(slot => List.filled_by(width_of(slot), offset => Cell { slot, offset }))
+}
+
+fn whole_shelf(slots: [Text]) -> List<Cell> {
   var cells = cells_of(slots)
   cells.grow_to(shelf_width, Cell {})
   cells
@@ -67,7 +121,7 @@ type Clerk {
   touched: Set<(Int, Int)> = Set(),  // Each shelf and millimeter that a step has used.
 }
 
-pub fn expect_list_works(list: Str, before: [List<Slot>], after: [List<Slot>]) {
+pub fn expect_list_works(list: Str, before: [List<Text>], after: [List<Text>]) {
   var clerk = Clerk { shelves: before.map(slots => whole_shelf(slots)) }, is_returning = false
   for line in list.lines() {
     match line.words().list() {
@@ -76,7 +130,7 @@ pub fn expect_list_works(list: Str, before: [List<Slot>], after: [List<Slot>]) {
         clerk.load(code, if is_returning { -number(count) } else { number(count) })
       }
       ["Shelf", name, ..] => clerk.current = number(name.trim_suffix(":"))
-      [_, "Remove" | "Slide" | "Place", ..] => clerk.obey(line[7..])
+      [_, "Remove" | "Slide" | "Place", ..] => clerk.obey(read_instruction(line))
       else => {}
     }
   }
@@ -87,7 +141,7 @@ pub fn expect_list_works(list: Str, before: [List<Slot>], after: [List<Slot>]) {
     var left = 0
     for block in slots.chunks_by(slot => slot) {
       cells = cells_of(block)
-      if block[0] != :gap and clerk.shelves[index][left..].starts_with(cells) {
+      if block[0] != "" and clerk.shelves[index][left..].starts_with(cells) {
         for at in 0..cells.size { expect not clerk.touched.has((index, left + at)) }
       }
 
@@ -100,19 +154,34 @@ fn number(text: Str) -> Int {
   text.replace(",", "").to_int() else panic("the list has a number here")
 }
 
-// Takes a line such as "Slide  A 2 high, 3 wide, from 0-6 mm to 1-7 mm (1 mm right)".
-fn Clerk.obey(edit self, instruction: Str) {
-  [wording, wide, place] = instruction[7..].split(',').list() else panic("a step has three parts")
-  slot = Slot.all.first_where(each => each.wording == wording) else panic("the goods are known")
-  count = number(wide.trim().trim_suffix(" wide"))
-  ends = place.words().filter(word => word.has('-')).flat_map(word => word.split('-').map(number))
-  (left, packs) = (ends[0], slot.packs.repeat(count))
+// `ends` has the left and right ends of each stretch that `place` names.
+data Instruction { verb: Text, slot: Text, count: Int, place: Text, ends: List<Int> }
+
+// Takes a line such as "    1. Slide  B on A 2 high, 3 wide, from 0-6 mm to 1-7 mm (1 mm right)".
+fn read_instruction(line: Str) -> Instruction {
+  [wording, wide, place] = line[14..].split(',').list() else panic("a step has three parts")
+  runs = wording.split_text(" on ").map(run => {
+    if run.words().list() is [code, height, "high"] { code.repeat(number(height)) } else { "{run}" }
+  })
+
+  Instruction {
+    verb: line[7..14].trim(),
+    slot: runs.reversed().join(""),
+    count: number(wide.trim().trim_suffix(" wide")),
+    place,
+    ends: place.words().filter(word => word.has('-')).flat_map(word => word.split('-').map(number)),
+  }
+}
+
+fn Clerk.obey(edit self, instruction: Instruction) {
+  Instruction { verb, slot, count, place, ends } = instruction
+  left = ends[0]
   goods = cells_of(List.filled(count, slot))
   empty = List.filled(goods.size, Cell {})
   is_top = place.contains(" top ")
   if not is_top { expect ends[1] == left + goods.size }
 
-  if instruction.starts_with("Slide") {
+  if verb == "Slide" {
     shift = ends[2] - left
     expect shift != 0 and ends[3] == ends[1] + shift
     expect place.ends_with("({shift.abs()} mm {if shift < 0 { "left" } else { "right" }})")
@@ -124,36 +193,25 @@ fn Clerk.obey(edit self, instruction: Str) {
     return
   }
 
-  expect place.contains("({packs.size} pack")
-  is_removal = instruction.starts_with("Remove")
-  if is_top {
-    var edge = left
-    for _ in 0..count { edge += @change_top(edge, slot, is_removal) }
-    expect ends[1] == edge
-  } else if is_removal {
-    @exchange(left, goods, empty)
-  } else {
-    @exchange(left, empty, goods)
+  is_removal = verb == "Remove"
+  var edge = left, packs = ""
+  for _ in 0..count {
+    found = @shelves[@current][edge].slot
+    base: Text = if is_removal { found.trim_suffix(slot) } else { found }
+    expect is_top == (base != "")
+    tall = cells_of([base + slot])
+    var low = cells_of([base])
+    low.grow_to(tall.size, Cell {})
+    if is_removal { @exchange(edge, tall, low) } else { @exchange(edge, low, tall) }
+    packs.add(packs_above(base + slot, base.size))
+    edge += tall.size
   }
 
+  expect ends[1] == edge
+  expect place.contains("({packs.size} pack")
   for code in packs.chars {
     @load("{code}", if is_removal { 1 } else { -1 })
   }
-}
-
-// Takes `top` off the stack at `left`, or puts it on. Returns the width of the stack with its top.
-fn Clerk.change_top(edit self, left: Int, top: Slot, is_removal: Bool) -> Int {
-  bottom = @shelves[@current][left].slot.bottom
-  tall = cells_of([slot_with(top.bottom, bottom)])
-  var low = cells_of([slot_with("", bottom)])
-  low.grow_to(tall.size, Cell {})
-  if is_removal { @exchange(left, tall, low) } else { @exchange(left, low, tall) }
-  tall.size
-}
-
-fn slot_with(top: Str, bottom: Str) -> Slot {
-  Slot.all.first_where(slot => slot.top == top and slot.bottom == bottom)
-    else panic("the list only builds stacks that are drawn")
 }
 
 fn Clerk.exchange(edit self, left: Int, found: [Cell], put: [Cell]) {

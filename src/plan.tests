@@ -43,6 +43,18 @@ test "every pair of small shelves has a plan that passes the checks" {
   }
 }
 
+test "so does every pair with mixed widths, mixed stacks and overhangs" {
+  shelves = all_pictures("aw1234.", 3).map(picture => sketch(picture))
+  for before in shelves {
+    for after in shelves { expect leads_to(before, Plan(before, after).steps, after) }
+  }
+}
+
+test "an overhang comes off before a neighbor slides under it, and goes on after one leaves" {
+  expect steps_for("1b", "ab") == [:remove_top(block("1"), 1), :slide(block("...b"), 2)]
+  expect steps_for("ab", "1b") == [:slide(block("..b"), 3), :place_top(block("1"), 1)]
+}
+
 test "the checks reject wrong steps" {
   (before, after) = (sketch("ab"), sketch("ba"))
   expect leads_to(

@@ -7,16 +7,31 @@ pub const tea = Pack { code: "TEA", name: "Green tea", width: 70, height: 140, d
 pub const oats = Pack { code: "OAT", name: "Oats", width: 140, height: 250, depth: 90 }
 pub const jam = Pack { code: "JAM", width: 80, height: 110, depth: 80 }
 
-// Makes a shelf from a sketch such as "aa.B". A letter is a pack that's 2 mm wide, a capital is a
-// stack of two of them, and a dot is a gap of 1 mm.
+// Makes a shelf from a sketch such as "aa.B". A letter is a pack that's 2 mm wide, or 3 mm for a w.
+// A capital is a stack of two of them, a digit is a mixed stack, and a dot is a gap of 1 mm.
 pub fn sketch(picture: Str) -> Shelf {
-  items: List<Item> = picture.bytes.map(letter => {
-    if letter == '.' { return :gap(1) }
-    pack = Pack { code: "{Char(letter.lower_ascii())}", width: 2, height: 1, depth: 1 }
-    :stack(Stack { packs: List.filled(if letter is 'A'..='Z' { 2 } else { 1 }, pack) })
+  items: List<Item> = picture.bytes.map(symbol => {
+    if symbol == '.' { return :gap(1) }
+    :stack(Stack { packs: codes_of(symbol).bytes.map(sketched_pack) })
   })
 
-  Shelf.arrange(Fixture { name: "Top", width: 100, headroom: 2, depth: 1 }, items)
+  Shelf.arrange(Fixture { name: "Top", width: 100, headroom: 3, depth: 1 }, items)
+}
+
+// From the bottom up.
+fn codes_of(symbol: u8) -> Text {
+  match symbol {
+    '1' => "aw"
+    '2' => "awb"
+    '3' => "aaw"
+    '4' => "wa"
+    'A'..='Z' => "{Char(symbol.lower_ascii())}".repeat(2)
+    else => "{Char(symbol)}"
+  }
+}
+
+fn sketched_pack(code: u8) -> Pack {
+  Pack { code: "{Char(code)}", width: if code == 'w' { 3 } else { 2 }, height: 1, depth: 1 }
 }
 
 // Every picture of up to `max_size` of these symbols.
