@@ -114,29 +114,65 @@ fn whole_shelf(slots: [Text]) -> List<Cell> {
   cells
 }
 
+// By a shelf and a left edge, how many levels of the stack there are meant, from the bottom up.
+type Levels = Map<(Int, Int), Int>
+
 type Clerk {
   shelves: List<List<Cell>>,
   current: Int = 0,
   trolley: Map<Text, Int> = Map(),
   touched: Set<(Int, Int)> = Set(),  // Each shelf and millimeter that a step has used.
+  unmoved: Levels = Map(),
+  told_to_leave: Levels = Map(),
 }
 
-pub fn expect_list_works(list: Str, before: [List<Text>], after: [List<Text>]) {
-  var clerk = Clerk { shelves: before.map(slots => whole_shelf(slots)) }, is_returning = false
-  for line in list.lines() {
-    match line.words().list() {
-      ["RETURN", ..] => is_returning = true
-      [count, "pack" | "packs", "of", code] => {
-        clerk.load(code, if is_returning { -number(count) } else { number(count) })
-      }
-      ["Shelf", name, ..] => clerk.current = number(name.trim_suffix(":"))
-      [_, "Remove" | "Slide" | "Place", ..] => clerk.obey(read_instruction(line))
-      else => {}
+fn Clerk.new(drawing: [List<Text>]) -> Clerk {
+  var clerk = Clerk { shelves: drawing.map(slots => whole_shelf(slots)) }
+  for index, cells in clerk.shelves {
+    for left, cell in cells {
+      if cell.slot != "" and cell.offset == 0 { clerk.unmoved[(index, left)] = cell.slot.size }
     }
   }
 
+  clerk
+}
+
+fn Clerk.follow(edit self, list: Str) {
+  var is_returning = false, step_count = 0
+  for line in list.lines() {
+    match line.words().list() {
+      [] | ["Measure" | "FETCH" | "MAKE" | "FILL", ..] => {}
+      ["RETURN", ..] => is_returning = true
+      [count, "pack" | "packs", "of", code] => {
+        @load(code, if is_returning { -number(count) } else { number(count) })
+      }
+      ["Nothing", "to", "do.", ..] => for index in 0..@shelves.size { @leave_shelf(index) }
+      ["Shelf", name] => @current = number(name)
+      ["Shelf", name, "no", "changes"] => @leave_shelf(number(name.trim_suffix(":")))
+      ["Shelf", name, "already", "empty"] => {
+        expect @shelves[number(name.trim_suffix(":"))] == whole_shelf([])
+      }
+      ["Leave", ..] => @leave(read_instruction(line))
+      [label, "Remove" | "Slide" | "Place", ..] => {
+        step_count += 1
+        expect label == "{step_count}."
+        @obey(read_instruction(line))
+      }
+      else => panic("the clerk understands every line")
+    }
+  }
+}
+
+pub fn expect_list_works(list: Str, before: [List<Text>], after: [List<Text>]) {
+  var clerk = Clerk(before)
+  clerk.follow(list)
   expect clerk.shelves == after.map(slots => whole_shelf(slots))
   expect clerk.trolley.all((_, count) => count == 0)
+
+  // The list says to leave every pack that no step moves, and no other.
+  clerk.unmoved.retain((_, levels) => levels > 0)
+  expect clerk.told_to_leave == clerk.unmoved
+
   for index, slots in before {
     var left = 0
     for block in slots.chunks_by(slot => slot) {
@@ -173,6 +209,28 @@ fn read_instruction(line: Str) -> Instruction {
   }
 }
 
+fn Clerk.leave(edit self, instruction: Instruction) {
+  var edge = instruction.ends[0]
+  for _ in 0..instruction.count {
+    expect @shelves[@current][edge].slot.starts_with(instruction.slot)
+    expect not @told_to_leave.has((@current, edge))
+    @told_to_leave[(@current, edge)] = instruction.slot.size
+    edge += width_of(instruction.slot)
+  }
+
+  expect instruction.ends[1] == edge
+}
+
+fn Clerk.leave_shelf(edit self, index: Int) {
+  for left, cell in @shelves[index] {
+    if cell.slot != "" and cell.offset == 0 { @told_to_leave[(index, left)] = cell.slot.size }
+  }
+}
+
+fn Clerk.note_moved(edit self, left: Int, above: Int) {
+  if edit @unmoved.get((@current, left)) is some(levels) { levels = min(levels, above) }
+}
+
 fn Clerk.obey(edit self, instruction: Instruction) {
   Instruction { verb, slot, count, place, ends } = instruction
   left = ends[0]
@@ -185,6 +243,7 @@ fn Clerk.obey(edit self, instruction: Instruction) {
     shift = ends[2] - left
     expect shift != 0 and ends[3] == ends[1] + shift
     expect place.ends_with("({shift.abs()} mm {if shift < 0 { "left" } else { "right" }})")
+    for at in 0..count { @note_moved(left + at * width_of(slot), above: 0) }
     for moved in 0..shift.abs() {
       @exchange(left + moved * shift.sign(), goods, empty)
       @exchange(left + (moved + 1) * shift.sign(), empty, goods)
@@ -203,6 +262,7 @@ fn Clerk.obey(edit self, instruction: Instruction) {
     var low = cells_of([base])
     low.grow_to(tall.size, Cell {})
     if is_removal { @exchange(edge, tall, low) } else { @exchange(edge, low, tall) }
+    @note_moved(edge, above: base.size)
     packs.add(packs_above(base + slot, base.size))
     edge += tall.size
   }
