@@ -12,7 +12,9 @@ pub fn arrange(drawing: [DrawnShelf]) -> List<Shelf> {
   claim succeeds == every drawn in drawing { fits(drawn.fixture, drawn.items) }
   claim if succeeds { result.size == drawing.size }
   claim if succeeds {
-    every at, drawn in drawing { result[at].fixture == drawn.fixture }
+    every at, drawn in drawing {
+      result[at].fixture == drawn.fixture and result[at].holds_exactly(drawn.items)
+    }
   }
 
   var shelves = List<Shelf>(), problems = List<Problem>()

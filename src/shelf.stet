@@ -36,6 +36,17 @@ pub spec fn fits(fixture: Fixture, items: [Item]) -> Bool {
   }
 }
 
+// Each stack stands where the items before it end, and there are no others.
+pub spec fn Shelf.holds_exactly(self, items: [Item]) -> Bool {
+  @stacks.size == items.count(item => item is :stack(_)) and every at, item in items {
+    if item is :stack(stack) {
+      any placed in @stacks {
+        placed.stack == stack and placed.left == items[..at].sum(each => each.width())
+      }
+    }
+  }
+}
+
 fn Item.width(self) -> Int {
   claim if self is :gap(width) { result == width }
   claim if self is :stack(stack) { result == stack.width() }
@@ -62,19 +73,7 @@ fn Fixture.misfits(self, stack: Stack) -> List<Misfit> {
 pub fn Shelf.arrange(fixture: Fixture, items: [Item]) -> Shelf {
   claim succeeds == fits(fixture, items)
   claim if succeeds { result.fixture == fixture }
-
-  // Each stack stands where the items before it end, and there are no others.
-  claim if succeeds {
-    every at, item in items {
-      if item is :stack(stack) {
-        any placed in result.stacks {
-          placed.stack == stack and placed.left == items[..at].sum(each => each.width())
-        }
-      }
-    }
-  }
-
-  claim if succeeds { result.stacks.size == items.count(item => item is :stack(_)) }
+  claim if succeeds { result.holds_exactly(items) }
 
   var stacks = List<PlacedStack>(), misfits = List<Misfit>(), left = 0
   for item in items {
