@@ -1,7 +1,8 @@
 // Decides whether a whole drawing is accepted, and says why if it isn't.
 import ./drawing { DrawnShelf }
+import ./packs { Pack }
 import ./shelf { Fixture, Misfit, Shelf, fits }
-import ./stock
+import ./stock { capacity_of, is_shown }
 
 // `line` is none for a problem with the drawing as a whole.
 pub data Problem { line: Int? = none, message: Text }
@@ -47,7 +48,26 @@ fn explain(misfit: Misfit, fixture: Fixture) -> Text {
   "{what} needs {needed} mm of {measure} and has {available}, so it's {needed - available} mm over"
 }
 
+pub spec fn holds_min_stock(shelves: [Shelf]) -> Bool {
+  every pack: Pack {
+    if is_shown(shelves, pack) { capacity_of(shelves, pack.code) >= pack.min_stock }
+  }
+}
+
+// This is true of shelves that were read with one pack list.
+pub spec fn has_one_pack_per_code(shelves: [Shelf]) -> Bool {
+  every pack: Pack {
+    every other: Pack {
+      if is_shown(shelves, pack) and is_shown(shelves, other) and pack.code == other.code {
+        pack == other
+      }
+    }
+  }
+}
+
 pub fn check_min_stock(shelves: [Shelf]) {
+  claim if has_one_pack_per_code(shelves) { succeeds == holds_min_stock(shelves) }
+
   short = stock.count(shelves).values().filter(holding => holding.is_short())
   problems = short.map(holding => {
     room = "there's room for {holding.capacity.with_noun("pack")} of {holding.pack.label()}"
