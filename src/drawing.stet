@@ -6,7 +6,7 @@
 //     === Top: width 900, headroom 320, depth 400 ===
 import unicode
 import ./input { Millimeters, Mistake, parse_millimeters }
-import ./packs { Catalog, Pack }
+import ./packs { Catalog, Pack, is_keyed_by_code }
 import ./shelf { Fixture, Item }
 import ./stack { Stack }
 
@@ -20,9 +20,25 @@ type Word { column: Int, text: Str }
 
 const board_example = "=== Top: width 900, headroom 320, depth 400 ==="
 
+spec fn are_listed(items: [Item], catalog: Catalog) -> Bool {
+  every item in items {
+    if item is :stack(stack) {
+      every pack in stack.packs { catalog.get(pack.code) == pack }
+    }
+  }
+}
+
 pub fn parse(text: Str, catalog: Catalog) -> List<DrawnShelf> {
+  claim if succeeds { result.all_distinct(drawn => drawn.fixture.name) }
+  claim if succeeds and is_keyed_by_code(catalog) {
+    every drawn in result { are_listed(drawn.items, catalog) }
+  }
+
   var shelves = List<DrawnShelf>(), names = Set<Text>(), rows = List<Row>()
   for index, written in text.lines() {
+    invariant every drawn in shelves { names.has(drawn.fixture.name) }
+    invariant shelves.all_distinct(drawn => drawn.fixture.name)
+
     line = index + 1
     trimmed = unicode.trim(written)
     if trimmed.is_empty() or trimmed.starts_with("#") { continue }
@@ -70,6 +86,8 @@ fn parse_board(text: Str, line: Int) -> Fixture {
 
 // The bottom row sets the order of the stacks, and each row above it adds a pack to some of them.
 fn parse_goods(rows: [Row], catalog: Catalog) -> List<Item> {
+  claim if succeeds and is_keyed_by_code(catalog) { are_listed(result, catalog) }
+
   bottom = rows.last() else return []
   var items = List<Item>()
   var below = Map<Int, Int>()  // For each column of the row below, the index of its item.

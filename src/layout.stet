@@ -66,7 +66,8 @@ pub spec fn has_one_pack_per_code(shelves: [Shelf]) -> Bool {
 }
 
 pub fn check_min_stock(shelves: [Shelf]) {
-  claim if has_one_pack_per_code(shelves) { succeeds == holds_min_stock(shelves) }
+  proved require has_one_pack_per_code(shelves)
+  claim succeeds == holds_min_stock(shelves)
 
   short = stock.count(shelves).values().filter(holding => holding.is_short())
   problems = short.map(holding => {

@@ -4,9 +4,9 @@ import io
 import ./drawing
 import ./fit_report
 import ./input { Mistake }
-import ./layout { Refusal }
-import ./packs { Catalog }
-import ./reset { Reset }
+import ./layout { Refusal, has_one_pack_per_code, holds_min_stock }
+import ./packs { Catalog, is_keyed_by_code }
+import ./reset { Reset, has_distinct_names }
 import ./reset_list
 import ./shelf { Shelf }
 
@@ -24,6 +24,10 @@ table Cause   | exit_code: u8 {
 }
 
 type Failure { cause: Cause, message: Text }
+
+// A drawing that's short of stock is never reported as fitting, or made the goal of a reset.
+claim before fit_report.render(shelves) { holds_min_stock(shelves) }
+claim before Reset.new(_, wanted) { holds_min_stock(wanted) }
 
 fn main() -> u8 {
   command = cli.read<Command>("shelves") catch e { return cli.report(e) }
@@ -48,6 +52,8 @@ fn run(command: Command) {
 
 // The old drawing may be short of stock, since that can be the reason for the reset.
 fn list_reset(catalog: Catalog, old_file: cli.File, new_file: cli.File) -> Text {
+  proved require is_keyed_by_code(catalog)
+
   before = read_shelves(old_file, catalog)
   after = read_proposal(new_file, catalog)
   reset = Reset(before, after) catch e { fail refusal_of(new_file, e) }
@@ -56,6 +62,8 @@ fn list_reset(catalog: Catalog, old_file: cli.File, new_file: cli.File) -> Text 
 
 // Reads a drawing that has to hold the minimum stock, as well as fit.
 fn read_proposal(file: cli.File, catalog: Catalog) -> List<Shelf> {
+  proved require is_keyed_by_code(catalog)
+
   shelves = read_shelves(file, catalog)
   layout.check_min_stock(shelves) catch e { fail refusal_of(file, e) }
   shelves
@@ -67,6 +75,9 @@ fn read_catalog(file: cli.File) -> Catalog {
 }
 
 fn read_shelves(file: cli.File, catalog: Catalog) -> List<Shelf> {
+  claim if succeeds { has_distinct_names(result) }
+  claim if succeeds and is_keyed_by_code(catalog) { has_one_pack_per_code(result) }
+
   text = read_text(file)
   drawn = drawing.parse(text, catalog) catch e { fail mistake_in(file, e) }
   layout.arrange(drawn) catch e { fail refusal_of(file, e) }

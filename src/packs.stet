@@ -19,9 +19,15 @@ pub fn Pack.label(self) -> Text {
 // The packs, by their codes.
 pub type Catalog = Map<Text, Pack>
 
+pub spec fn is_keyed_by_code(catalog: Catalog) -> Bool {
+  every code, pack in catalog { pack.code == code }
+}
+
 const required_columns: List<Text> = ["code", "width", "height", "depth"]
 
 pub fn parse(text: Str) -> Catalog {
+  claim if succeeds { is_keyed_by_code(result) }
+
   parse_rows(text) catch csv.ParseError(e) {
     fail Mistake { line: e.line, message: "{e.kind.message()}" }
   }

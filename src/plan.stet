@@ -17,6 +17,7 @@ pub type Plan {
 
 pub fn Plan.new(before: Shelf, after: Shelf) -> Plan {
   require before.fixture == after.fixture
+  claim result.before == before and result.after == after
 
   pairs = pair_up(before.stacks, after.stacks)
   var old_bases = List.filled(before.stacks.size, 0), new_bases = List.filled(after.stacks.size, 0)

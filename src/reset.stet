@@ -3,7 +3,7 @@ import ./layout { Problem, Refusal }
 import ./packs { Pack }
 import ./plan { Plan }
 import ./shelf { Fixture, Shelf }
-import ./stock { Stock }
+import ./stock { Stock, capacity_of }
 
 pub data Quantity { pack: Pack, count: Int }
 
@@ -13,11 +13,69 @@ pub data Reset {
   to_return: List<Quantity>,
 }
 
+pub spec fn has_distinct_names(shelves: [Shelf]) -> Bool {
+  shelves.all_distinct(shelf => shelf.fixture.name)
+}
+
+spec fn has_fixtures_of(shelves: [Shelf], others: [Shelf]) -> Bool {
+  every other in others {
+    any shelf in shelves { shelf.fixture == other.fixture }
+  }
+}
+
+spec fn amount_of(quantities: [Quantity], code: Str) -> Int {
+  quantities.sum(quantity => if quantity.pack.code == code { quantity.count } else { 0 })
+}
+
 // Shelves are matched by name. Fails unless both drawings show the same shelves.
 pub fn Reset.new(before: [Shelf], after: [Shelf]) -> Reset {
+  proved require has_distinct_names(before) and has_distinct_names(after)
+  claim succeeds == (has_fixtures_of(before, after) and has_fixtures_of(after, before))
+
+  // Each shelf has exactly one plan, from its old layout to its new one.
+  claim if succeeds { result.plans.size == after.size }
+  claim if succeeds {
+    every at, plan in result.plans {
+      plan.after == after[at]
+        and before.has(plan.before)
+        and plan.before.fixture == plan.after.fixture
+    }
+  }
+
+  claim if succeeds { result.plans.all_distinct(plan => plan.before.fixture.name) }
+  claim if succeeds {
+    every shelf in before {
+      any plan in result.plans { plan.before == shelf }
+    }
+  }
+
+  // The stockroom lists have just what each product gains or loses.
+  claim if succeeds {
+    every code: Text {
+      gain = capacity_of(after, code) - capacity_of(before, code)
+      amount_of(result.to_fetch, code) == max(gain, 0)
+        and amount_of(result.to_return, code) == max(-gain, 0)
+    }
+  }
+
   var unmatched = Map.of(before, shelf => (shelf.fixture.name, shelf))
   var plans = List<Plan>(), problems = List<Problem>()
-  for wanted in after {
+  for done, wanted in after {
+    invariant every name, shelf in unmatched { shelf.fixture.name == name and before.has(shelf) }
+    invariant every shelf in before {
+      unmatched.has(shelf.fixture.name)
+        == every at in 0..done { after[at].fixture.name != shelf.fixture.name }
+    }
+
+    invariant problems.is_empty() == has_fixtures_of(before, after[..done])
+    invariant if problems.is_empty() {
+      plans.size == done and every at, plan in plans {
+        plan.after == after[at]
+          and before.has(plan.before)
+          and plan.before.fixture == plan.after.fixture
+      }
+    }
+
     match unmatched.swap_remove(wanted.fixture.name) {
       some(current) if current.fixture == wanted.fixture => plans.push(Plan(current, wanted))
       some(current) => problems.push(resized(current.fixture, wanted.fixture))
@@ -25,7 +83,10 @@ pub fn Reset.new(before: [Shelf], after: [Shelf]) -> Reset {
     }
   }
 
-  for current in before {
+  for done, current in before {
+    invariant problems.is_empty()
+      == (has_fixtures_of(before, after) and has_fixtures_of(after, before[..done]))
+
     if unmatched.has(current.fixture.name) { problems.push(only_in("old", current.fixture)) }
   }
 
@@ -51,6 +112,16 @@ fn sizes(fixture: Fixture) -> Text {
 
 // The products of which `held` has more than `other`, and by how many packs.
 fn surplus(held: Stock, other: Stock) -> List<Quantity> {
+  proved require every code, holding in held { holding.pack.code == code }
+  claim every code: Text {
+    amount_of(result, code)
+      == if held.get(code) is some(holding) {
+        max(holding.capacity - (other.get(code)?.capacity else 0), 0)
+      } else {
+        0
+      }
+  }
+
   held.filter_map((code, holding) => {
     count = holding.capacity - (other.get(code)?.capacity else 0)
     if count > 0 { Quantity { pack: holding.pack, count } } else { none }

@@ -38,13 +38,15 @@ pub spec fn fits(fixture: Fixture, items: [Item]) -> Bool {
 
 // Each stack stands where the items before it end, and there are no others.
 pub spec fn Shelf.holds_exactly(self, items: [Item]) -> Bool {
-  @stacks.size == items.count(item => item is :stack(_)) and every at, item in items {
-    if item is :stack(stack) {
-      any placed in @stacks {
-        placed.stack == stack and placed.left == items[..at].sum(each => each.width())
+  @stacks.size == items.count(item => item is :stack(_))
+    and @stacks.all(placed => items.has(:stack(placed.stack)))
+    and every at, item in items {
+      if item is :stack(stack) {
+        any placed in @stacks {
+          placed.stack == stack and placed.left == items[..at].sum(each => each.width())
+        }
       }
     }
-  }
 }
 
 fn Item.width(self) -> Int {

@@ -37,6 +37,8 @@ spec fn capacity_in(stacks: [PlacedStack], shelf_depth: Int, code: Str) -> Int {
 }
 
 pub spec fn capacity_of(shelves: [Shelf], code: Str) -> Int {
+  claim result >= 0
+
   shelves.sum(shelf => capacity_in(shelf.stacks, shelf.fixture.depth, code))
 }
 
