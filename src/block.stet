@@ -3,11 +3,50 @@ import ./stack { PlacedStack, Stack }
 
 pub data Block { left: Int, stack: Stack, count: Int } where count >= 1
 
-pub fn Block.right(self) -> Int { @left + @count * @stack.width() }
+// Where the block's first `count` stacks end.
+pub spec fn Block.edge(self, count: Int) -> Int { @left + count * @stack.width() }
+
+pub spec fn Block.end(self) -> Int {
+  claim result >= @left + @stack.width()
+
+  @edge(@count)
+}
+
+// Whether the block's stacks are those of the list, from index `first` on.
+pub spec fn Block.is_at(self, stacks: [PlacedStack], first: Int) -> Bool {
+  0 <= first and first + @count <= stacks.size and every at in first..first + @count {
+    stacks[at].stack == @stack and stacks[at].left == @edge(at - first)
+  }
+}
+
+// Whether the stack at this index is identical to the one on its left, and touches it.
+pub spec fn continues(stacks: [PlacedStack], at: Int) -> Bool {
+  0 < at < stacks.size
+    and stacks[at].left == stacks[at - 1].end()
+    and stacks[at].stack == stacks[at - 1].stack
+}
+
+// Whether these stacks make up a block that goes no further on either side.
+pub spec fn is_whole_block(stacks: [PlacedStack], first: Int, end: Int) -> Bool {
+  0 <= first < end <= stacks.size
+    and not continues(stacks, first)
+    and not continues(stacks, end)
+    and every at in first + 1..end { continues(stacks, at) }
+}
+
+pub spec fn stacks_in(blocks: [Block]) -> Int { blocks.sum(block => block.count) }
+
+pub fn Block.right(self) -> Int {
+  claim result == @end()
+
+  @left + @count * @stack.width()
+}
 
 pub fn Block.moved_to(self, left: Int) -> Block { Block { ..self, left } }
 
 pub fn Block.stacks(self) -> List<PlacedStack> {
+  claim result.size == @count and @is_at(result, 0)
+
   width = @stack.width()
   List.filled_by(@count, at => PlacedStack { left: @left + at * width, stack: @stack })
 }
@@ -18,8 +57,20 @@ fn Block.is_continued_by(self, next: PlacedStack) -> Bool {
 
 // Gathers stacks, which run from left to right, into as few blocks as possible.
 pub fn blocks_of(stacks: [PlacedStack]) -> List<Block> {
+  // The blocks have all the stacks, in order.
+  claim stacks_in(result) == stacks.size
+  claim every at, block in result { block.is_at(stacks, stacks_in(result[..at])) }
+  claim every at, block in result {
+    first = stacks_in(result[..at])
+    is_whole_block(stacks, first, first + block.count)
+  }
+
   var blocks = List<Block>()
-  for placed in stacks {
+  for done, placed in stacks {
+    invariant stacks_in(blocks) == done
+    invariant every at, block in blocks { block.is_at(stacks, stacks_in(blocks[..at])) }
+    invariant every at in 0..blocks.size { not continues(stacks, stacks_in(blocks[..at])) }
+
     if blocks.last() is some(last) and last.is_continued_by(placed) {
       blocks[blocks.size - 1].count += 1
     } else {

@@ -39,6 +39,9 @@ pub data PlacedStack { left: Int, stack: Stack }
 
 pub fn PlacedStack.right(self) -> Int { @left + @stack.width() }
 
+// The same for claims, whose arithmetic can't overflow.
+pub spec fn PlacedStack.end(self) -> Int { @left + @stack.width() }
+
 pub fn PlacedStack.below(self, level: Int) -> PlacedStack {
   PlacedStack { left: @left, stack: @stack.below(level) }
 }
