@@ -12,6 +12,12 @@ pub spec fn Block.end(self) -> Int {
   @edge(@count)
 }
 
+pub spec fn Block.has_stack_at(self, left: Int) -> Bool {
+  claim if result { @left <= left and left + @stack.width() <= @end() }
+
+  any at in 0..@count { left == @edge(at) }
+}
+
 // Whether the block's stacks are those of the list, from index `first` on.
 pub spec fn Block.is_at(self, stacks: [PlacedStack], first: Int) -> Bool {
   0 <= first and first + @count <= stacks.size and every at in first..first + @count {
@@ -46,6 +52,9 @@ pub fn Block.moved_to(self, left: Int) -> Block { Block { ..self, left } }
 
 pub fn Block.stacks(self) -> List<PlacedStack> {
   claim result.size == @count and @is_at(result, 0)
+  claim every placed: PlacedStack {
+    result.has(placed) == (placed.stack == @stack and @has_stack_at(placed.left))
+  }
 
   width = @stack.width()
   List.filled_by(@count, at => PlacedStack { left: @left + at * width, stack: @stack })

@@ -30,6 +30,15 @@ pub spec fn has_room(fixture: Fixture, stack: Stack) -> Bool {
     and every pack in stack.packs { pack.depth <= fixture.depth }
 }
 
+pub proof fn base_has_room(fixture: Fixture, base: Stack, whole: Stack) {
+  require base.is_base_of(whole, base.packs.size), has_room(fixture, whole)
+  claim has_room(fixture, base)
+
+  top = whole.packs[base.packs.size..]
+  prove whole.packs == base.packs + top
+  prove top.sum(pack => Int(pack.height)) >= 0
+}
+
 pub spec fn fits(fixture: Fixture, items: [Item]) -> Bool {
   items.sum(item => item.width()) <= fixture.width and every item in items {
     if item is :stack(stack) { has_room(fixture, stack) }
@@ -113,6 +122,12 @@ pub fn Shelf.remove(edit self, placed: PlacedStack) -> Bool {
 
 // Returns false, and changes nothing, if the stack doesn't fit there or the space is occupied.
 pub fn Shelf.place(edit self, placed: PlacedStack) -> Bool {
+  claim result
+    == (0 <= placed.left
+      and placed.end() <= @fixture.width
+      and has_room(@fixture, placed.stack)
+      and every other in old @stacks { other.end() <= placed.left or placed.end() <= other.left })
+
   claim every other: PlacedStack {
     @stacks.has(other) == ((old @stacks).has(other) or (result and other == placed))
   }

@@ -16,7 +16,18 @@ pub fn Stack.width(self) -> Millimeters {
 
 pub fn Stack.height(self) -> Int { @packs.sum(pack => Int(pack.height)) }
 
-pub fn Stack.below(self, level: Int) -> Stack { Stack { packs: copy @packs[..level] } }
+// Whether this is the lowest `levels` of another stack.
+pub spec fn Stack.is_base_of(self, whole: Stack, levels: Int) -> Bool {
+  claim if result { @width() <= whole.width() }
+
+  @packs.size == levels and levels <= whole.packs.size and @packs == whole.packs[..levels]
+}
+
+pub fn Stack.below(self, level: Int) -> Stack {
+  claim result.is_base_of(self, level)
+
+  Stack { packs: copy @packs[..level] }
+}
 
 pub fn Stack.above(self, level: Int) -> Stack { Stack { packs: copy @packs[level..] } }
 

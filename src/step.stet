@@ -1,6 +1,6 @@
 // The instructions that staff can be given, and what each one does to a shelf.
 import ./block { Block }
-import ./shelf { Shelf }
+import ./shelf { Fixture, Shelf, base_has_room, has_room }
 import ./stack { PlacedStack }
 
 // In the steps for a top, the block is at its full height, and its lowest `base` levels remain.
@@ -11,8 +11,116 @@ pub type Step =
   | place(Block)
   | place_top(Block, base: Int)
 
+// Whether the step needs this stack on the shelf, and moves or changes it.
+pub spec fn Step.takes(self, placed: PlacedStack) -> Bool {
+  match self {
+    :remove(block) | :remove_top(block, _) | :slide(block, _) => {
+      block.has_stack_at(placed.left) and placed.stack == block.stack
+    }
+    :place(_) => false
+    :place_top(block, base) => {
+      block.has_stack_at(placed.left) and placed.stack.is_base_of(block.stack, base)
+    }
+  }
+}
+
+// Whether this stack is one that the step leaves in place of those.
+pub spec fn Step.brings(self, placed: PlacedStack) -> Bool {
+  match self {
+    :remove(_) => false
+    :remove_top(block, base) => {
+      block.has_stack_at(placed.left) and placed.stack.is_base_of(block.stack, base)
+    }
+    :slide(block, to) => {
+      block.has_stack_at(placed.left - (to - block.left)) and placed.stack == block.stack
+    }
+    :place(block) | :place_top(block, _) => {
+      block.has_stack_at(placed.left) and placed.stack == block.stack
+    }
+  }
+}
+
+pub spec fn Step.block(self) -> Block {
+  match self {
+    :remove(block) | :remove_top(block, _) | :slide(block, _) => block
+    :place(block) | :place_top(block, _) => block
+  }
+}
+
+// Whether the block is this far to the right of where it began, at some moment of the step.
+spec fn Step.passes(self, shift: Int) -> Bool {
+  :slide(block, to) = self else return shift == 0
+  0 <= shift <= to - block.left or to - block.left <= shift <= 0
+}
+
+// Whether the block is ever over the millimeter that begins at this distance.
+pub spec fn Step.touches(self, distance: Int) -> Bool {
+  any part in @block().left..@block().end() { @passes(distance - part) }
+}
+
+pub spec fn Step.keeps_clear_of(self, other: PlacedStack) -> Bool {
+  opaque
+
+  every distance in other.left..other.end() { not @touches(distance) }
+}
+
+// The goods that the step takes are there, and no others are in its way.
+pub spec fn Step.is_possible_on(self, stacks: [PlacedStack]) -> Bool {
+  every placed: PlacedStack {
+    if @takes(placed) {
+      stacks.has(placed)
+    } else {
+      not stacks.has(placed) or @keeps_clear_of(placed)
+    }
+  }
+}
+
+// Whether the step stays within the shelf's measurements, and a top has packs on and under it.
+pub spec fn Step.suits(self, fixture: Fixture) -> Bool {
+  has_room(fixture, @block().stack)
+    and 0 <= @start()
+    and @end() <= fixture.width
+    and if self is :remove_top(block, base) | :place_top(block, base) {
+      0 < base < block.stack.packs.size
+    }
+}
+
+pub spec fn Step.shift(self) -> Int {
+  if self is :slide(block, to) { to - block.left } else { 0 }
+}
+
+pub spec fn Step.start(self) -> Int { @block().left + min(@shift(), 0) }
+
+pub spec fn Step.end(self) -> Int { @block().end() + max(@shift(), 0) }
+
+proof fn touches_one_stretch(step: Step, distance: Int) {
+  about step.touches(distance)
+  claim step.touches(distance) == (step.start() <= distance < step.end())
+
+  nearest = min(max(distance, step.block().left), step.block().end() - 1)
+  prove if step.start() <= distance < step.end() { step.passes(distance - nearest) }
+}
+
+pub proof fn keeps_clear_outside_its_stretch(step: Step, other: PlacedStack) {
+  about step.keeps_clear_of(other)
+  claim step.keeps_clear_of(other) == (other.end() <= step.start() or step.end() <= other.left)
+
+  touches_one_stretch(step, max(other.left, step.start()))
+}
+
+proof fn brings_what_fits(step: Step, fixture: Fixture, placed: PlacedStack) {
+  require step.brings(placed)
+  claim step.start() <= placed.left and placed.end() <= step.end()
+  claim if step.suits(fixture) { has_room(fixture, placed.stack) }
+
+  if step.suits(fixture) { base_has_room(fixture, placed.stack, step.block().stack) }
+}
+
 // The stacks that the step changes, as they stand before it.
 fn Step.departures(self) -> List<PlacedStack> {
+  claim every placed: PlacedStack { result.has(placed) == @takes(placed) }
+  claim result.all_distinct(placed => placed.left)
+
   match self {
     :remove(block) | :remove_top(block, _) | :slide(block, _) => block.stacks()
     :place(_) => []
@@ -22,6 +130,11 @@ fn Step.departures(self) -> List<PlacedStack> {
 
 // The stacks that the step changes, as they stand after it.
 fn Step.arrivals(self) -> List<PlacedStack> {
+  claim every placed: PlacedStack { result.has(placed) == @brings(placed) }
+  claim every j in 0..result.size {
+    every i in 0..j { result[i].end() <= result[j].left }
+  }
+
   match self {
     :remove(_) => []
     :remove_top(block, base) => block.stacks().map(placed => placed.below(base))
@@ -32,6 +145,9 @@ fn Step.arrivals(self) -> List<PlacedStack> {
 
 // The left and right ends of the stretch of shelf that the step uses. A slide uses its whole path.
 pub fn Step.span(self) -> (Int, Int) {
+  claim every distance: Int { @touches(distance) == (result.0 <= distance < result.1) }
+  claim result.0 == @start() and result.1 == @end()
+
   match self {
     :remove(block) | :place(block) => (block.left, block.right())
     :remove_top(block, _) | :place_top(block, _) => (block.left, block.right())
@@ -41,28 +157,19 @@ pub fn Step.span(self) -> (Int, Int) {
 
 // Carries the step out. Returns false if that's impossible, and may then leave it half done.
 pub fn Step.follow(self, edit shelf: Shelf) -> Bool {
-  // The goods that it moves were there.
-  claim if result {
-    every placed in @departures() { (old shelf.stacks).has(placed) }
-  }
-
-  // No other goods were in the way.
-  claim if result {
-    every other in old shelf.stacks {
-      @departures().has(other)
-        or other.left + other.stack.width() <= @span().0
-        or @span().1 <= other.left
-    }
-  }
+  claim if result { @is_possible_on(old shelf.stacks) }
 
   // It moves those goods and no others.
   claim if result {
     every placed: PlacedStack {
       shelf.stacks.has(placed)
-        == (@arrivals().has(placed)
-          or ((old shelf.stacks).has(placed) and not @departures().has(placed)))
+        == (@brings(placed) or ((old shelf.stacks).has(placed) and not @takes(placed)))
     }
   }
+
+  // A step that's possible is never refused.
+  claim if @suits(shelf.fixture) and @is_possible_on(old shelf.stacks) { result }
+  claim shelf.fixture == old shelf.fixture
 
   departures = @departures()
   for at, placed in departures {
@@ -70,7 +177,13 @@ pub fn Step.follow(self, edit shelf: Shelf) -> Bool {
       shelf.stacks.has(other) == ((old shelf.stacks).has(other) and not departures[..at].has(other))
     }
 
+    invariant every done in 0..at { (old shelf.stacks).has(departures[done]) }
+
     if not shelf.remove(placed) { return false }
+  }
+
+  prove every placed: PlacedStack {
+    if @takes(placed) { departures.has(placed) and (old shelf.stacks).has(placed) }
   }
 
   (left, right) = @span()
@@ -83,6 +196,7 @@ pub fn Step.follow(self, edit shelf: Shelf) -> Bool {
       shelf.stacks.has(other) == (remaining.has(other) or arrivals[..at].has(other))
     }
 
+    proof brings_what_fits(self, shelf.fixture, placed)
     if not shelf.place(placed) { return false }
   }
 
