@@ -42,6 +42,26 @@ pub spec fn is_whole_block(stacks: [PlacedStack], first: Int, end: Int) -> Bool 
 
 pub spec fn stacks_in(blocks: [Block]) -> Int { blocks.sum(block => block.count) }
 
+pub proof fn block_has_no_gaps(block: Block, stacks: [PlacedStack], first: Int, distance: Int) {
+  require block.is_at(stacks, first), block.left <= distance < block.end()
+  claim any at in first..first + block.count { stacks[at].left <= distance < stacks[at].end() }
+
+  at = first + (distance - block.left) / block.stack.width()
+  prove first <= at < first + block.count
+  prove stacks[at].left <= distance < stacks[at].end()
+}
+
+// What `is_at` means, in terms that need no multiplying.
+pub proof fn block_is_its_stacks(block: Block, stacks: [PlacedStack], first: Int) {
+  require block.is_at(stacks, first)
+  claim stacks[first].left == block.left and stacks[first + block.count - 1].end() == block.end()
+  claim every left: Int {
+    block.has_stack_at(left) == any at in first..first + block.count { stacks[at].left == left }
+  }
+
+  prove every at in 0..block.count { stacks[first + at].left == block.edge(at) }
+}
+
 pub fn Block.right(self) -> Int {
   claim result == @end()
 

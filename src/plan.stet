@@ -1,6 +1,7 @@
 // The steps that reset one shelf. They're tried on a copy of the shelf before anyone sees them.
 import ./block { Block, blocks_of }
 import ./matching { pair_up }
+import ./rules { leads_to, leaves_unchanged_alone, produces, spares_unchanged_blocks }
 import ./shelf { Shelf }
 import ./stack { PlacedStack }
 import ./step { Step }
@@ -12,8 +13,9 @@ pub type Plan {
   pub readonly steps: List<Step>,
   pub readonly staying: List<Block>,
 }
-  claim leads_to(@before, @steps, @after)
-  claim spares_unchanged_blocks(@before, @steps, @after)
+  claim @before.fixture == @after.fixture
+  claim produces(@before.stacks, @steps, @after.stacks)
+  claim leaves_unchanged_alone(@before.stacks, @steps, @after.stacks)
 
 pub fn Plan.new(before: Shelf, after: Shelf) -> Plan {
   require before.fixture == after.fixture
@@ -80,22 +82,4 @@ fn slides(remaining: [Remnant]) -> List<Step> {
   }
 
   leftward + rightward.reversed()
-}
-
-// Whether each step is possible in its turn, and the last leaves exactly the new shelf.
-fn leads_to(before: Shelf, steps: [Step], after: Shelf) -> Bool {
-  var shelf = copy before
-  for step in steps {
-    if not step.follow(edit shelf) { return false }
-  }
-
-  shelf == after
-}
-
-// Whether the steps keep away from every old block that's also on the new shelf, in the same place.
-fn spares_unchanged_blocks(before: Shelf, steps: [Step], after: Shelf) -> Bool {
-  spans = steps.map(step => step.span())
-  blocks_of(before.stacks)
-    .filter(block => block.stacks().all(placed => after.stacks.has(placed)))
-    .all(block => spans.all(((left, right)) => right <= block.left or block.right() <= left))
 }

@@ -39,6 +39,14 @@ pub proof fn base_has_room(fixture: Fixture, base: Stack, whole: Stack) {
   prove top.sum(pack => Int(pack.height)) >= 0
 }
 
+pub proof fn same_stacks_are_equal(a: Shelf, b: Shelf) {
+  claim if every placed: PlacedStack { a.stacks.has(placed) == b.stacks.has(placed) } {
+    a.stacks == b.stacks
+  } by {
+    same_members_sorted(a.stacks, b.stacks, (x, y) => x.left < y.left)
+  }
+}
+
 pub spec fn fits(fixture: Fixture, items: [Item]) -> Bool {
   items.sum(item => item.width()) <= fixture.width and every item in items {
     if item is :stack(stack) { has_room(fixture, stack) }

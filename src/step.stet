@@ -1,5 +1,5 @@
 // The instructions that staff can be given, and what each one does to a shelf.
-import ./block { Block }
+import ./block { Block, block_has_no_gaps, block_is_its_stacks }
 import ./shelf { Fixture, Shelf, base_has_room, has_room }
 import ./stack { PlacedStack }
 
@@ -106,6 +106,19 @@ pub proof fn keeps_clear_outside_its_stretch(step: Step, other: PlacedStack) {
   claim step.keeps_clear_of(other) == (other.end() <= step.start() or step.end() <= other.left)
 
   touches_one_stretch(step, max(other.left, step.start()))
+}
+
+pub proof fn keeps_clear_of_block(steps: [Step], block: Block, stacks: [PlacedStack], first: Int) {
+  require block.is_at(stacks, first)
+  claim every step in steps {
+    (step.end() <= block.left or block.end() <= step.start())
+      == every at in first..first + block.count { step.keeps_clear_of(stacks[at]) }
+  } by {
+    block_is_its_stacks(block, stacks, first)
+    if step.start() < block.end() {
+      block_has_no_gaps(block, stacks, first, max(block.left, step.start()))
+    }
+  }
 }
 
 proof fn brings_what_fits(step: Step, fixture: Fixture, placed: PlacedStack) {
