@@ -3,28 +3,74 @@
 // Goods can't slide past each other, so the stacks that remain are a common subsequence of the old
 // and new shelves. Unchanged blocks are pinned first, and each stretch between them is then matched
 // by itself. A stack can remain in part, if the new one begins with the same packs.
-import ./block { blocks_of }
-import ./stack { PlacedStack }
+import ./block { blocks_of, continues, stacks_in }
+import ./packs { Pack }
+import ./rules { is_unchanged, unchanged_goes_by_block }
+import ./stack { PlacedStack, are_apart }
 
 // A stack that remains: its index on the old shelf, and its index on the new one.
 pub data Pair { before: Int, after: Int }
 
 // What the search needs to know of a stack. Its products are numbered, to be quick to compare.
-type Candidate { index: Int, left: Int, products: List<Int> }
+type Candidate { index: Int, left: Int, products: List<Int> } where products.size > 0
 
 // Higher is better, and an earlier field outranks the later ones.
 type Score { facings_kept: Int = 0, facings_unmoved: Int = 0, nearness: Int = 0 }
 
 Score is Ordered
 
+pub spec fn never_cross(pairs: [Pair]) -> Bool {
+  every j in 0..pairs.size {
+    every i in 0..j {
+      pairs[i].before < pairs[j].before and pairs[i].after < pairs[j].after
+    }
+  }
+}
+
+// The pairs run from left to right, and each has two stacks with the same pack at the bottom.
+pub spec fn is_matching(pairs: [Pair], before: [PlacedStack], after: [PlacedStack]) -> Bool {
+  never_cross(pairs) and every pair in pairs {
+    0 <= pair.before < before.size
+      and 0 <= pair.after < after.size
+      and before[pair.before].stack.packs[0] == after[pair.after].stack.packs[0]
+  }
+}
+
+// Whether the old stack at this index is paired with a new one that's identical, in the same place.
+pub spec fn is_pinned(pairs: [Pair], before: [PlacedStack], after: [PlacedStack], at: Int) -> Bool {
+  any pair in pairs {
+    pair.before == at and after.get(pair.after) == before.get(at)
+  }
+}
+
 // Returns the pairs from left to right.
 pub fn pair_up(before: [PlacedStack], after: [PlacedStack]) -> List<Pair> {
-  var numbers = Map<Text, Int>()
+  proved require are_apart(before) and are_apart(after)
+  claim is_matching(result, before, after)
+  claim every at in 0..before.size {
+    if is_unchanged(before, after, at) { is_pinned(result, before, after, at) }
+  }
+
+  var numbers = Map<Pack, Int>()
   sources = candidates(before, edit numbers)
   targets = candidates(after, edit numbers)
+  prove every source in sources {
+    every target in targets {
+      if source.products[0] == target.products[0] {
+        before[source.index].stack.packs[0] == after[target.index].stack.packs[0]
+      }
+    }
+  }
 
+  pins = pinned(before, after)
   var pairs = List<Pair>(), next = Pair { before: 0, after: 0 }
-  for pin in pinned(before, after) {
+  for done, pin in pins {
+    invariant next.before == if done == 0 { 0 } else { pins[done - 1].before + 1 }
+    invariant next.after == if done == 0 { 0 } else { pins[done - 1].after + 1 }
+    invariant every pair in pairs { pair.before < next.before and pair.after < next.after }
+    invariant is_matching(pairs, before, after)
+    invariant every at in 0..done { pairs.has(pins[at]) }
+
     align(sources[next.before..pin.before], targets[next.after..pin.after], edit pairs)
     pairs.push(pin)
     next = Pair { before: pin.before + 1, after: pin.after + 1 }
@@ -34,13 +80,37 @@ pub fn pair_up(before: [PlacedStack], after: [PlacedStack]) -> List<Pair> {
   pairs
 }
 
-fn candidates(stacks: [PlacedStack], edit numbers: Map<Text, Int>) -> List<Candidate> {
+spec fn are_distinct(numbers: Map<Pack, Int>) -> Bool {
+  every pack, number in numbers {
+    number < numbers.size
+      and every other, its_number in numbers { its_number != number or other == pack }
+  }
+}
+
+fn candidates(stacks: [PlacedStack], edit numbers: Map<Pack, Int>) -> List<Candidate> {
+  proved require are_distinct(numbers)
+  claim are_distinct(numbers)
+  claim every pack, number in old numbers { numbers.get(pack) == number }
+  claim result.size == stacks.size
+  claim every at, candidate in result {
+    candidate.index == at and numbers.get(stacks[at].stack.packs[0]) == candidate.products[0]
+  }
+
   var found = List<Candidate>()
   for index, placed in stacks {
+    invariant found.size == index and every at, candidate in found {
+      candidate.index == at and numbers.get(stacks[at].stack.packs[0]) == candidate.products[0]
+    }
+
+    spec known = numbers
     var products = List<Int>()
-    for pack in placed.stack.packs {
+    for level, pack in placed.stack.packs {
+      invariant every each, number in known { numbers.get(each) == number }
+      invariant products.size == level
+      invariant if level > 0 { numbers.get(placed.stack.packs[0]) == products[0] }
+
       unused = numbers.size
-      products.push(numbers.get_or_insert(pack.code, unused))
+      products.push(numbers.get_or_insert(pack, unused))
     }
 
     found.push(Candidate { index, left: placed.left, products })
@@ -53,12 +123,46 @@ fn candidates(stacks: [PlacedStack], edit numbers: Map<Text, Int>) -> List<Candi
 // products. Only a block's whole width is pinned, since one that shifts by the width of a pack
 // should slide and not be split.
 fn pinned(before: [PlacedStack], after: [PlacedStack]) -> List<Pair> {
+  proved require are_apart(before) and are_apart(after)
+  claim is_matching(result, before, after)
+  claim every at in 0..before.size {
+    if is_unchanged(before, after, at) { is_pinned(result, before, after, at) }
+  }
+
   (standing, wanted) = (foundations(before), foundations(after))
+  blocks = blocks_of(before)
   var pins = List<Pair>(), first = 0
-  for block in blocks_of(before) {
+  for done, block in blocks {
+    invariant first == stacks_in(blocks[..done])
+    invariant is_matching(pins, before, after)
+    invariant every pin in pins {
+      pin.before < first and before[pin.before].left == after[pin.after].left
+    }
+
+    invariant every at in 0..first {
+      if is_unchanged(before, after, at) { is_pinned(pins, before, after, at) }
+    }
+
     start = wanted.partition_point(placed => placed.left < block.left)
+    proof unchanged_goes_by_block(before, after, first, first + block.count)
+    proof if is_unchanged(before, after, first) {
+      stays_together(before, after, first, block.count, start)
+    }
+
+    spec earlier = pins
     if wanted[start..].starts_with(standing[first..first + block.count]) {
-      for at in 0..block.count { pins.push(Pair { before: first + at, after: start + at }) }
+      prove every at in 0..block.count { wanted[start + at] == standing[first + at] }
+      for at in 0..block.count {
+        invariant pins.size == earlier.size + at and pins[..earlier.size] == earlier
+        invariant every each in earlier.size..pins.size {
+          pins[each].before == first + each - earlier.size
+            and pins[each].after == start + each - earlier.size
+        }
+
+        pins.push(Pair { before: first + at, after: start + at })
+      }
+
+      prove every at in first..first + block.count { pins[earlier.size + at - first].before == at }
     }
 
     first += block.count
@@ -67,13 +171,58 @@ fn pinned(before: [PlacedStack], after: [PlacedStack]) -> List<Pair> {
   pins
 }
 
+// A block has no gaps, so if the new shelf has all its stacks, it has no others between them.
+proof fn stays_together(
+  before: [PlacedStack],
+  after: [PlacedStack],
+  first: Int,
+  count: Int,
+  start: Int,
+) {
+  require are_apart(after), 0 <= first < first + count <= before.size, 0 <= start <= after.size
+  require every at in first + 1..first + count { continues(before, at) }
+  require every at in first..first + count { after.has(before[at]) }
+  require every at, placed in after { (at < start) == (placed.left < before[first].left) }
+  claim start + count <= after.size
+  claim every at in 0..count { after[start + at] == before[first + at] }
+
+  if count > 1 {
+    stays_together(before, after, first, count - 1, start)
+    prove after[start + count - 2] == before[first + count - 2]
+      and continues(before, first + count - 1)
+  }
+
+  prove after.has(before[first + count - 1])
+  prove start + count <= after.size
+  prove after[start + count - 1] == before[first + count - 1]
+}
+
 fn foundations(stacks: [PlacedStack]) -> List<PlacedStack> {
   stacks.map(placed => PlacedStack { left: placed.left, stack: placed.stack.foundation() })
+}
+
+spec fn are_in_order(candidates: [Candidate]) -> Bool {
+  every j in 0..candidates.size {
+    every i in 0..j { candidates[i].index < candidates[j].index }
+  }
 }
 
 // Adds the pairs with the best total score. This is Hirschberg's algorithm, which needs no table of
 // every source against every target.
 fn align(sources: [Candidate], targets: [Candidate], edit pairs: List<Pair>) {
+  proved require are_in_order(sources) and are_in_order(targets)
+  claim (old pairs).is_prefix_of(pairs)
+  claim never_cross(pairs[old pairs.size..])
+  claim every at in old pairs.size..pairs.size {
+    any source in sources {
+      any target in targets {
+        pairs[at].before == source.index
+          and pairs[at].after == target.index
+          and source.products[0] == target.products[0]
+      }
+    }
+  }
+
   if sources.is_empty() or targets.is_empty() { return }
   if sources is [source] {
     alike = targets.filter(target => target.products[0] == source.products[0])

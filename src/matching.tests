@@ -1,4 +1,5 @@
-import ./samples { all_pictures, sketch }
+import ./samples { all_pictures, sketch, tea }
+import ./stack { Stack }
 
 fn pairs_for(before: Str, after: Str) -> List<(Int, Int)> {
   pair_up(sketch(before).stacks, sketch(after).stacks).map(pair => (pair.before, pair.after))
@@ -26,7 +27,13 @@ test "the nearer of two equal stacks is the one that slides" {
   expect pairs_for("a......a", ".......a") == [(1, 0)]
 }
 
-// A sketch's stacks each hold one product.
+test "a pack that has changed size doesn't remain, even under the same code" {
+  small = PlacedStack { left: 0, stack: Stack { packs: [tea] } }
+  large = PlacedStack { left: 0, stack: Stack { packs: [Pack { ..tea, width: 75 }] } }
+  expect pair_up([small], [large]) == []
+}
+
+// The stacks of this test each hold one product.
 fn shared_facings(a: PlacedStack, b: PlacedStack) -> Int {
   if a.stack.packs[0] == b.stack.packs[0] { min(a.stack.packs.size, b.stack.packs.size) } else { 0 }
 }

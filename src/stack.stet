@@ -33,6 +33,8 @@ pub fn Stack.above(self, level: Int) -> Stack { Stack { packs: copy @packs[level
 
 // The packs of the bottom product, up to where another product sits on them.
 pub fn Stack.foundation(self) -> Stack {
+  claim result.packs[0] == @packs[0]
+
   @below(@packs.find_where(pack => pack.code != @packs[0].code) else @packs.size)
 }
 
@@ -52,6 +54,13 @@ pub fn PlacedStack.right(self) -> Int { @left + @stack.width() }
 
 // The same for claims, whose arithmetic can't overflow.
 pub spec fn PlacedStack.end(self) -> Int { @left + @stack.width() }
+
+// The stacks run from left to right, and no two share any space.
+pub spec fn are_apart(stacks: [PlacedStack]) -> Bool {
+  every j in 0..stacks.size {
+    every i in 0..j { stacks[i].end() <= stacks[j].left }
+  }
+}
 
 pub fn PlacedStack.below(self, level: Int) -> PlacedStack {
   PlacedStack { left: @left, stack: @stack.below(level) }
