@@ -5,6 +5,7 @@ import ./rules { leads_to, leaves_unchanged_alone, produces, spares_unchanged_bl
 import ./shelf { Shelf }
 import ./stack { PlacedStack }
 import ./step { Step }
+import ./tops { tops_above }
 
 // The steps are removals, then slides, and then placements. No step moves the `staying` blocks.
 pub type Plan {
@@ -32,16 +33,9 @@ pub fn Plan.new(before: Shelf, after: Shelf) -> Plan {
     remaining.push(Remnant { placed: source.below(base), shift: target.left - source.left })
   }
 
-  var steps = List<Step>()
-  for (block, base) in blocks_above(before.stacks, old_bases) {
-    steps.push(if base == 0 { :remove(block) } else { :remove_top(block, base) })
-  }
-
-  steps.append(slides(remaining))
-  for (block, base) in blocks_above(after.stacks, new_bases) {
-    steps.push(if base == 0 { :place(block) } else { :place_top(block, base) })
-  }
-
+  removals = tops_above(before, old_bases).map(top => top.removal())
+  placements = tops_above(after, new_bases).map(top => top.placement())
+  steps = removals + slides(remaining) + placements
   if not leads_to(before, steps, after) { panic("the steps must produce the new shelf") }
   if not spares_unchanged_blocks(before, steps, after) {
     panic("unchanged blocks must be left alone")
@@ -53,21 +47,6 @@ pub fn Plan.new(before: Shelf, after: Shelf) -> Plan {
 
 // What's left of an old stack after the removals, and how far to the right it has to go.
 type Remnant { placed: PlacedStack, shift: Int }
-
-// `bases` says how many levels of each stack remain on the shelf throughout. Returns the blocks
-// that have packs above those, each with its base.
-fn blocks_above(stacks: [PlacedStack], bases: [Int]) -> List<(Block, Int)> {
-  var found = List<(Block, Int)>(), first = 0
-  for run in bases.chunks_by(base => base) {
-    for block in blocks_of(stacks[first..first + run.size]) {
-      if run[0] < block.stack.packs.size { found.push((block, run[0])) }
-    }
-
-    first += run.size
-  }
-
-  found
-}
 
 // Remaining stacks keep their order, so a block can only be in the way of one that's going in the
 // same direction behind it. The one in front goes first.

@@ -1,5 +1,7 @@
 // The rules that one shelf's steps have to keep, and checks that try the steps against them. The
 // rules call none of the code that makes blocks or steps, so a slip there can't change them.
+part proofs/rules
+
 import ./block { blocks_of, is_whole_block, stacks_in }
 import ./shelf { Shelf, same_stacks_are_equal }
 import ./stack { PlacedStack }
