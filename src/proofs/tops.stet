@@ -1,3 +1,4 @@
+// The proof goes a block at a time, for the removals and the placements at once.
 part of tops
 
 // These are the tops of the first `done` stacks.

@@ -1,0 +1,134 @@
+// The proof goes a block at a time, for the slides in both directions at once.
+part of slides
+
+// Where the remnants are when those before `left_end` have done any slide to the left, and those
+// from `right_start` on have done any to the right.
+spec fn partway(remnants: [Remnant], left_end: Int, right_start: Int) -> [PlacedStack] {
+  opaque
+
+  claim result.size == remnants.size
+  claim every at, each in remnants {
+    has_moved = if each.shift < 0 { at < left_end } else { at >= right_start }
+    result[at] == if has_moved { each.moved() } else { each.placed }
+  }
+
+  last = remnants.last() else return []
+  has_moved = if last.shift < 0 { remnants.size <= left_end } else { remnants.size > right_start }
+  partway(remnants[..remnants.size - 1], left_end, right_start)
+    + [if has_moved { last.moved() } else { last.placed }]
+}
+
+// These are the slides of the first `done` remnants, each from left to right.
+spec fn handles(
+  leftward: [Step],
+  rightward: [Step],
+  remnants: [Remnant],
+  fixture: Fixture,
+  done: Int,
+) -> Bool {
+  opaque
+
+  size = remnants.size
+  produces(partway(remnants, 0, size), leftward, partway(remnants, done, size))
+    and produces(partway(remnants, size, done), rightward.reversed(), partway(remnants, size, 0))
+    and are_harmless(leftward, remnants, fixture)
+    and are_harmless(rightward, remnants, fixture)
+}
+
+proof fn handles_nothing(remnants: [Remnant], fixture: Fixture) {
+  claim handles([], [], remnants, fixture, 0)
+
+  no_steps(partway(remnants, 0, remnants.size), partway(remnants, 0, remnants.size))
+  no_steps(partway(remnants, remnants.size, 0), partway(remnants, remnants.size, 0))
+}
+
+// The slide's block is the remnants from index `first` on, and it goes as far as each of them has
+// to.
+spec fn is_slide_of(slide: Step, remnants: [Remnant], first: Int) -> Bool {
+  slide is :slide(block, _)
+    and block.is_at(remnants.map(each => each.placed), first)
+    and every at in first..first + block.count { remnants[at].shift == slide.shift() }
+}
+
+proof fn handles_next(
+  leftward: [Step],
+  rightward: [Step],
+  remnants: [Remnant],
+  fixture: Fixture,
+  first: Int,
+  slide: Step,
+) {
+  require can_slide(remnants, fixture), is_slide_of(slide, remnants, first)
+  require handles(leftward, rightward, remnants, fixture, first)
+
+  spec end = first + slide.block().count
+  claim if slide.shift() < 0 {
+    handles(leftward + [slide], rightward, remnants, fixture, end)
+  }
+
+  claim if slide.shift() > 0 {
+    handles(leftward, rightward + [slide], remnants, fixture, end)
+  }
+
+  claim if slide.shift() == 0 { handles(leftward, rightward, remnants, fixture, end) }
+
+  size = remnants.size
+  (start, finish) = (partway(remnants, 0, size), partway(remnants, size, 0))
+  is_harmless(slide, remnants, fixture, first)
+
+  (before_left, after_left) = (partway(remnants, first, size), partway(remnants, end, size))
+  if slide.shift() < 0 {
+    slides_freely(slide, before_left, after_left, first)
+    steps_join(start, leftward, before_left, [slide], after_left)
+  } else {
+    prove before_left == after_left
+  }
+
+  (before_right, after_right) = (partway(remnants, size, end), partway(remnants, size, first))
+  if slide.shift() > 0 {
+    slides_freely(slide, before_right, after_right, first)
+    steps_join(before_right, [slide], after_right, rightward.reversed(), finish)
+    prove (rightward + [slide]).reversed() == [slide] + rightward.reversed()
+  } else {
+    prove before_right == after_right
+  }
+}
+
+proof fn is_harmless(slide: Step, remnants: [Remnant], fixture: Fixture, first: Int) {
+  require can_slide(remnants, fixture), is_slide_of(slide, remnants, first)
+  claim if slide.shift() != 0 { are_harmless([slide], remnants, fixture) }
+
+  block_is_its_stacks(slide.block(), remnants.map(each => each.placed), first)
+}
+
+// If a block is between the same neighbors at both ends of its slide, nothing is on its path.
+proof fn slides_freely(slide: Step, before: [PlacedStack], after: [PlacedStack], first: Int) {
+  require slide is :slide(_, _), slide.block().is_at(before, first)
+  require are_apart(before), are_apart(after), after.size == before.size
+  require every at, placed in before {
+    shift = if first <= at < first + slide.block().count { slide.shift() } else { 0 }
+    after[at].stack == placed.stack and after[at].left == placed.left + shift
+  }
+
+  claim produces(before, [slide], after)
+
+  block_is_its_stacks(slide.block(), before, first)
+  one_step(before, slide, after)
+}
+
+proof fn handles_everything(
+  leftward: [Step],
+  rightward: [Step],
+  remnants: [Remnant],
+  fixture: Fixture,
+) {
+  require handles(leftward, rightward, remnants, fixture, remnants.size)
+
+  spec start = remnants.map(each => each.placed)
+  spec finish = remnants.map(each => each.moved())
+  claim produces(start, leftward + rightward.reversed(), finish)
+
+  size = remnants.size
+  prove start == partway(remnants, 0, size) and finish == partway(remnants, size, 0)
+  steps_join(start, leftward, partway(remnants, size, size), rightward.reversed(), finish)
+}

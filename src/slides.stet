@@ -1,0 +1,84 @@
+// Slides the goods that remain on a shelf to their new places, in an order that keeps them apart.
+part proofs/slides
+
+import ./block { Block, block_is_its_stacks, blocks_of, stacks_in }
+import ./rules { leaves_alone, no_steps, one_step, produces, steps_join }
+import ./runs { runs_are_slices, size_of }
+import ./shelf { Fixture, has_room }
+import ./stack { PlacedStack, are_apart }
+import ./step { Step }
+
+// What's left of an old stack after the removals, and how far to the right it has to go.
+pub type Remnant { pub readonly placed: PlacedStack, pub readonly shift: Int }
+  claim Int.min_value() <= @placed.left + @shift <= Int.max_value()
+
+pub fn Remnant.new(take placed: PlacedStack, to: Int) -> Remnant {
+  shift = to - placed.left
+  Remnant { placed, shift }
+}
+
+pub spec fn Remnant.moved(self) -> PlacedStack {
+  PlacedStack { left: @placed.left + @shift, stack: @placed.stack }
+}
+
+// The remnants fit on the shelf both before and after they move, and keep their order.
+pub spec fn can_slide(remnants: [Remnant], fixture: Fixture) -> Bool {
+  every j, each in remnants {
+    has_room(fixture, each.placed.stack)
+      and 0 <= min(each.placed.left, each.moved().left)
+      and max(each.placed.end(), each.moved().end()) <= fixture.width
+      and every i in 0..j {
+        remnants[i].placed.end() <= each.placed.left
+          and remnants[i].moved().end() <= each.moved().left
+      }
+  }
+}
+
+// Remaining stacks keep their order, so a block can only be in the way of one that's going in the
+// same direction behind it. The one in front goes first.
+pub fn slide_into_place(remnants: [Remnant], fixture: Fixture) -> List<Step> {
+  proved require can_slide(remnants, fixture)
+  claim produces(remnants.map(each => each.placed), result, remnants.map(each => each.moved()))
+  claim are_harmless(result, remnants, fixture)
+
+  runs = remnants.chunks_by(each => each.shift)
+  proof runs_are_slices(remnants, each => each.shift)
+  proof handles_nothing(remnants, fixture)
+  var leftward = List<Step>(), rightward = List<Step>()
+  for runs_done, run in runs {
+    invariant handles(leftward, rightward, remnants, fixture, size_of(runs[..runs_done]))
+
+    shift = run[0].shift
+    spec first = size_of(runs[..runs_done])
+    prove every at in first..first + run.size {
+      remnants[at] == run[at - first] and remnants[at].shift == shift
+    }
+
+    blocks = blocks_of(run.map(each => each.placed))
+    for done, block in blocks {
+      invariant handles(leftward, rightward, remnants, fixture, first + stacks_in(blocks[..done]))
+
+      slide = Step.slide(block, block.left + shift)
+      proof handles_next(
+        leftward,
+        rightward,
+        remnants,
+        fixture,
+        first + stacks_in(blocks[..done]),
+        slide,
+      )
+      if shift < 0 { leftward.push(slide) } else if shift > 0 { rightward.push(slide) }
+    }
+  }
+
+  proof handles_everything(leftward, rightward, remnants, fixture)
+  leftward + rightward.reversed()
+}
+
+// The steps stay within the shelf, and away from every remnant that's already in its place.
+pub spec fn are_harmless(steps: [Step], remnants: [Remnant], fixture: Fixture) -> Bool {
+  every step in steps {
+    step.suits(fixture)
+      and every each in remnants { each.shift != 0 or step.keeps_clear_of(each.placed) }
+  }
+}
