@@ -1,11 +1,15 @@
 // The steps that reset one shelf. They're tried on a copy of the shelf before anyone sees them.
 import ./block { Block, blocks_of }
 import ./matching { pair_up }
-import ./rules { leads_to, leaves_unchanged_alone, produces, spares_unchanged_blocks }
+import ./rules {
+  is_unchanged, leads_to, leaves_unchanged_alone, no_steps, produces, spares_unchanged_blocks,
+  steps_join,
+}
 import ./shelf { Shelf, base_has_room, has_room }
-import ./slides { Remnant, slide_into_place }
+import ./slides { Remnant, can_slide, slide_into_place }
+import ./stack { PlacedStack }
 import ./step { Step }
-import ./tops { tops_above }
+import ./tops { are_bases, tops_above, trimmed }
 
 // The steps are removals, then slides, and then placements. No step moves the `staying` blocks.
 pub type Plan {
@@ -15,6 +19,7 @@ pub type Plan {
   pub readonly staying: List<Block>,
 }
   claim @before.fixture == @after.fixture
+  claim every step in @steps { step.suits(@before.fixture) }
   claim produces(@before.stacks, @steps, @after.stacks)
   claim leaves_unchanged_alone(@before.stacks, @steps, @after.stacks)
 
@@ -22,37 +27,96 @@ pub fn Plan.new(before: Shelf, after: Shelf) -> Plan {
   require before.fixture == after.fixture
   claim result.before == before and result.after == after
 
+  kept = Kept(before, after)
+  removals = tops_above(before, kept.old_bases).map(top => top.removal())
+  slides = slide_into_place(kept.remnants, before.fixture)
+  placements = tops_above(after, kept.new_bases).map(top => top.placement())
+  proof {
+    cleared = trimmed(before.stacks, kept.old_bases, 0, before.stacks.size)
+    unslid = kept.remnants.map(each => each.placed)
+    slid = kept.remnants.map(each => each.moved())
+    unfilled = trimmed(after.stacks, kept.new_bases, 0, after.stacks.size)
+    no_steps(cleared, unslid)
+    no_steps(slid, unfilled)
+    steps_join(before.stacks, removals, cleared, [], unslid)
+    steps_join(before.stacks, removals, unslid, slides, slid)
+    steps_join(before.stacks, removals + slides, slid, [], unfilled)
+    steps_join(before.stacks, removals + slides, unfilled, placements, after.stacks)
+  }
+
+  steps = removals + slides + placements
+
+  // The plan's rules are proved here, so they don't rest on the checks below.
+  prove every step in steps { step.suits(before.fixture) }
+  prove produces(before.stacks, steps, after.stacks)
+  prove leaves_unchanged_alone(before.stacks, steps, after.stacks)
+  if not leads_to(before, steps, after) { panic("the steps must produce the new shelf") }
+  if not spares_unchanged_blocks(before, steps, after) {
+    panic("unchanged blocks must be left alone")
+  }
+
+  staying = blocks_of(kept.remnants.filter(each => each.shift == 0).map(each => each.placed))
+  Plan { before, after, steps, staying }
+}
+
+// The goods that remain on a shelf throughout. A base is how many levels of an old stack, or of a
+// new one, they make up.
+type Kept { remnants: List<Remnant>, old_bases: List<Int>, new_bases: List<Int> }
+
+fn Kept.new(before: Shelf, after: Shelf) -> Kept {
+  proved require before.fixture == after.fixture
+  claim are_bases(result.old_bases, before.stacks) and are_bases(result.new_bases, after.stacks)
+  claim can_slide(result.remnants, before.fixture)
+
+  // The remnants start as the bases of the old stacks, and end as those of the new ones.
+  claim every placed: PlacedStack {
+    result.remnants.any(each => each.placed == placed)
+      == trimmed(before.stacks, result.old_bases, 0, before.stacks.size).has(placed)
+  }
+
+  claim every placed: PlacedStack {
+    result.remnants.any(each => each.moved() == placed)
+      == trimmed(after.stacks, result.new_bases, 0, after.stacks.size).has(placed)
+  }
+
+  claim every at, placed in before.stacks {
+    if is_unchanged(before.stacks, after.stacks, at) {
+      result.old_bases[at] == placed.stack.packs.size
+        and result.remnants.any(each => each.placed == placed and each.shift == 0)
+        and any new_at, base in result.new_bases {
+          after.stacks[new_at] == placed and base == placed.stack.packs.size
+        }
+    }
+  }
+
   pairs = pair_up(before.stacks, after.stacks)
   var old_bases = List.filled(before.stacks.size, 0), new_bases = List.filled(after.stacks.size, 0)
-  var remaining = List<Remnant>()
+  var remnants = List<Remnant>()
   for done, pair in pairs {
-    invariant remaining.size == done and every at, each in remaining {
+    invariant are_bases(old_bases, before.stacks) and are_bases(new_bases, after.stacks)
+    invariant every at, base in old_bases {
+      base == 0 or any each in 0..done { pairs[each].before == at }
+    }
+
+    invariant every at, base in new_bases {
+      base == 0 or any each in 0..done { pairs[each].after == at }
+    }
+
+    invariant remnants.size == done and every at, each in remnants {
       (source, target) = (before.stacks[pairs[at].before], after.stacks[pairs[at].after])
       each.placed.left == source.left
         and each.moved().left == target.left
         and each.placed.stack.is_base_of(source.stack, old_bases[pairs[at].before])
         and each.placed.stack.is_base_of(target.stack, new_bases[pairs[at].after])
+        and (source != target or each.placed == source)
     }
 
     (source, target) = (before.stacks[pair.before], after.stacks[pair.after])
     base = source.stack.packs.common_prefix(target.stack.packs).size
     old_bases[pair.before] = base
     new_bases[pair.after] = base
-    remaining.push(Remnant(source.below(base), to: target.left))
+    remnants.push(Remnant(source.below(base), to: target.left))
   }
 
-  prove every at, each in remaining { has_room(before.fixture, each.placed.stack) } by {
-    base_has_room(before.fixture, each.placed.stack, before.stacks[pairs[at].before].stack)
-  }
-
-  removals = tops_above(before, old_bases).map(top => top.removal())
-  placements = tops_above(after, new_bases).map(top => top.placement())
-  steps = removals + slide_into_place(remaining, before.fixture) + placements
-  if not leads_to(before, steps, after) { panic("the steps must produce the new shelf") }
-  if not spares_unchanged_blocks(before, steps, after) {
-    panic("unchanged blocks must be left alone")
-  }
-
-  staying = blocks_of(remaining.filter(each => each.shift == 0).map(each => each.placed))
-  Plan { before, after, steps, staying }
+  Kept { remnants, old_bases, new_bases }
 }
