@@ -1,4 +1,5 @@
 // Staff handle goods in blocks: identical stacks that stand side by side, with no gaps.
+import ./input { max_millimeters }
 import ./stack { PlacedStack, Stack }
 
 pub data Block { left: Int, stack: Stack, count: Int } where count >= 1
@@ -11,6 +12,8 @@ pub spec fn Block.end(self) -> Int {
 
   @edge(@count)
 }
+
+pub spec fn Block.is_in_range(self) -> Bool { 0 <= @left and @end() <= max_millimeters }
 
 pub spec fn Block.has_stack_at(self, left: Int) -> Bool {
   claim if result { @left <= left and left + @stack.width() <= @end() }
@@ -63,6 +66,7 @@ pub proof fn block_is_its_stacks(block: Block, stacks: [PlacedStack], first: Int
 }
 
 pub fn Block.right(self) -> Int {
+  proved require @is_in_range()
   claim result == @end()
 
   @left + @count * @stack.width()
@@ -71,6 +75,7 @@ pub fn Block.right(self) -> Int {
 pub fn Block.moved_to(self, left: Int) -> Block { Block { ..self, left } }
 
 pub fn Block.stacks(self) -> List<PlacedStack> {
+  proved require @is_in_range()
   claim result.size == @count and @is_at(result, 0)
   claim every placed: PlacedStack {
     result.has(placed) == (placed.stack == @stack and @has_stack_at(placed.left))
@@ -81,11 +86,16 @@ pub fn Block.stacks(self) -> List<PlacedStack> {
 }
 
 fn Block.is_continued_by(self, next: PlacedStack) -> Bool {
+  proved require @is_in_range()
+
   next.left == @right() and next.stack == @stack
 }
 
 // Gathers stacks, which run from left to right, into as few blocks as possible.
 pub fn blocks_of(stacks: [PlacedStack]) -> List<Block> {
+  proved require every placed in stacks { placed.is_in_range() }
+  claim every block in result { block.is_in_range() }
+
   // The blocks have all the stacks, in order.
   claim stacks_in(result) == stacks.size
   claim every at, block in result { block.is_at(stacks, stacks_in(result[..at])) }

@@ -1,7 +1,7 @@
 // What the pack list and the drawings have in common: lengths, and mistakes on a line.
 
 // A kilometer. It's far beyond any shelf, and keeps sums of lengths from overflowing.
-const max_millimeters = 1_000_000
+pub const max_millimeters = 1_000_000
 
 pub type Millimeters = Int where 1 <= it <= max_millimeters
 

@@ -4,15 +4,18 @@
 // and new shelves. Unchanged blocks are pinned first, and each stretch between them is then matched
 // by itself. A stack can remain in part, if the new one begins with the same packs.
 import ./block { blocks_of, continues, stacks_in }
+import ./input { max_millimeters }
 import ./packs { Pack }
 import ./rules { is_unchanged, unchanged_goes_by_block }
+import ./shelf { Shelf, height_limits_packs, width_limits_stacks }
 import ./stack { PlacedStack, are_apart }
 
 // A stack that remains: its index on the old shelf, and its index on the new one.
 pub data Pair { before: Int, after: Int }
 
 // What the search needs to know of a stack. Its products are numbered, to be quick to compare.
-type Candidate { index: Int, left: Int, products: List<Int> } where products.size > 0
+type Candidate { index: Int, left: Int, products: List<Int> }
+  claim 0 <= @left <= max_millimeters and 0 < @products.size <= max_millimeters
 
 // Higher is better, and an earlier field outranks the later ones.
 type Score { facings_kept: Int = 0, facings_unmoved: Int = 0, nearness: Int = 0 }
@@ -43,8 +46,25 @@ pub spec fn is_pinned(pairs: [Pair], before: [PlacedStack], after: [PlacedStack]
   }
 }
 
+// Within these limits, no score overflows.
+pub spec fn can_be_scored(stacks: [PlacedStack]) -> Bool {
+  stacks.size <= max_millimeters and every placed in stacks {
+    placed.is_in_range() and placed.stack.packs.size <= max_millimeters
+  }
+}
+
+pub proof fn shelf_can_be_scored(shelf: Shelf) {
+  claim can_be_scored(shelf.stacks)
+
+  width_limits_stacks(shelf, shelf.stacks.size)
+  prove every placed in shelf.stacks { placed.stack.packs.size <= max_millimeters } by {
+    height_limits_packs(shelf.fixture, placed.stack)
+  }
+}
+
 // Returns the pairs from left to right.
 pub fn pair_up(before: [PlacedStack], after: [PlacedStack]) -> List<Pair> {
+  proved require can_be_scored(before) and can_be_scored(after)
   proved require are_apart(before) and are_apart(after)
   claim is_matching(result, before, after)
   claim every at in 0..before.size {
@@ -88,7 +108,7 @@ spec fn are_distinct(numbers: Map<Pack, Int>) -> Bool {
 }
 
 fn candidates(stacks: [PlacedStack], edit numbers: Map<Pack, Int>) -> List<Candidate> {
-  proved require are_distinct(numbers)
+  proved require can_be_scored(stacks) and are_distinct(numbers)
   claim are_distinct(numbers)
   claim every pack, number in old numbers { numbers.get(pack) == number }
   claim result.size == stacks.size
@@ -123,6 +143,7 @@ fn candidates(stacks: [PlacedStack], edit numbers: Map<Pack, Int>) -> List<Candi
 // products. Only a block's whole width is pinned, since one that shifts by the width of a pack
 // should slide and not be split.
 fn pinned(before: [PlacedStack], after: [PlacedStack]) -> List<Pair> {
+  proved require every placed in before { placed.is_in_range() }
   proved require are_apart(before) and are_apart(after)
   claim is_matching(result, before, after)
   claim every at in 0..before.size {
@@ -210,7 +231,7 @@ spec fn are_in_order(candidates: [Candidate]) -> Bool {
 // Adds the pairs with the best total score. This is Hirschberg's algorithm, which needs no table of
 // every source against every target.
 fn align(sources: [Candidate], targets: [Candidate], edit pairs: List<Pair>) {
-  proved require are_in_order(sources) and are_in_order(targets)
+  proved require are_in_order(sources) and are_in_order(targets) and sources.size <= max_millimeters
   claim (old pairs).is_prefix_of(pairs)
   claim never_cross(pairs[old pairs.size..])
   claim every at in old pairs.size..pairs.size {
@@ -241,6 +262,9 @@ fn align(sources: [Candidate], targets: [Candidate], edit pairs: List<Pair>) {
 
 // Returns how many of the targets should be offered to the left half of the sources.
 fn best_split(left_half: [Candidate], right_half: [Candidate], targets: [Candidate]) -> Int {
+  proved require left_half.size + right_half.size <= max_millimeters
+  claim 0 <= result <= targets.size
+
   from_left = best_scores(left_half, targets)
   from_right = best_scores(right_half.reversed(), targets.reversed()).reversed()
   totals = List.filled_by(targets.size + 1, at => from_left[at].plus(from_right[at]))
@@ -249,10 +273,21 @@ fn best_split(left_half: [Candidate], right_half: [Candidate], targets: [Candida
 
 // For each n, returns the best score for matching the sources with the first n targets.
 fn best_scores(sources: [Candidate], targets: [Candidate]) -> List<Score> {
+  proved require sources.size <= max_millimeters
+  claim result.size == targets.size + 1
+  claim every score in result { score.is_within(sources.size) }
+
   var scores = List.filled(targets.size + 1, Score {})
-  for source in sources {
+  for done, source in sources {
+    invariant every score in scores { score.is_within(done) }
+
     var without_either = Score {}
     for at, target in targets {
+      invariant without_either.is_within(done)
+      invariant every n, score in scores {
+        score.is_within(if n <= at { done + 1 } else { done })
+      }
+
       without_source = scores[at + 1]
       var best = max(without_source, scores[at])
       if source.products[0] == target.products[0] {
@@ -267,7 +302,15 @@ fn best_scores(sources: [Candidate], targets: [Candidate]) -> List<Score> {
   scores
 }
 
+// Whether this many pairs could add up to the score.
+spec fn Score.is_within(self, pairs: Int) -> Bool {
+  limit = pairs * max_millimeters
+  0 <= @facings_unmoved <= @facings_kept <= limit and -3 * limit <= @nearness <= 0
+}
+
 fn Score.of(source: Candidate, target: Candidate) -> Score {
+  claim result.is_within(1)
+
   facings = source.products.common_prefix(target.products).size
   shift = target.left - source.left
 
@@ -281,6 +324,8 @@ fn Score.of(source: Candidate, target: Candidate) -> Score {
 }
 
 fn Score.plus(self, other: Score) -> Score {
+  proved require @is_within(max_millimeters) and other.is_within(max_millimeters)
+
   Score {
     facings_kept: @facings_kept + other.facings_kept,
     facings_unmoved: @facings_unmoved + other.facings_unmoved,

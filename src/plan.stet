@@ -1,6 +1,6 @@
 // The steps that reset one shelf. They're tried on a copy of the shelf before anyone sees them.
 import ./block { Block, blocks_of }
-import ./matching { pair_up }
+import ./matching { pair_up, shelf_can_be_scored }
 import ./rules {
   is_unchanged, leads_to, leaves_unchanged_alone, no_steps, produces, spares_unchanged_blocks,
   steps_join,
@@ -20,12 +20,17 @@ pub type Plan {
 }
   claim @before.fixture == @after.fixture
   claim every step in @steps { step.suits(@before.fixture) }
+  claim every block in @staying { block.is_in_range() }
   claim produces(@before.stacks, @steps, @after.stacks)
   claim leaves_unchanged_alone(@before.stacks, @steps, @after.stacks)
 
 pub fn Plan.new(before: Shelf, after: Shelf) -> Plan {
   require before.fixture == after.fixture
   claim result.before == before and result.after == after
+
+  // Any two layouts of a shelf get a plan. The only recursion halves the old stacks each time.
+  claim never panics except ["deep recursion"]
+  claim terminates
 
   kept = Kept(before, after)
   removals = tops_above(before, kept.old_bases).map(top => top.removal())
@@ -89,6 +94,8 @@ fn Kept.new(before: Shelf, after: Shelf) -> Kept {
     }
   }
 
+  proof shelf_can_be_scored(before)
+  proof shelf_can_be_scored(after)
   pairs = pair_up(before.stacks, after.stacks)
   var old_bases = List.filled(before.stacks.size, 0), new_bases = List.filled(after.stacks.size, 0)
   var remnants = List<Remnant>()

@@ -70,6 +70,8 @@ fn Page.add_filling(edit self, plan: Plan) {
 }
 
 fn Page.add_steps(edit self, steps: [Step], fixture: Fixture) {
+  proved require every step in steps { step.suits(fixture) }
+
   for step in steps {
     @step_count += 1
     @add_line("{"{@step_count}".pad_start(5)}. {instruction(step, fixture)}")
@@ -77,6 +79,8 @@ fn Page.add_steps(edit self, steps: [Step], fixture: Fixture) {
 }
 
 fn instruction(step: Step, fixture: Fixture) -> Text {
+  proved require step.suits(fixture)
+
   match step {
     :remove(block) => "Remove {goods_above(0, block, "from", fixture)}"
     :remove_top(block, base) => "Remove {goods_above(base, block, "off the top at", fixture)}"
@@ -92,10 +96,16 @@ fn instruction(step: Step, fixture: Fixture) -> Text {
 
 fn contents(block: Block) -> Text { "{block.stack.describe()}, {block.count} wide" }
 
-fn position(block: Block) -> Text { "{block.left}-{block.right()} mm" }
+fn position(block: Block) -> Text {
+  proved require block.is_in_range()
+
+  "{block.left}-{block.right()} mm"
+}
 
 // Says what a block has above its lowest `base` levels, where that is and how many packs it takes.
 fn goods_above(base: Int, block: Block, preposition: Str, fixture: Fixture) -> Text {
+  proved require block.is_in_range()
+
   goods = "{block.stack.above(base).describe()}, {block.count} wide"
   packs = block.count * stock.packs_per_level(block.stack, fixture.depth)[base..].sum()
   "{goods}, {preposition} {position(block)} ({packs.with_noun("pack")})"

@@ -71,10 +71,9 @@ pub proof fn unchanged_goes_by_block(
 
 // Whether each step is possible in its turn, and the last leaves exactly the new shelf.
 pub fn leads_to(before: Shelf, steps: [Step], after: Shelf) -> Bool {
-  claim if result { produces(before.stacks, steps, after.stacks) }
-  claim if before.fixture == after.fixture and steps.all(step => step.suits(before.fixture)) {
-    result == produces(before.stacks, steps, after.stacks)
-  }
+  proved require before.fixture == after.fixture
+  proved require every step in steps { step.suits(before.fixture) }
+  claim result == produces(before.stacks, steps, after.stacks)
 
   var shelf = copy before
   for done, step in steps {
@@ -93,6 +92,7 @@ pub fn leads_to(before: Shelf, steps: [Step], after: Shelf) -> Bool {
 
 // Whether the steps keep away from every old block that's also on the new shelf, in the same place.
 pub fn spares_unchanged_blocks(before: Shelf, steps: [Step], after: Shelf) -> Bool {
+  proved require every step in steps { step.is_well_formed() }
   claim result == leaves_unchanged_alone(before.stacks, steps, after.stacks)
 
   spans = steps.map(step => step.span())

@@ -1,5 +1,5 @@
 // A shelf with goods on it. Only this module can make or change one, so every Shelf fits.
-import ./input { Millimeters }
+import ./input { Millimeters, max_millimeters }
 import ./packs { Pack }
 import ./stack { PlacedStack, Stack }
 
@@ -28,6 +28,18 @@ pub type Shelf { pub readonly fixture: Fixture, pub readonly stacks: List<Placed
 pub spec fn has_room(fixture: Fixture, stack: Stack) -> Bool {
   stack.packs.sum(pack => Int(pack.height)) <= fixture.headroom
     and every pack in stack.packs { pack.depth <= fixture.depth }
+}
+
+pub proof fn height_limits_packs(fixture: Fixture, stack: Stack) {
+  require has_room(fixture, stack)
+  claim stack.packs.size <= fixture.headroom
+}
+
+pub proof fn width_limits_stacks(shelf: Shelf, count: Int) {
+  require 0 <= count <= shelf.stacks.size
+  claim count == 0 or count <= shelf.stacks[count - 1].end() <= shelf.fixture.width
+
+  if count > 0 { width_limits_stacks(shelf, count - 1) }
 }
 
 pub proof fn base_has_room(fixture: Fixture, base: Stack, whole: Stack) {
@@ -76,7 +88,8 @@ fn Item.width(self) -> Int {
   }
 }
 
-fn Fixture.misfits(self, stack: Stack) -> List<Misfit> {
+// This and Stack.height are inline so that `place` is proved not to overflow the height.
+inline fn Fixture.misfits(self, stack: Stack) -> List<Misfit> {
   claim result.is_empty() == has_room(self, stack)
 
   var misfits = List<Misfit>()
@@ -130,6 +143,7 @@ pub fn Shelf.remove(edit self, placed: PlacedStack) -> Bool {
 
 // Returns false, and changes nothing, if the stack doesn't fit there or the space is occupied.
 pub fn Shelf.place(edit self, placed: PlacedStack) -> Bool {
+  proved require placed.stack.packs.size <= max_millimeters
   claim result
     == (0 <= placed.left
       and placed.end() <= @fixture.width

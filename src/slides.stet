@@ -13,6 +13,8 @@ pub type Remnant { pub readonly placed: PlacedStack, pub readonly shift: Int }
   claim Int.min_value() <= @placed.left + @shift <= Int.max_value()
 
 pub fn Remnant.new(take placed: PlacedStack, to: Int) -> Remnant {
+  proved require placed.left >= 0 and to >= 0
+
   shift = to - placed.left
   Remnant { placed, shift }
 }

@@ -1,5 +1,5 @@
 // Packs that sit on each other, and where they stand along a shelf.
-import ./input { Millimeters }
+import ./input { Millimeters, max_millimeters }
 import ./packs { Pack }
 
 // The packs that are seen from the front, from the bottom up. A pack by itself is a stack of one.
@@ -14,7 +14,7 @@ pub fn Stack.width(self) -> Millimeters {
   widest.width
 }
 
-pub fn Stack.height(self) -> Int { @packs.sum(pack => Int(pack.height)) }
+pub inline fn Stack.height(self) -> Int { @packs.sum(pack => Int(pack.height)) }
 
 // Whether this is the lowest `levels` of another stack.
 pub spec fn Stack.is_base_of(self, whole: Stack, levels: Int) -> Bool {
@@ -24,6 +24,7 @@ pub spec fn Stack.is_base_of(self, whole: Stack, levels: Int) -> Bool {
 }
 
 pub fn Stack.below(self, level: Int) -> Stack {
+  proved require 0 < level <= @packs.size
   claim result.is_base_of(self, level)
 
   Stack { packs: copy @packs[..level] }
@@ -50,7 +51,14 @@ pub fn Stack.describe(self) -> Text {
 // `left` is the distance in millimeters from the shelf's left end to the stack's left edge.
 pub data PlacedStack { left: Int, stack: Stack }
 
-pub fn PlacedStack.right(self) -> Int { @left + @stack.width() }
+// Whether some shelf is wide enough to have it there, so that its position can't overflow.
+pub spec fn PlacedStack.is_in_range(self) -> Bool { 0 <= @left and @end() <= max_millimeters }
+
+pub fn PlacedStack.right(self) -> Int {
+  proved require @is_in_range()
+
+  @left + @stack.width()
+}
 
 // The same for claims, whose arithmetic can't overflow.
 pub spec fn PlacedStack.end(self) -> Int { @left + @stack.width() }
@@ -63,5 +71,7 @@ pub spec fn are_apart(stacks: [PlacedStack]) -> Bool {
 }
 
 pub fn PlacedStack.below(self, level: Int) -> PlacedStack {
+  proved require 0 < level <= @stack.packs.size
+
   PlacedStack { left: @left, stack: @stack.below(level) }
 }

@@ -1,6 +1,7 @@
 // The instructions that staff can be given, and what each one does to a shelf.
 import ./block { Block, block_has_no_gaps, block_is_its_stacks }
-import ./shelf { Fixture, Shelf, base_has_room, has_room }
+import ./input { max_millimeters }
+import ./shelf { Fixture, Shelf, base_has_room, has_room, height_limits_packs }
 import ./stack { PlacedStack }
 
 // In the steps for a top, the block is at its full height, and its lowest `base` levels remain.
@@ -75,14 +76,18 @@ pub spec fn Step.is_possible_on(self, stacks: [PlacedStack]) -> Bool {
   }
 }
 
-// Whether the step stays within the shelf's measurements, and a top has packs on and under it.
-pub spec fn Step.suits(self, fixture: Fixture) -> Bool {
-  has_room(fixture, @block().stack)
-    and 0 <= @start()
-    and @end() <= fixture.width
+// A top has packs both in it and under it, and no position can overflow.
+pub spec fn Step.is_well_formed(self) -> Bool {
+  0 <= @start()
+    and @end() <= max_millimeters
     and if self is :remove_top(block, base) | :place_top(block, base) {
       0 < base < block.stack.packs.size
     }
+}
+
+// Whether the step stays within the shelf's measurements.
+pub spec fn Step.suits(self, fixture: Fixture) -> Bool {
+  @is_well_formed() and @end() <= fixture.width and has_room(fixture, @block().stack)
 }
 
 pub spec fn Step.shift(self) -> Int {
@@ -131,6 +136,7 @@ proof fn brings_what_fits(step: Step, fixture: Fixture, placed: PlacedStack) {
 
 // The stacks that the step changes, as they stand before it.
 fn Step.departures(self) -> List<PlacedStack> {
+  proved require @is_well_formed()
   claim every placed: PlacedStack { result.has(placed) == @takes(placed) }
   claim result.all_distinct(placed => placed.left)
 
@@ -143,6 +149,7 @@ fn Step.departures(self) -> List<PlacedStack> {
 
 // The stacks that the step changes, as they stand after it.
 fn Step.arrivals(self) -> List<PlacedStack> {
+  proved require @is_well_formed()
   claim every placed: PlacedStack { result.has(placed) == @brings(placed) }
   claim every j in 0..result.size {
     every i in 0..j { result[i].end() <= result[j].left }
@@ -158,6 +165,7 @@ fn Step.arrivals(self) -> List<PlacedStack> {
 
 // The left and right ends of the stretch of shelf that the step uses. A slide uses its whole path.
 pub fn Step.span(self) -> (Int, Int) {
+  proved require @is_well_formed()
   claim every distance: Int { @touches(distance) == (result.0 <= distance < result.1) }
   claim result.0 == @start() and result.1 == @end()
 
@@ -170,7 +178,8 @@ pub fn Step.span(self) -> (Int, Int) {
 
 // Carries the step out. Returns false if that's impossible, and may then leave it half done.
 pub fn Step.follow(self, edit shelf: Shelf) -> Bool {
-  claim if result { @is_possible_on(old shelf.stacks) }
+  proved require @suits(shelf.fixture)
+  claim result == @is_possible_on(old shelf.stacks)
 
   // It moves those goods and no others.
   claim if result {
@@ -180,8 +189,6 @@ pub fn Step.follow(self, edit shelf: Shelf) -> Bool {
     }
   }
 
-  // A step that's possible is never refused.
-  claim if @suits(shelf.fixture) and @is_possible_on(old shelf.stacks) { result }
   claim shelf.fixture == old shelf.fixture
 
   departures = @departures()
@@ -210,6 +217,7 @@ pub fn Step.follow(self, edit shelf: Shelf) -> Bool {
     }
 
     proof brings_what_fits(self, shelf.fixture, placed)
+    proof height_limits_packs(shelf.fixture, placed.stack)
     if not shelf.place(placed) { return false }
   }
 
