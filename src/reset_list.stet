@@ -4,9 +4,10 @@
 // they're needed.
 import printf
 import ./block { Block }
+import ./input { max_millimeters }
 import ./plan { Plan }
 import ./reset { Quantity, Reset }
-import ./shelf { Fixture }
+import ./shelf { Fixture, has_room, height_limits_packs }
 import ./step { Step }
 import ./stock
 
@@ -14,6 +15,10 @@ import ./stock
 type Page { text: Text = "", step_count: Int = 0 }
 
 pub fn render(reset: Reset) -> Text {
+  // The one guard that's left is against 2^63 steps.
+  claim never panics except [Page.add_steps]
+  claim terminates
+
   if reset.plans.all(plan => plan.steps.is_empty()) {
     return "Nothing to do. The shelves already match the new drawing.\n"
   }
@@ -104,9 +109,17 @@ fn position(block: Block) -> Text {
 
 // Says what a block has above its lowest `base` levels, where that is and how many packs it takes.
 fn goods_above(base: Int, block: Block, preposition: Str, fixture: Fixture) -> Text {
-  proved require block.is_in_range()
+  proved require block.is_in_range() and has_room(fixture, block.stack)
+  proved require 0 <= base < block.stack.packs.size
 
   goods = "{block.stack.above(base).describe()}, {block.count} wide"
-  packs = block.count * stock.packs_per_level(block.stack, fixture.depth)[base..].sum()
+  counts = stock.packs_per_level(block.stack, fixture.depth)
+
+  // No side of a block has more packs than millimeters, so the total can't overflow.
+  proof height_limits_packs(fixture, block.stack)
+  prove block.count <= max_millimeters
+  prove every count in counts[base..] { 1 <= count <= max_millimeters }
+  prove 0 <= counts[base..].sum() <= max_millimeters * max_millimeters
+  packs = block.count * counts[base..].sum()
   "{goods}, {preposition} {position(block)} ({packs.with_noun("pack")})"
 }

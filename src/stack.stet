@@ -30,7 +30,11 @@ pub fn Stack.below(self, level: Int) -> Stack {
   Stack { packs: copy @packs[..level] }
 }
 
-pub fn Stack.above(self, level: Int) -> Stack { Stack { packs: copy @packs[level..] } }
+pub fn Stack.above(self, level: Int) -> Stack {
+  proved require 0 <= level < @packs.size
+
+  Stack { packs: copy @packs[level..] }
+}
 
 // The packs of the bottom product, up to where another product sits on them.
 pub fn Stack.foundation(self) -> Stack {
