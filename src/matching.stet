@@ -22,6 +22,10 @@ type Score { facings_kept: Int = 0, facings_unmoved: Int = 0, nearness: Int = 0 
 
 Score is Ordered
 
+// What a millimeter of sliding takes off `nearness`. It outweighs the tie breaks of a whole shelf,
+// which has no more stacks than millimeters. A field of their own would slow the search.
+const cost_per_millimeter = max_millimeters + 1
+
 pub spec fn never_cross(pairs: [Pair]) -> Bool {
   every j in 0..pairs.size {
     every i in 0..j {
@@ -305,7 +309,8 @@ fn best_scores(sources: [Candidate], targets: [Candidate]) -> List<Score> {
 // Whether this many pairs could add up to the score.
 spec fn Score.is_within(self, pairs: Int) -> Bool {
   limit = pairs * max_millimeters
-  0 <= @facings_unmoved <= @facings_kept <= limit and -3 * limit <= @nearness <= 0
+  0 <= @facings_unmoved <= @facings_kept <= limit
+    and -(cost_per_millimeter + 1) * limit <= @nearness <= 0
 }
 
 fn Score.of(source: Candidate, target: Candidate) -> Score {
@@ -319,7 +324,7 @@ fn Score.of(source: Candidate, target: Candidate) -> Score {
   Score {
     facings_kept: facings,
     facings_unmoved: if shift == 0 { facings } else { 0 },
-    nearness: -(2 * shift.abs() + tie_break),
+    nearness: -(cost_per_millimeter * shift.abs() + tie_break),
   }
 }
 
