@@ -50,7 +50,6 @@ pub proof fn block_has_no_gaps(block: Block, stacks: [PlacedStack], first: Int, 
   claim any at in first..first + block.count { stacks[at].left <= distance < stacks[at].end() }
 
   at = first + (distance - block.left) / block.stack.width()
-  prove first <= at < first + block.count
   prove stacks[at].left <= distance < stacks[at].end()
 }
 
@@ -61,8 +60,6 @@ pub proof fn block_is_its_stacks(block: Block, stacks: [PlacedStack], first: Int
   claim every left: Int {
     block.has_stack_at(left) == any at in first..first + block.count { stacks[at].left == left }
   }
-
-  prove every at in 0..block.count { stacks[first + at].left == block.edge(at) }
 }
 
 pub fn Block.right(self) -> Int {

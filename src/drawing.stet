@@ -37,7 +37,6 @@ pub fn parse(text: Str, catalog: Catalog) -> List<DrawnShelf> {
   var shelves = List<DrawnShelf>(), names = Set<Text>(), rows = List<Row>()
   for index, written in text.lines() {
     invariant every drawn in shelves { names.has(drawn.fixture.name) }
-    invariant shelves.all_distinct(drawn => drawn.fixture.name)
 
     line = index + 1
     trimmed = unicode.trim(written)

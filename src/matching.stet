@@ -61,9 +61,6 @@ pub proof fn shelf_can_be_scored(shelf: Shelf) {
   claim can_be_scored(shelf.stacks)
 
   width_limits_stacks(shelf, shelf.stacks.size)
-  prove every placed in shelf.stacks { placed.stack.packs.size <= max_millimeters } by {
-    height_limits_packs(shelf.fixture, placed.stack)
-  }
 }
 
 // Returns the pairs from left to right.
@@ -130,7 +127,6 @@ fn candidates(stacks: [PlacedStack], edit numbers: Map<Pack, Int>) -> List<Candi
     var products = List<Int>()
     for level, pack in placed.stack.packs {
       invariant every each, number in known { numbers.get(each) == number }
-      invariant products.size == level
       invariant if level > 0 { numbers.get(placed.stack.packs[0]) == products[0] }
 
       unused = numbers.size
@@ -211,15 +207,7 @@ proof fn stays_together(
   claim start + count <= after.size
   claim every at in 0..count { after[start + at] == before[first + at] }
 
-  if count > 1 {
-    stays_together(before, after, first, count - 1, start)
-    prove after[start + count - 2] == before[first + count - 2]
-      and continues(before, first + count - 1)
-  }
-
-  prove after.has(before[first + count - 1])
-  prove start + count <= after.size
-  prove after[start + count - 1] == before[first + count - 1]
+  if count > 1 { stays_together(before, after, first, count - 1, start) }
 }
 
 fn foundations(stacks: [PlacedStack]) -> List<PlacedStack> {
@@ -288,9 +276,6 @@ fn best_scores(sources: [Candidate], targets: [Candidate]) -> List<Score> {
     var without_either = Score {}
     for at, target in targets {
       invariant without_either.is_within(done)
-      invariant every n, score in scores {
-        score.is_within(if n <= at { done + 1 } else { done })
-      }
 
       without_source = scores[at + 1]
       var best = max(without_source, scores[at])

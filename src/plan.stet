@@ -36,6 +36,8 @@ pub fn Plan.new(before: Shelf, after: Shelf) -> Plan {
   removals = tops_above(before, kept.old_bases).map(top => top.removal())
   slides = slide_into_place(kept.remnants, before.fixture)
   placements = tops_above(after, kept.new_bases).map(top => top.placement())
+
+  // Each kind of step starts from the stacks that the one before it leaves.
   proof {
     cleared = trimmed(before.stacks, kept.old_bases, 0, before.stacks.size)
     unslid = kept.remnants.map(each => each.placed)
@@ -94,13 +96,16 @@ fn Kept.new(before: Shelf, after: Shelf) -> Kept {
     }
   }
 
-  proof shelf_can_be_scored(before)
-  proof shelf_can_be_scored(after)
+  // A shelf's measurements limit its stacks and packs, and so the search's scores.
+  proof {
+    shelf_can_be_scored(before)
+    shelf_can_be_scored(after)
+  }
+
   pairs = pair_up(before.stacks, after.stacks)
   var old_bases = List.filled(before.stacks.size, 0), new_bases = List.filled(after.stacks.size, 0)
   var remnants = List<Remnant>()
   for done, pair in pairs {
-    invariant are_bases(old_bases, before.stacks) and are_bases(new_bases, after.stacks)
     invariant every at, base in old_bases {
       base == 0 or any each in 0..done { pairs[each].before == at }
     }

@@ -111,6 +111,7 @@ fn position(block: Block) -> Text {
 fn goods_above(base: Int, block: Block, preposition: Str, fixture: Fixture) -> Text {
   proved require block.is_in_range() and has_room(fixture, block.stack)
   proved require 0 <= base < block.stack.packs.size
+  claim never panics
 
   goods = "{block.stack.above(base).describe()}, {block.count} wide"
   counts = stock.packs_per_level(block.stack, fixture.depth)

@@ -77,7 +77,6 @@ pub fn leads_to(before: Shelf, steps: [Step], after: Shelf) -> Bool {
 
   var shelf = copy before
   for done, step in steps {
-    invariant shelf.fixture == before.fixture
     invariant can_follow(before.stacks, steps[..done])
     invariant every placed: PlacedStack {
       shelf.stacks.has(placed) == stands_after(before.stacks, steps[..done], placed)

@@ -45,10 +45,6 @@ pub proof fn width_limits_stacks(shelf: Shelf, count: Int) {
 pub proof fn base_has_room(fixture: Fixture, base: Stack, whole: Stack) {
   require base.is_base_of(whole, base.packs.size), has_room(fixture, whole)
   claim has_room(fixture, base)
-
-  top = whole.packs[base.packs.size..]
-  prove whole.packs == base.packs + top
-  prove top.sum(pack => Int(pack.height)) >= 0
 }
 
 pub proof fn same_stacks_are_equal(a: Shelf, b: Shelf) {

@@ -101,9 +101,6 @@ pub spec fn Step.end(self) -> Int { @block().end() + max(@shift(), 0) }
 proof fn touches_one_stretch(step: Step, distance: Int) {
   about step.touches(distance)
   claim step.touches(distance) == (step.start() <= distance < step.end())
-
-  nearest = min(max(distance, step.block().left), step.block().end() - 1)
-  prove if step.start() <= distance < step.end() { step.passes(distance - nearest) }
 }
 
 pub proof fn keeps_clear_outside_its_stretch(step: Step, other: PlacedStack) {
@@ -119,7 +116,6 @@ pub proof fn keeps_clear_of_block(steps: [Step], block: Block, stacks: [PlacedSt
     (step.end() <= block.left or block.end() <= step.start())
       == every at in first..first + block.count { step.keeps_clear_of(stacks[at]) }
   } by {
-    block_is_its_stacks(block, stacks, first)
     if step.start() < block.end() {
       block_has_no_gaps(block, stacks, first, max(block.left, step.start()))
     }
@@ -217,7 +213,6 @@ pub fn Step.follow(self, edit shelf: Shelf) -> Bool {
     }
 
     proof brings_what_fits(self, shelf.fixture, placed)
-    proof height_limits_packs(shelf.fixture, placed.stack)
     if not shelf.place(placed) { return false }
   }
 

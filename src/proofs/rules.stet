@@ -26,33 +26,10 @@ pub proof fn steps_join(
   claim produces(before, earlier + later, after)
 
   steps = earlier + later
-  prove every at in 0..earlier.size { steps[..at] == earlier[..at] }
   prove every at in earlier.size..=steps.size {
     every placed: PlacedStack {
       stands_after(before, steps[..at], placed)
         == stands_after(middle, later[..at - earlier.size], placed)
     }
-  } by {
-    prove steps[..at] == earlier + later[..at - earlier.size]
-    goes_on_from(before, earlier, middle, later[..at - earlier.size])
-  }
-
-  goes_on_from(before, earlier, middle, later)
-}
-
-proof fn goes_on_from(
-  before: [PlacedStack],
-  earlier: [Step],
-  middle: [PlacedStack],
-  later: [Step],
-) {
-  require every placed: PlacedStack { stands_after(before, earlier, placed) == middle.has(placed) }
-  claim every placed: PlacedStack {
-    stands_after(before, earlier + later, placed) == stands_after(middle, later, placed)
-  }
-
-  if later.size > 0 {
-    goes_on_from(before, earlier, middle, later[..later.size - 1])
-    prove (earlier + later)[..earlier.size + later.size - 1] == earlier + later[..later.size - 1]
   }
 }

@@ -37,9 +37,6 @@ spec fn handles(
 
 proof fn handles_nothing(remnants: [Remnant], fixture: Fixture) {
   claim handles([], [], remnants, fixture, 0)
-
-  no_steps(partway(remnants, 0, remnants.size), partway(remnants, 0, remnants.size))
-  no_steps(partway(remnants, remnants.size, 0), partway(remnants, remnants.size, 0))
 }
 
 // The slide's block is the remnants from index `first` on, and it goes as far as each of them has
@@ -87,10 +84,9 @@ proof fn handles_next(
   (before_right, after_right) = (partway(remnants, size, end), partway(remnants, size, first))
   if slide.shift() > 0 {
     slides_freely(slide, before_right, after_right, first)
+
+    // This block is further right than those so far, so its slide goes before theirs.
     steps_join(before_right, [slide], after_right, rightward.reversed(), finish)
-    prove (rightward + [slide]).reversed() == [slide] + rightward.reversed()
-  } else {
-    prove before_right == after_right
   }
 }
 
@@ -129,6 +125,5 @@ proof fn handles_everything(
   claim produces(start, leftward + rightward.reversed(), finish)
 
   size = remnants.size
-  prove start == partway(remnants, 0, size) and finish == partway(remnants, size, 0)
   steps_join(start, leftward, partway(remnants, size, size), rightward.reversed(), finish)
 }

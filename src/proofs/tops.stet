@@ -15,13 +15,7 @@ spec fn handles(tops: [Top], shelf: Shelf, bases: [Int], done: Int) -> Bool {
     and every top in tops { top.is_harmless(shelf, bases) }
 }
 
-proof fn handles_nothing(shelf: Shelf, bases: [Int]) {
-  claim handles([], shelf, bases, 0)
-
-  bare = trimmed(shelf.stacks, bases, 0, shelf.stacks.size)
-  no_steps(shelf.stacks, trimmed(shelf.stacks, bases, 0, 0))
-  no_steps(bare, bare)
-}
+proof fn handles_nothing(shelf: Shelf, bases: [Int]) { claim handles([], shelf, bases, 0) }
 
 // The top's block is the stacks from index `first` on, which all have its base.
 spec fn Top.is_at(self, shelf: Shelf, bases: [Int], first: Int) -> Bool {
@@ -42,21 +36,19 @@ proof fn handles_next(tops: [Top], shelf: Shelf, bases: [Int], first: Int, next:
   (removals, placements) = (tops.map(top => top.removal()), tops.map(top => top.placement()))
   (clearing, cleared) = (trimmed(stacks, bases, 0, first), trimmed(stacks, bases, 0, end))
   (filling, filled) = (trimmed(stacks, bases, first, size), trimmed(stacks, bases, end, size))
-  bare = trimmed(stacks, bases, 0, size)
-  prove bases[first] == next.base and stacks[first].stack == next.block.stack
   if next.base < next.block.stack.packs.size {
     stays_in_its_place(next, shelf, bases, first)
     comes_off(next, shelf, bases, first)
     goes_on(next, shelf, bases, first)
     steps_join(stacks, removals, clearing, [next.removal()], cleared)
-    steps_join(bare, placements, filling, [next.placement()], filled)
+
+    // The placements start from a shelf with nothing but bases.
+    steps_join(trimmed(stacks, bases, 0, size), placements, filling, [next.placement()], filled)
     prove (tops + [next]).map(top => top.removal()) == removals + [next.removal()]
     prove (tops + [next]).map(top => top.placement()) == placements + [next.placement()]
   } else {
     no_steps(clearing, cleared)
     no_steps(filling, filled)
-    steps_join(stacks, removals, clearing, [], cleared)
-    steps_join(bare, placements, filling, [], filled)
   }
 }
 
@@ -70,7 +62,6 @@ proof fn stays_in_its_place(top: Top, shelf: Shelf, bases: [Int], first: Int) {
   claim top.is_harmless(shelf, bases)
 
   block_is_its_stacks(top.block, shelf.stacks, first)
-  prove bases[first] == top.base and shelf.stacks[first].stack == top.block.stack
 }
 
 proof fn comes_off(top: Top, shelf: Shelf, bases: [Int], first: Int) {
@@ -81,7 +72,6 @@ proof fn comes_off(top: Top, shelf: Shelf, bases: [Int], first: Int) {
   claim produces(before, [top.removal()], after)
 
   block_is_its_stacks(top.block, shelf.stacks, first)
-  stays_in_its_place(top, shelf, bases, first)
   one_step(before, top.removal(), after)
 }
 
@@ -93,7 +83,6 @@ proof fn goes_on(top: Top, shelf: Shelf, bases: [Int], first: Int) {
   claim produces(before, [top.placement()], after)
 
   block_is_its_stacks(top.block, shelf.stacks, first)
-  stays_in_its_place(top, shelf, bases, first)
   one_step(before, top.placement(), after)
 }
 
@@ -102,8 +91,4 @@ proof fn handles_everything(tops: [Top], shelf: Shelf, bases: [Int]) {
 
   spec bare = trimmed(shelf.stacks, bases, 0, shelf.stacks.size)
   claim produces(bare, tops.map(top => top.placement()), shelf.stacks)
-
-  filled = trimmed(shelf.stacks, bases, shelf.stacks.size, shelf.stacks.size)
-  no_steps(filled, shelf.stacks)
-  steps_join(bare, tops.map(top => top.placement()), filled, [], shelf.stacks)
 }
