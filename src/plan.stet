@@ -8,7 +8,7 @@ import ./rules {
 import ./shelf { Shelf, base_has_room, has_room }
 import ./slides { Remnant, can_slide, slide_into_place }
 import ./stack { PlacedStack }
-import ./step { Step }
+import ./step { Step, is_placement }
 import ./tops { are_bases, tops_above, trimmed }
 
 // The steps are removals, then slides, and then placements. No step moves the `staying` blocks.
@@ -23,6 +23,10 @@ pub type Plan {
   claim every block in @staying { block.is_in_range() }
   claim produces(@before.stacks, @steps, @after.stacks)
   claim leaves_unchanged_alone(@before.stacks, @steps, @after.stacks)
+  // The printed list saves the placements for a second visit, which mustn't change their turn.
+  claim every at in 1..@steps.size {
+    if is_placement(@steps[at - 1]) { is_placement(@steps[at]) }
+  }
 
 pub fn Plan.new(before: Shelf, after: Shelf) -> Plan {
   require before.fixture == after.fixture
@@ -50,6 +54,11 @@ pub fn Plan.new(before: Shelf, after: Shelf) -> Plan {
     steps_join(before.stacks, removals + slides, slid, [], unfilled)
     steps_join(before.stacks, removals + slides, unfilled, placements, after.stacks)
   }
+
+  // An unchanged stack has no top and no shift, so each kind of step keeps clear of it.
+  prove leaves_unchanged_alone(before.stacks, removals, after.stacks)
+    and leaves_unchanged_alone(before.stacks, slides, after.stacks)
+    and leaves_unchanged_alone(before.stacks, placements, after.stacks)
 
   steps = removals + slides + placements
 

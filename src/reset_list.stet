@@ -8,7 +8,7 @@ import ./input { max_millimeters }
 import ./plan { Plan }
 import ./reset { Quantity, Reset }
 import ./shelf { Fixture, has_room, height_limits_packs }
-import ./step { Step }
+import ./step { Step, is_placement }
 import ./stock
 
 // The steps are numbered through the whole list.
@@ -33,8 +33,6 @@ pub fn render(reset: Reset) -> Text {
   page.add_quantities("RETURN TO THE STOCKROOM", reset.to_return)
   page.text
 }
-
-fn is_placement(step: Step) -> Bool { step is :place(_) | :place_top(_, _) }
 
 fn Page.add_line(edit self, line: Str) { @text.add("{printf.replace_control_chars(line)}\n") }
 

@@ -77,10 +77,11 @@ pub fn slide_into_place(remnants: [Remnant], fixture: Fixture) -> List<Step> {
   leftward + rightward.reversed()
 }
 
-// The steps stay within the shelf, and away from every remnant that's already in its place.
+// The steps are slides that stay within the shelf, and away from every remnant that's in its place.
 pub spec fn are_harmless(steps: [Step], remnants: [Remnant], fixture: Fixture) -> Bool {
   every step in steps {
-    step.suits(fixture)
+    step is :slide(_, _)
+      and step.suits(fixture)
       and every each in remnants { each.shift != 0 or step.keeps_clear_of(each.placed) }
   }
 }

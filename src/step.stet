@@ -12,6 +12,8 @@ pub type Step =
   | place(Block)
   | place_top(Block, base: Int)
 
+pub fn is_placement(step: Step) -> Bool { step is :place(_) | :place_top(_, _) }
+
 // Whether the step needs this stack on the shelf, and moves or changes it.
 pub spec fn Step.takes(self, placed: PlacedStack) -> Bool {
   match self {
