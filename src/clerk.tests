@@ -101,6 +101,29 @@ fn packs_above(slot: Str, base: Int) -> Text {
   packs
 }
 
+// Measures and counts the shelves, and expects each row of `check`'s report to agree.
+pub fn expect_report_is_right(report: Str, shelves: [List<Text>]) {
+  var rows: List<Text> = ["Shelf Width Filled Free Headroom Tallest Packs"]
+  var facings = "", packs = ""
+  for index, slots in shelves {
+    filled = slots.filter(slot => slot != "").sum(slot => width_of(slot))
+    tallest = slots.map(slot => slot.size).max() else 0
+    held = slots.map(slot => packs_above(slot, 0)).join("")
+    widths = "{shelf_width} {filled} {shelf_width - filled}"
+    rows.push("{index} {widths} {headroom} {tallest} {held.size}")
+    facings.add(slots.join(""))
+    packs.add(held)
+  }
+
+  rows.append(["", "Product Facings Capacity Minimum"])
+  for code in Set.of(products_in(facings).map(product => "{product.code}")) {
+    rows.push("{code} {facings.count(code)} {packs.count(code)} -")
+  }
+
+  rows.append(["", "Everything fits. Lengths are in millimeters."])
+  expect report.lines().map(line => line.words().list().join(" ")) == rows
+}
+
 // One millimeter of a shelf: what stands on it, and how far that reaches to the left of it.
 data Cell { slot: Text = "", offset: Int = 0 }
 

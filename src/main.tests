@@ -188,3 +188,15 @@ test "a clerk who follows the list ends with the new layout and an empty trolley
     clerk.expect_list_works(outcome.stdout, before, after)
   })
 }
+
+test "a clerk who measures and counts the shelves agrees with the report" (
+  first: List<clerk.Edit>,
+  others: List<List<clerk.Edit>>,
+) with scenarios {
+  shelves = ([first] + others).map(edits => clerk.slots_of(edits, is_new: true))
+  scenarios.run(main, autostart: false, () => {
+    write_file("packs", clerk.pack_list)
+    write_file("in", clerk.draw(shelves))
+    clerk.expect_report_is_right(run_command("check packs in").stdout, shelves)
+  })
+}
