@@ -16,6 +16,7 @@
 3. No instruction puts goods in occupied space, or slides them through other goods.
 4. A block whose position and contents are unchanged is left alone.
 5. Stock capacity never counts packs that the shelf isn't deep enough to hold.
+6. Two accepted drawings of the same shelves always get a list.
 
 ## Other rules
 - A length is a whole number of millimeters from 1 to 1,000,000.
@@ -29,5 +30,6 @@
 - Shelves are matched by name, and listed in the new drawing's order.
 - An unchanged block stays even if moving it would save work elsewhere. Around such blocks, a reset
   keeps as many facings on the shelf as it can, then slides the fewest, and then the least distance.
-- When a stack changes only at its top, the packs below may stay or slide.
+- When a stack changes only at its top, the packs below may stay or slide. A block's bottom product
+  always stays if it's wanted in the same places and just as high, whatever goes on top of it.
 - The stockroom lists are net amounts, and assume that the shelves are full.

@@ -97,19 +97,38 @@ The exit code is 1 if a drawing is refused, 2 if a file or the command line can'
 
 ## How far you can trust it
 
-**Proved, for every input:**
+The proofs start from the shelves as they were read, and stop at the steps and totals that are handed
+over to be printed.
+
+**Proved of every drawing:**
 - No accepted shelf exceeds its width, headroom or depth, and no two stacks on it overlap.
-- A shelf is never said not to fit when it does, and each stack stands where the packs and gaps to
-  its left end.
-- No level of a stack is counted as holding more packs than fit in the shelf's depth, and the bottom
-  level is counted as full.
+- A shelf is never said not to fit when it does. It holds just the stacks that were read for it, each
+  where the packs and gaps to its left end.
+- No level of a stack is counted as holding more packs than fit in the shelf's depth. The bottom
+  level is counted as full, and a higher one as far back as the level below reaches, but at least one.
+- A product's facings and capacity are the totals over all the shelves. The minimum stock check
+  refuses exactly when a product that's drawn has too little capacity, and such a drawing never gets
+  a report or becomes the goal of a reset.
 
-**Checked on every run.** Each shelf's steps are tried on a copy before anything is printed, and the
-program stops unless:
-- they produce exactly the new layout
-- they never put goods in occupied space, or slide them through other goods
-- they leave alone every block whose position and contents are unchanged.
+**Proved of every reset:**
+- Two accepted drawings get a list exactly when they have the same shelves, with the same
+  measurements. Making the list always ends, and can't crash unless memory or stack runs out, or
+  there are 2^63 steps or packs of one product. Nothing is proved about how long it takes.
+- Each shelf gets one set of steps, which turns its old layout into exactly its new one.
+- Each step finds the goods that it names, and stays within the shelf's measurements. It never puts
+  goods in occupied space, or slides them through other goods.
+- No step touches a block whose position and contents are unchanged.
+- A shelf's placements come after its removals and slides, so they can wait for the second visit.
+- The stockroom lists have just the capacity that each product gains or loses.
 
-**Only tested:** that the steps always pass those checks, that they keep as much as they can on the
-shelf, reading the files, adding up stock and comparing it with the minimum, and the printed words.
-For those words, a model of a clerk follows the lists for generated drawings, a millimeter at a time.
+The rules for steps are stated in src/rules.stet and src/step.stet, apart from the code that plans
+them. Every run also tries each shelf's steps on a copy, and those checks are proved never to fail.
+
+**Only tested:**
+- Reading the files, and that a damaged one causes no crash. All that's proved there is that shelves
+  have distinct names, and that each drawn pack is the pack list's entry for its code.
+- That the command passes the right drawings on, and its messages and exit codes.
+- That the steps keep as much as they can on the shelf, and slide it as little as they can. The
+  search is compared with every other choice, on small shelves.
+- The printed words and numbers, with each step's pack count, the "Leave" lines and `check`'s tables.
+  A model of a clerk measures generated shelves and follows their lists, a millimeter at a time.
