@@ -7,7 +7,7 @@ import ./block { blocks_of, continues, stacks_in }
 import ./input { max_millimeters }
 import ./packs { Pack }
 import ./rules { is_unchanged, unchanged_goes_by_block }
-import ./shelf { Shelf, height_limits_packs, width_limits_stacks }
+import ./shelf { Shelf, width_limits_stacks }
 import ./stack { PlacedStack, are_apart }
 
 // A stack that remains: its index on the old shelf, and its index on the new one.

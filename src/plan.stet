@@ -1,11 +1,11 @@
-// The steps that reset one shelf. They're tried on a copy of the shelf before anyone sees them.
+// The steps that reset one shelf. They're proved to keep the rules, and also tried on a copy.
 import ./block { Block, blocks_of }
 import ./matching { pair_up, shelf_can_be_scored }
 import ./rules {
   is_unchanged, leads_to, leaves_unchanged_alone, no_steps, produces, spares_unchanged_blocks,
   steps_join,
 }
-import ./shelf { Shelf, base_has_room, has_room }
+import ./shelf { Shelf }
 import ./slides { Remnant, can_slide, slide_into_place }
 import ./stack { PlacedStack }
 import ./step { Step, is_placement }
@@ -63,9 +63,10 @@ pub fn Plan.new(before: Shelf, after: Shelf) -> Plan {
   steps = removals + slides + placements
 
   // The plan's rules are proved here, so they don't rest on the checks below.
-  prove every step in steps { step.suits(before.fixture) }
   prove produces(before.stacks, steps, after.stacks)
-  prove leaves_unchanged_alone(before.stacks, steps, after.stacks)
+    and leaves_unchanged_alone(before.stacks, steps, after.stacks)
+    and every step in steps { step.suits(before.fixture) }
+
   if not leads_to(before, steps, after) { panic("the steps must produce the new shelf") }
   if not spares_unchanged_blocks(before, steps, after) {
     panic("unchanged blocks must be left alone")

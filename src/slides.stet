@@ -2,7 +2,7 @@
 part proofs/slides
 
 import ./block { Block, block_is_its_stacks, blocks_of, stacks_in }
-import ./rules { leaves_alone, no_steps, one_step, produces, steps_join }
+import ./rules { one_step, produces, steps_join }
 import ./runs { runs_are_slices, size_of }
 import ./shelf { Fixture, has_room }
 import ./stack { PlacedStack, are_apart }

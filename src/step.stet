@@ -1,7 +1,7 @@
 // The instructions that staff can be given, and what each one does to a shelf.
-import ./block { Block, block_has_no_gaps, block_is_its_stacks }
+import ./block { Block, block_has_no_gaps }
 import ./input { max_millimeters }
-import ./shelf { Fixture, Shelf, base_has_room, has_room, height_limits_packs }
+import ./shelf { Fixture, Shelf, base_has_room, has_room }
 import ./stack { PlacedStack }
 
 // In the steps for a top, the block is at its full height, and its lowest `base` levels remain.
