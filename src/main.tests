@@ -200,3 +200,15 @@ test "a clerk who measures and counts the shelves agrees with the report" (
     clerk.expect_report_is_right(run_command("check packs in").stdout, shelves)
   })
 }
+
+test "a row isn't measured against a second board on the same line" with scenarios {
+  bays = """
+    JAM JAM JAM
+    === Left: width 200, headroom 200, depth 80 ===   === Right: width 900, headroom 200, depth 80 ===
+    """
+  with_examples(() => {
+    write_file("in", bays)
+    expect run_command("check packs in")
+      == failed(2, "in:2: a line has one board, with one set of measurements")
+  })
+}
