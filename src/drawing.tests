@@ -71,3 +71,14 @@ test "a mistake in the boards is reported with its line" {
   malformed = each("=====", "= : width 1 headroom 1 depth 1", "= A: width 1 depth 1")
   expect mistake_in(malformed) == "1: a board is drawn like this: {board}"
 }
+
+test "a board is read as it's written, or refused if its line has more measurements" {
+  name = each("Top", "Bay 2: 3", "Half width 2", "Bay 2: depth trial", "Eye level = buy level")
+  expect parse("= {name}: width 1, headroom 2, depth 3", catalog)[0].fixture
+    == Fixture { name, width: 1, headroom: 2, depth: 3 }
+
+  first = each(" width 1, headroom 2, depth 3", "depth,3 width,1", " Headroom\u{a0}20cm")
+  between = each(" === === Right", " | Right", " === # was", "")
+  line = "= {name}:{first}{between}: width 4, headroom 5, depth 6"
+  expect mistake_in(line) == "1: a line has one board, with one set of measurements"
+}
