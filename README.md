@@ -31,7 +31,8 @@ OAT OAT OAT HON [65] JAM JAM JAM
 === Bottom: width 900, headroom 280, depth 450 ===
 ```
 
-- A line that begins with `=` is a shelf's board, and the rows above it stand on it.
+- A line that begins with `=` is a shelf's board, and the rows above it stand on it. Bays go one
+  below the other, since a line has only one board.
 - A code sits on the code below it that starts in the same column.
 - Packs stand side by side from the left end. `[40]` leaves a gap of 40 mm, and spaces take no room.
 - A line that begins with `#` is a comment.

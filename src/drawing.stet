@@ -72,6 +72,10 @@ fn parse_board(text: Str, line: Int) -> Fixture {
   (label, some(measurements)) = text.trim_chars("=").cut_last(':') else fail malformed
   name = unicode.words(label).join(" ")
   if name.is_empty() { fail malformed }
+  if has_measurements(name) {
+    fail Mistake { line, message: "a line has one board, with one set of measurements" }
+  }
+
   spaced = measurements.replace(",", " ")
   ["width", width, "headroom", headroom, "depth", depth] = unicode.words(spaced) else fail malformed
 
@@ -81,6 +85,14 @@ fn parse_board(text: Str, line: Int) -> Fixture {
     headroom: parse_millimeters(headroom, "the headroom", line),
     depth: parse_millimeters(depth, "the depth", line),
   }
+}
+
+// A name may have colons, but a measurement after one means that it has swallowed another board.
+fn has_measurements(name: Str) -> Bool {
+  (_, some(rest)) = name.cut(':') else return false
+  rest.lower_ascii().replace(",", " ").split(':').any(part => {
+    unicode.words(part) is ["width" | "headroom" | "depth", length, ..] and length[0].is_digit()
+  })
 }
 
 // The bottom row sets the order of the stacks, and each row above it adds a pack to some of them.
