@@ -212,3 +212,11 @@ test "a row isn't measured against a second board on the same line" with scenari
       == failed(2, "in:2: a line has one board, with one set of measurements")
   })
 }
+
+test "packs that a lone CR shows on top of each other aren't taken as side by side" with scenarios {
+  with_examples(() => {
+    write_file("in", "JAM\rJAM\n{board("A")}")
+    expect run_command("check packs in")
+      == failed(2, "in:1: this line has an unusual line break. End each line with LF or CR LF")
+  })
+}
