@@ -82,3 +82,20 @@ test "a board is read as it's written, or refused if its line has more measureme
   line = "= {name}:{first}{between}: width 4, headroom 5, depth 6"
   expect mistake_in(line) == "1: a line has one board, with one set of measurements"
 }
+
+// All of Unicode's line breaks but LF.
+const unusual_breaks: List<Text> = ["\r", "\u{b}", "\u{c}", "\u{85}", "\u{2028}", "\u{2029}"]
+const sample_lines: List<Text> = ["# Spring", "    ", "JAM", "TEA OAT", board, "# The end"]
+
+test "two lines that an editor may show apart are never read as one" {
+  at = each(1..sample_lines.size)
+  text = sample_lines[..at].join("\n") + each(unusual_breaks) + sample_lines[at..].join("\n")
+  expect mistake_in(text)
+    == "{at}: this line has an unusual line break. End each line with LF or CR LF"
+}
+
+test "an extra break at either end of a line changes nothing" {
+  extra = each(unusual_breaks)
+  text = sample_lines.join(each("{extra}\n", "\n{extra}", "{extra}\r\n"))
+  expect parse(text, catalog) == parse(sample_lines.join("\n"), catalog)
+}
