@@ -23,6 +23,7 @@
 - A code is one word, in which case matters. It can't begin with `#`, `=` or `[`.
 - The pack list's columns may be in any order and case, and unknown ones are ignored.
 - A drawing needs at least one shelf, no two shelves share a name, and codes aren't lined up by tabs.
+- A drawing's lines end with LF or CR LF. Any other line break inside a line is refused.
 - A gap at the right end of a row counts toward the width that the row needs.
 - A pack may overhang a smaller one below it, and the stack then takes the width of its widest pack.
 - A higher level of a stack holds packs only as far back as the level below reaches, but at least one.

@@ -35,10 +35,11 @@ pub fn parse(text: Str, catalog: Catalog) -> List<DrawnShelf> {
   }
 
   var shelves = List<DrawnShelf>(), names = Set<Text>(), rows = List<Row>()
-  for index, written in text.lines() {
+  for index, raw in text.lines() {
     invariant every drawn in shelves { names.has(drawn.fixture.name) }
 
     line = index + 1
+    written = single_line(raw, line)
     trimmed = unicode.trim(written)
     if trimmed.is_empty() or trimmed.starts_with("#") { continue }
     if not trimmed.starts_with("=") {
@@ -65,6 +66,24 @@ pub fn parse(text: Str, catalog: Catalog) -> List<DrawnShelf> {
   }
 
   shelves
+}
+
+// Only some editors start a new line at these.
+fn is_unusual_break(c: Char) -> Bool {
+  c is '\r' | '\u{b}' | '\u{c}' | '\u{85}' | '\u{2028}' | '\u{2029}'
+}
+
+// Drops such breaks from a line's ends. With one inside it, there's no telling what the buyer saw.
+fn single_line(raw: Str, line: Int) -> Str {
+  text = unicode.trim_where(raw, is_unusual_break)
+  if text.chars.any(is_unusual_break) {
+    fail Mistake {
+      line,
+      message: "this line has an unusual line break. End each line with LF or CR LF",
+    }
+  }
+
+  text
 }
 
 fn parse_board(text: Str, line: Int) -> Fixture {
