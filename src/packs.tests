@@ -37,3 +37,8 @@ test "a code that couldn't be drawn is refused" {
   code = each("", "A B", "#1", "=A", "[5]", "A\u{1b}")
   expect mistake_in("{header}{code},1,2,3").starts_with("2: a code must be one word")
 }
+
+test "a heading is found whatever spaces it was typed with" {
+  heading = each("Min stock\u{a0}", "Min\u{a0}stock", "Min  stock", "\"Min\nstock\"", "min-stock")
+  expect parse("code,width,height,depth,{heading}\nA,1,2,3,12").values()[0].min_stock == 12
+}
