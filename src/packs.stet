@@ -35,7 +35,7 @@ pub fn parse(text: Str) -> Catalog {
 
 fn parse_rows(text: Str) -> Catalog {
   var reader = csv.named_reader(text, csv.guess_separator(text))
-  reader.rename_columns(name => name.trim().lower_ascii().replace(" ", "_").replace("-", "_"))
+  reader.rename_columns(name => unicode.words(name).join("_").lower_ascii().replace("-", "_"))
   for column in required_columns {
     if not reader.names.has(column) {
       fail Mistake { line: reader.line, message: "there's no column named '{column}'" }
