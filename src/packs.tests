@@ -42,3 +42,8 @@ test "a heading is found whatever spaces it was typed with" {
   heading = each("Min stock\u{a0}", "Min\u{a0}stock", "Min  stock", "\"Min\nstock\"", "min-stock")
   expect parse("code,width,height,depth,{heading}\nA,1,2,3,12").values()[0].min_stock == 12
 }
+
+test "unknown columns are ignored even if they share a name" {
+  expect parse("code,Price,width,height,depth,Price\nA,2.10,1,2,3,1.99").values()
+    == [Pack { code: "A", width: 1, height: 2, depth: 3 }]
+}
