@@ -47,3 +47,18 @@ test "unknown columns are ignored even if they share a name" {
   expect parse("code,Price,width,height,depth,Price\nA,2.10,1,2,3,1.99").values()
     == [Pack { code: "A", width: 1, height: 2, depth: 3 }]
 }
+
+test "extra columns change nothing, unless one repeats a column that's used" {
+  (names, cells) = ("code,name,width,height,depth,min_stock", "A,Tea,1,2,3,4")
+  unknown: List<Text> = ["", " ", "note", "Note", "case width"]
+  expect parse("{each(unknown)},{names},{each(unknown)}\n8,{cells},9") == parse("{names}\n{cells}")
+
+  used = each(names.split(',').map(name => "{name}"))
+  expect mistake_in("{names},{used.upper_ascii()}\n{cells},9")
+    == "1: there are two columns named '{used}'"
+}
+
+test "a row has a cell for each column" {
+  expect mistake_in("{header}{each("A,1,2", "A,1,2,3,4")}")
+    == "2: a row has a different number of cells than the header"
+}
