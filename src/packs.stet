@@ -24,6 +24,10 @@ pub spec fn is_keyed_by_code(catalog: Catalog) -> Bool {
 }
 
 const required_columns: List<Text> = ["code", "width", "height", "depth"]
+const optional_columns: List<Text> = ["name", "min_stock"]
+
+// Where each of those columns is in a row.
+type Columns = Map<Text, Int>
 
 pub fn parse(text: Str) -> Catalog {
   claim if succeeds { is_keyed_by_code(result) }
@@ -34,18 +38,18 @@ pub fn parse(text: Str) -> Catalog {
 }
 
 fn parse_rows(text: Str) -> Catalog {
-  var reader = csv.named_reader(text, csv.guess_separator(text))
-  reader.rename_columns(name => unicode.words(name).join("_").lower_ascii().replace("-", "_"))
-  for column in required_columns {
-    if not reader.names.has(column) {
-      fail Mistake { line: reader.line, message: "there's no column named '{column}'" }
-    }
-  }
+  var reader = csv.reader(text, csv.guess_separator(text))
+  headings: List<Text> = if reader.next() { reader.row } else { [] }
+  columns = find_columns(headings, reader.line)
 
   var catalog = Map<Text, Pack>()
   while reader.next() {
+    if reader.row.size != headings.size {
+      fail csv.ParseError { line: reader.line, kind: :wrong_cell_count }
+    }
+
     if reader.row.all(cell => cell.is_blank()) { continue }
-    pack = parse_pack(reader)
+    pack = parse_pack(reader.row, columns, reader.line)
     if catalog.has(pack.code) {
       fail Mistake { line: reader.line, message: "{pack.code} is listed twice" }
     }
@@ -56,9 +60,30 @@ fn parse_rows(text: Str) -> Catalog {
   catalog
 }
 
-fn parse_pack(reader: csv.Reader) -> Pack {
-  line = reader.line
-  code = cell(reader, "code")
+// csv.named_reader would refuse a repeated heading even among the columns that are ignored.
+fn find_columns(headings: [Text], line: Int) -> Columns {
+  var columns = Map<Text, Int>()
+  for at, heading in headings {
+    name = unicode.words(heading).join("_").lower_ascii().replace("-", "_")
+    if not required_columns.has(name) and not optional_columns.has(name) { continue }
+    if columns.has(name) {
+      fail Mistake { line, message: "there are two columns named '{name}'" }
+    }
+
+    columns[name] = at
+  }
+
+  for name in required_columns {
+    if not columns.has(name) {
+      fail Mistake { line, message: "there's no column named '{name}'" }
+    }
+  }
+
+  columns
+}
+
+fn parse_pack(row: [Text], columns: Columns, line: Int) -> Pack {
+  code = cell(row, columns, "code")
   if not is_drawable(code) {
     fail Mistake {
       line,
@@ -68,16 +93,18 @@ fn parse_pack(reader: csv.Reader) -> Pack {
 
   Pack {
     code,
-    name: unicode.words(cell(reader, "name")).join(" "),
-    width: parse_millimeters(cell(reader, "width"), "the width of {code}", line),
-    height: parse_millimeters(cell(reader, "height"), "the height of {code}", line),
-    depth: parse_millimeters(cell(reader, "depth"), "the depth of {code}", line),
-    min_stock: parse_min_stock(cell(reader, "min_stock"), line),
+    name: unicode.words(cell(row, columns, "name")).join(" "),
+    width: parse_millimeters(cell(row, columns, "width"), "the width of {code}", line),
+    height: parse_millimeters(cell(row, columns, "height"), "the height of {code}", line),
+    depth: parse_millimeters(cell(row, columns, "depth"), "the depth of {code}", line),
+    min_stock: parse_min_stock(cell(row, columns, "min_stock"), line),
   }
 }
 
 // An optional column that's left out reads as if its cells were empty.
-fn cell(reader: csv.Reader, column: Str) -> Text { unicode.trim(reader.get(column) else "") }
+fn cell(row: [Text], columns: Columns, name: Str) -> Text {
+  if columns.get(name) is some(at) { unicode.trim(row[at]) } else { "" }
+}
 
 // In a drawing, these characters begin a comment, a shelf's board and a gap.
 fn is_drawable(code: Str) -> Bool {
