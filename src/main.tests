@@ -220,3 +220,20 @@ test "packs that a lone CR shows on top of each other aren't taken as side by si
       == failed(2, "in:1: this line has an unusual line break. End each line with LF or CR LF")
   })
 }
+
+test "goods are left alone when others go into the room that was under their overhang"
+    with scenarios {
+  shelf = "= A: width 900, headroom 400, depth 90"
+  steps = """
+    MAKE ROOM
+      Shelf A
+           Leave  TIN, 1 wide, at 300-400 mm
+           Leave  TIN, 1 wide, at 500-600 mm
+    """
+  scenarios.run(main, autostart: false, () => {
+    write_file("packs", "code,width,height,depth\nJAM,100,90,90\nTIN,100,90,90\nBOX,200,90,90")
+    write_file("old", "            BOX BOX\nJAM JAM JAM TIN TIN\n{shelf}")
+    write_file("new", "[300] TIN JAM TIN JAM JAM JAM\n{shelf}")
+    expect run_command("reset packs old new").stdout.contains(steps)
+  })
+}
