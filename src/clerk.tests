@@ -82,7 +82,7 @@ fn products_in(slot: Str) -> List<Product> {
   })
 }
 
-fn width_of(slot: Str) -> Int { products_in(slot).map(product => product.width).max() else 1 }
+pub fn width_of(slot: Str) -> Int { products_in(slot).map(product => product.width).max() else 1 }
 
 // Fills a stack from front to back, and returns a code for each pack above its lowest `base`
 // levels.
@@ -204,8 +204,22 @@ pub fn expect_list_works(list: Str, before: [List<Text>], after: [List<Text>]) {
         for at in 0..cells.size { expect not clerk.touched.has((index, left + at)) }
       }
 
+      if block[0] != "" { clerk.expect_bottom_stays(index, left, block) }
       left += cells.size
     }
+  }
+}
+
+// The bottom product's packs, up to where another sits on them.
+fn bottom_of(slot: Str) -> List<u8> { copy (slot.bytes.chunks_by(code => code).first() else []) }
+
+// If an old block's bottom product has ended up as it began, no step may have moved it.
+fn Clerk.expect_bottom_stays(self, index: Int, left: Int, block: [Text]) {
+  bottom = bottom_of(block[0])
+  edges = List.filled_by(block.size, at => left + at * width_of(block[0]))
+  found = edges.map(edge => @shelves[index][edge])
+  if found.all(cell => cell.offset == 0 and bottom_of(cell.slot) == bottom) {
+    for edge in edges { expect (@unmoved.get((index, edge)) else 0) >= bottom.size }
   }
 }
 

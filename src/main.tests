@@ -172,13 +172,7 @@ test "both drawings have to fit, but only the new one needs its minimum stock" w
   })
 }
 
-test "a clerk who follows the list ends with the new layout and an empty trolley" (
-  first: List<clerk.Edit>,
-  others: List<List<clerk.Edit>>,
-) with scenarios {
-  shelves = [first] + others
-  before = shelves.map(edits => clerk.slots_of(edits, is_new: false))
-  after = shelves.map(edits => clerk.slots_of(edits, is_new: true))
+fn expect_clerk_can_reset(before: [List<Text>], after: [List<Text>]) {
   scenarios.run(main, autostart: false, () => {
     write_file("packs", clerk.pack_list)
     write_file("old", clerk.draw(before))
@@ -187,6 +181,16 @@ test "a clerk who follows the list ends with the new layout and an empty trolley
     expect outcome.exit_code == 0
     clerk.expect_list_works(outcome.stdout, before, after)
   })
+}
+
+test "a clerk who follows the list ends with the new layout and an empty trolley" (
+  first: List<clerk.Edit>,
+  others: List<List<clerk.Edit>>,
+) with scenarios {
+  shelves = [first] + others
+  before = shelves.map(edits => clerk.slots_of(edits, is_new: false))
+  after = shelves.map(edits => clerk.slots_of(edits, is_new: true))
+  expect_clerk_can_reset(before, after)
 }
 
 test "a clerk who measures and counts the shelves agrees with the report" (
@@ -236,4 +240,15 @@ test "goods are left alone when others go into the room that was under their ove
     write_file("new", "[300] TIN JAM TIN JAM JAM JAM\n{shelf}")
     expect run_command("reset packs old new").stdout.contains(steps)
   })
+}
+
+// A larger block crosses to the other side, so the search alone would keep that one instead.
+test "a bottom product stays, whatever changes above it and between its stacks" with scenarios {
+  bottom = each("A", "D", "DD")
+  (old_slot, new_slot) = (bottom + each("", "B", "C", "BC"), bottom + each("", "B", "C"))
+  freed = max(clerk.width_of(old_slot) - clerk.width_of(new_slot), 0)
+  refilled = [new_slot] + List.filled(freed, "{each("", "D")}")
+  larger: List<Text> = ["BBB", "BBB", "BBB"]
+  gaps: List<Text> = List.filled(larger.sum(slot => clerk.width_of(slot)), "")
+  expect_clerk_can_reset([larger + [old_slot, old_slot]], [gaps + refilled + refilled + larger])
 }
