@@ -164,26 +164,20 @@ fn pinned(before: [PlacedStack], after: [PlacedStack]) -> List<Pair> {
       if is_unchanged(before, after, at) { is_pinned(pins, before, after, at) }
     }
 
-    start = wanted.partition_point(placed => placed.left < block.left)
     proof unchanged_goes_by_block(before, after, first, first + block.count)
-    proof if is_unchanged(before, after, first) {
-      stays_together(before, after, first, block.count, start)
+    prove if is_unchanged(before, after, first) {
+      every at in first..first + block.count { wanted.has(standing[at]) }
     }
 
-    spec earlier = pins
-    if wanted[start..].starts_with(standing[first..first + block.count]) {
-      prove every at in 0..block.count { wanted[start + at] == standing[first + at] }
-      for at in 0..block.count {
-        invariant pins.size == earlier.size + at and pins[..earlier.size] == earlier
-        invariant every each in earlier.size..pins.size {
-          pins[each].before == first + each - earlier.size
-            and pins[each].after == start + each - earlier.size
-        }
-
-        pins.push(Pair { before: first + at, after: start + at })
+    if find_all(standing[first..first + block.count], wanted) is some(places) {
+      prove every at, place in places {
+        after[place].left == before[first + at].left
+          and after[place].stack.packs[0] == before[first + at].stack.packs[0]
       }
 
-      prove every at in first..first + block.count { pins[earlier.size + at - first].before == at }
+      spec earlier = pins.size
+      pins.append(List.filled_by(block.count, at => Pair { before: first + at, after: places[at] }))
+      prove every at in first..first + block.count { pins[earlier + at - first].before == at }
     }
 
     first += block.count
@@ -192,22 +186,23 @@ fn pinned(before: [PlacedStack], after: [PlacedStack]) -> List<Pair> {
   pins
 }
 
-// A block has no gaps, so if the new shelf has all its stacks, it has no others between them.
-proof fn stays_together(
-  before: [PlacedStack],
-  after: [PlacedStack],
-  first: Int,
-  count: Int,
-  start: Int,
-) {
-  require are_apart(after), 0 <= first < first + count <= before.size, 0 <= start <= after.size
-  require every at in first + 1..first + count { continues(before, at) }
-  require every at in first..first + count { after.has(before[at]) }
-  require every at, placed in after { (at < start) == (placed.left < before[first].left) }
-  claim start + count <= after.size
-  claim every at in 0..count { after[start + at] == before[first + at] }
+// Returns the index of each of the stacks in `row`, or none if any is missing. They needn't be
+// neighbors there, since other goods may go where an overhang was.
+fn find_all(stacks: [PlacedStack], row: [PlacedStack]) -> List<Int>? {
+  proved require are_apart(row)
+  claim (result is not none) == every placed in stacks { row.has(placed) }
+  claim if result is some(indexes) {
+    indexes.size == stacks.size and every at, index in indexes { row.get(index) == stacks[at] }
+  }
 
-  if count > 1 { stays_together(before, after, first, count - 1, start) }
+  var indexes = List<Int>()
+  for placed in stacks {
+    index = row.partition_point(other => other.left < placed.left)
+    if row.get(index) != placed { return none }
+    indexes.push(index)
+  }
+
+  indexes
 }
 
 fn foundations(stacks: [PlacedStack]) -> List<PlacedStack> {
