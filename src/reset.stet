@@ -32,8 +32,7 @@ pub fn Reset.new(before: [Shelf], after: [Shelf]) -> Reset {
   proved require has_distinct_names(before) and has_distinct_names(after)
   claim succeeds == (has_fixtures_of(before, after) and has_fixtures_of(after, before))
 
-  // The guards that are left in stock.count are against 2^63 packs of one product.
-  claim never panics except ["deep recursion", stock.count]
+  claim never panics except ["deep recursion", stock.too_many_packs]
   claim terminates
 
   // Each shelf has exactly one plan, from its old layout to its new one.

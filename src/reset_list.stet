@@ -15,8 +15,7 @@ import ./stock
 type Page { text: Text = "", step_count: Int = 0 }
 
 pub fn render(reset: Reset) -> Text {
-  // The one guard that's left is against 2^63 steps.
-  claim never panics except [Page.add_steps]
+  claim never panics except [too_many_steps]
   claim terminates
 
   if reset.plans.all(plan => plan.steps.is_empty()) {
@@ -76,10 +75,12 @@ fn Page.add_steps(edit self, steps: [Step], fixture: Fixture) {
   proved require every step in steps { step.suits(fixture) }
 
   for step in steps {
-    @step_count += 1
+    @step_count = @step_count.checked_add(1) else too_many_steps()
     @add_line("{"{@step_count}".pad_start(5)}. {instruction(step, fixture)}")
   }
 }
+
+fn too_many_steps() -> never { panic("a list has fewer than 2^63 steps") }
 
 fn instruction(step: Step, fixture: Fixture) -> Text {
   proved require step.suits(fixture)

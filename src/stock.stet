@@ -148,13 +148,15 @@ pub fn count(shelves: [Shelf]) -> Stock {
         }
 
         edit holding = stock.get_or_insert_by(pack.code, () => Holding { pack })
-        holding.facings += 1
-        holding.capacity += counts[level]
+        holding.facings = holding.facings.checked_add(1) else too_many_packs()
+        holding.capacity = holding.capacity.checked_add(counts[level]) else too_many_packs()
       }
     }
   }
 
   stock
 }
+
+pub fn too_many_packs() -> never { panic("a product has fewer than 2^63 packs") }
 
 pub fn Holding.is_short(self) -> Bool { @capacity < @pack.min_stock }
