@@ -94,7 +94,8 @@ Each step handles one block: identical stacks that stand side by side. Both draw
 same shelves, with the same measurements.
 
 The exit code is 1 if a drawing is refused, 2 if a file or the command line can't be understood, and
-3 if the output couldn't be written.
+3 if the report or the list couldn't be written. A closed pipe, as with `| head`, ends it quietly
+with 141.
 
 ## How far you can trust it
 

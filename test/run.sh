@@ -34,8 +34,13 @@ try_reset() {
   expect_count Place "$1"
 }
 
-try_reset 5000 25
 try_reset 1 5000
+try_reset 5000 25
+
+# The store's list takes megabytes, which is more than a pipe holds.
+{ "$PROGRAM" reset packs old new && echo 0 > code || echo $? > code; } | head -n 1 > out
+code=$(cat code)
+[ "$code" = 141 ] || { echo "expected exit code 141 for a closed pipe, but got $code"; exit 1; }
 
 if [ -w /dev/full ]; then
   code=0
