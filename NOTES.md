@@ -8,6 +8,16 @@
 - **Does "shelf by shelf" mean one visit to each shelf?** Two shelves that swap goods can't be
   finished one after the other. So the list goes shelf by shelf twice: first to remove and slide,
   and then to place.
+- **What counts as an unchanged block?** A whole run of identical stacks in the old drawing. So part
+  of a run may move though the same goods end up in its place, and packs come off and go back if the
+  product under them changes. Keeping each such stack would split blocks that could slide whole.
+- **How do packs of different widths stack?** One sits on one, with their left edges in line, which
+  the list's positions assume but don't tell the staff. They could be centered instead. Two narrow
+  packs on a wide one, or a wide one across two, can't be drawn.
+- **Should a blank line between rows be refused?** It's skipped, so if a board is left out, its goods
+  are stacked on those of the shelf below, provided that they line up and fit.
+- **Should unknown columns be reported?** They're ignored, so a heading such as `Minimum` or
+  `MinStock` leaves stock unchecked, and the only sign is a `-` in the report's last column.
 
 ## Rules that must always hold
 1. No accepted shelf exceeds its width, headroom or depth, by even a millimeter, and a shelf that
@@ -21,7 +31,8 @@
 ## Other rules
 - A length is a whole number of millimeters from 1 to 1,000,000.
 - A code is one word, in which case matters. It can't begin with `#`, `=` or `[`.
-- The pack list's columns may be in any order and case, and unknown ones are ignored.
+- The pack list's columns may be in any order and case, and unknown ones are ignored. A column
+  that's used can't be repeated, and `min_stock` may be written with spaces or a hyphen.
 - A drawing needs at least one shelf, no two shelves share a name, and codes aren't lined up by tabs.
 - A drawing's lines end with LF or CR LF. Any other line break inside a line is refused.
 - A gap at the right end of a row counts toward the width that the row needs.

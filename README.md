@@ -119,7 +119,7 @@ over to be printed.
 - Each shelf gets one set of steps, which turns its old layout into exactly its new one.
 - Each step finds the goods that it names, and stays within the shelf's measurements. It never puts
   goods in occupied space, or slides them through other goods.
-- No step touches a block whose position and contents are unchanged.
+- No step touches a block of the old drawing whose stacks are all unchanged, in the same places.
 - A shelf's placements come after its removals and slides, so they can wait for the second visit.
 - The stockroom lists have just the capacity that each product gains or loses.
 
@@ -130,7 +130,8 @@ them. Every run also tries each shelf's steps on a copy, and those checks are pr
 - Reading the files, and that a damaged one causes no crash. All that's proved there is that shelves
   have distinct names, and that each drawn pack is the pack list's entry for its code.
 - That the command passes the right drawings on, and its messages and exit codes.
-- That the steps keep as much as they can on the shelf, and slide it as little as they can. The
-  search is compared with every other choice, on small shelves.
+- That a block's bottom product stays when only the products on top of it change.
+- That around what has to stay, the steps keep as much as they can on the shelf, and slide it as
+  little as they can. The search is compared with every other choice, on small shelves.
 - The printed words and numbers, with each step's pack count, the "Leave" lines and `check`'s tables.
   A model of a clerk measures generated shelves and follows their lists, a millimeter at a time.
