@@ -3,7 +3,7 @@
 // Goods can't slide past each other, so the stacks that remain are a common subsequence of the old
 // and new shelves. Unchanged blocks are pinned first, and each stretch between them is then matched
 // by itself. A stack can remain in part, if the new one begins with the same packs.
-import ./block { blocks_of, continues, stacks_in }
+import ./block { blocks_of, stacks_in }
 import ./input { max_millimeters }
 import ./packs { Pack }
 import ./rules { is_unchanged, unchanged_goes_by_block }
