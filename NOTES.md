@@ -1,19 +1,6 @@
 # Notes
 
 ## Open questions
-- **Can the shelves themselves change between seasons?** The spec only speaks of moving goods. So a
-  reset is refused unless both drawings have the same shelves, with the same measurements.
-- **What is stock capacity checked against?** The spec names no target. The pack list may give a
-  product a `min_stock`, and a drawing that shows the product has to hold that many packs.
-- **Does "shelf by shelf" mean one visit to each shelf?** Two shelves that swap goods can't be
-  finished one after the other. So the list goes shelf by shelf twice: first to remove and slide,
-  and then to place.
-- **What counts as an unchanged block?** A whole run of identical stacks in the old drawing. So part
-  of a run may move though the same goods end up in its place, and packs come off and go back if the
-  product under them changes. Keeping each such stack would split blocks that could slide whole.
-- **How do packs of different widths stack?** One sits on one, with their left edges in line, which
-  the list's positions assume but don't tell the staff. They could be centered instead. Two narrow
-  packs on a wide one, or a wide one across two, can't be drawn.
 - **Should a blank line between rows be refused?** It's skipped, so if a board is left out, its goods
   are stacked on those of the shelf below, provided that they line up and fit.
 - **Should unknown columns be reported?** They're ignored, so a heading such as `Minimum` or
@@ -36,10 +23,17 @@
 - A drawing needs at least one shelf, no two shelves share a name, and codes aren't lined up by tabs.
 - A drawing's lines end with LF or CR LF. Any other line break inside a line is refused.
 - A gap at the right end of a row counts toward the width that the row needs.
+- Packs stack one on one, with their left edges in line. A list says so exactly when a shelf that
+  has a step holds a stack of packs that differ in width, in the old drawing or the new.
 - A pack may overhang a smaller one below it, and the stack then takes the width of its widest pack.
 - A higher level of a stack holds packs only as far back as the level below reaches, but at least one.
-- A product that isn't drawn needn't meet its minimum stock, and nor need a reset's old drawing.
+- Capacity is checked against `min_stock`. A product that isn't drawn needn't meet it, and nor need
+  a reset's old drawing.
+- For now, both drawings of a reset must have the same shelves, with the same measurements.
 - Shelves are matched by name, and listed in the new drawing's order.
+- The list visits the shelves twice: to make room, and then to fill.
+- An unchanged block is a whole run of identical stacks in the old drawing. Part of a changed run
+  may move.
 - An unchanged block stays even if moving it would save work elsewhere. Around such blocks, a reset
   keeps as many facings on the shelf as it can, then slides the fewest, and then the least distance.
 - When a stack changes only at its top, the packs below may stay or slide. A block's bottom product
