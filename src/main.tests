@@ -252,3 +252,56 @@ test "a bottom product stays, whatever changes above it and between its stacks" 
   gaps: List<Text> = List.filled(larger.sum(slot => clerk.width_of(slot)), "")
   expect_clerk_can_reset([larger + [old_slot, old_slot]], [gaps + refilled + refilled + larger])
 }
+
+fn unchecked_stock_warning(file: Str, ignored: Str) -> Text {
+  reason = "minimum stock isn't checked, since there's no min_stock column"
+  "{file}: {reason}. Ignored columns: {ignored}\n"
+}
+
+const top_board = "=== Top: width 900, headroom 300, depth 400 ===\n"
+
+test "check warns that a minimum under another heading isn't checked" with scenarios {
+  heading = each("Minimum", "MinStock", "Minimum stock")
+  sheet = "code,name,width,height,depth,{heading},Price\nTEA,Green tea,70,140,60,24,2.10\n"
+  report = """
+    Shelf  Width  Filled  Free  Headroom  Tallest  Packs
+    Top      900     140   760       300      140     12
+
+    Product          Facings  Capacity  Minimum
+    TEA (Green tea)        2        12        -
+
+    Everything fits. Lengths are in millimeters.
+    """
+  warning = unchecked_stock_warning("packs.csv", "{heading}, Price")
+  scenarios.run(main, autostart: false, () => {
+    write_file("packs.csv", sheet)
+    write_file("bay.txt", "TEA TEA\n{top_board}")
+    expect run_command("check packs.csv bay.txt")
+      == CommandResult { stdout: "{report}\n", stderr: warning }
+  })
+}
+
+test "reset warns once that a minimum under another heading isn't checked" with scenarios {
+  list = """
+    Measure from the left end of each shelf. Pack counts are for full shelves.
+
+    FETCH FROM THE STOCKROOM
+      6 packs of TEA (Green tea)
+
+    MAKE ROOM
+      Shelf Top
+           Leave  TEA (Green tea), 1 wide, at 0-70 mm
+
+    FILL
+      Shelf Top
+        1. Place  TEA (Green tea), 1 wide, at 70-140 mm (6 packs)
+    """
+  warning = unchecked_stock_warning("packs.csv", "MinStock")
+  scenarios.run(main, autostart: false, () => {
+    write_file("packs.csv", "code,name,width,height,depth,MinStock\nTEA,Green tea,70,140,60,24\n")
+    write_file("old.txt", "TEA\n{top_board}")
+    write_file("new.txt", "TEA TEA\n{top_board}")
+    expect run_command("reset packs.csv old.txt new.txt")
+      == CommandResult { stdout: "{list}\n", stderr: warning }
+  })
+}
