@@ -305,3 +305,89 @@ test "reset warns once that a minimum under another heading isn't checked" with 
       == CommandResult { stdout: "{list}\n", stderr: warning }
   })
 }
+
+// `listed` is how the warning names a heading, or "" if it doesn't.
+table Heading      | written: Str                    | listed: Str     | is_min_stock: Bool {
+  product_name     | " Name"                         | ""              | false
+  empty            | ""                              | ""              | false
+  blank            | "\" \u{a0}\n\""                 | ""              | false
+  minimum          | "Minimum"                       | "Minimum"       | false
+  padded           | " Minimum\u{a0}"                | "Minimum"       | false
+  capitals         | "MINIMUM"                       | "MINIMUM"       | false
+  two_words        | "Minimum stock"                 | "Minimum stock" | false
+  wrapped          | "\"Minimum\u{a0}\r\n\t stock\"" | "Minimum stock" | false
+  hyphenated       | "Größe-2"                       | "Größe-2"       | false
+  min_stock        | "min_stock"                     | ""              | true
+  spaced_min_stock | "\"Min \nStock\""               | ""              | true
+}
+
+// Every column but the required ones says 24, and the drawing has room for 12.
+test "whatever the headings, a minimum is checked or every ignored column is named" (
+  first: List<Heading>,
+  last: List<Heading>,
+) with scenarios {
+  names = first.map(heading => heading.written)
+    + ["code,width,height,depth"]
+    + last.map(heading => heading.written)
+  cells = "24,".repeat(first.size) + "TEA,70,140,60" + ",24".repeat(last.size)
+  extra = first + last
+  var listed = List<Str>()
+  for heading in extra {
+    if heading.listed != "" { listed.push_unique(heading.listed) }
+  }
+
+  scenarios.run(main, autostart: false, () => {
+    write_file("packs", "{names.join(",")}\n{cells}")
+    write_file("in", "TEA TEA\n{top_board}")
+    for command in ["check packs in", "reset packs in in"] {
+      outcome = run_command(command)
+      if extra.count(heading => heading.is_min_stock) > 1
+          or extra.count(heading => heading is :product_name) > 1 {
+        expect outcome.exit_code == 2
+        expect outcome.stderr.lines() is [line]
+          and line.starts_with("packs:1: there are two columns")
+      } else if extra.any(heading => heading.is_min_stock) {
+        expect outcome
+          == failed(1, "in: there's room for 12 packs of TEA, but its minimum stock is 24")
+      } else if listed.is_empty() {
+        expect outcome.exit_code == 0 and outcome.stderr == ""
+      } else {
+        expect outcome.exit_code == 0
+        expect outcome.stderr == unchecked_stock_warning("packs", listed.join(", "))
+      }
+    }
+  })
+}
+
+test "the warning comes before any complaint about a drawing, and changes nothing else"
+    with scenarios {
+  command = each("check ./packs in", "reset ./packs in good", "reset ./packs good in")
+  picture: Text? = each(none, "EGG\n{board("A")}", "JAM JAM JAM\n{board("A")}", board("B"))
+  scenarios.run(main, autostart: false, () => {
+    write_file("good", board("A"))
+    if picture is some(text) { write_file("in", text) }
+    write_file("packs", "code,width,height,depth\nJAM,80,110,80")
+    plain = run_command(command)
+    write_file("packs", "code,width,height,depth,Price\nJAM,80,110,80,2.10")
+    stderr = unchecked_stock_warning("./packs", "Price") + plain.stderr
+    expect run_command(command) == CommandResult { ..plain, stderr }
+  })
+}
+
+test "a pack list gets the warning if it's accepted, even with no products" with scenarios {
+  scenarios.run(main, autostart: false, () => {
+    write_file("in", top_board)
+    write_file("packs", "code,width,height,depth,Price")
+    expect run_command("check packs in").stderr == unchecked_stock_warning("packs", "Price")
+    write_file("packs", "code,width,height,depth,Price\nA,1,2,3,4\nA,1,2,3,4")
+    expect run_command("check packs in") == failed(2, "packs:3: A is listed twice")
+  })
+}
+
+test "a min_stock column stops the warning, even if its cells are empty" with scenarios {
+  scenarios.run(main, autostart: false, () => {
+    write_file("in", top_board)
+    write_file("packs", "code,width,height,depth,Price,min-stock\nA,1,2,3,4,")
+    expect run_command("check packs in").stderr == ""
+  })
+}
