@@ -3,8 +3,6 @@
 ## Open questions
 - **Should a blank line between rows be refused?** It's skipped, so if a board is left out, its goods
   are stacked on those of the shelf below, provided that they line up and fit.
-- **Should unknown columns be reported?** They're ignored, so a heading such as `Minimum` or
-  `MinStock` leaves stock unchecked, and the only sign is a `-` in the report's last column.
 
 ## Rules that must always hold
 1. No accepted shelf exceeds its width, headroom or depth, by even a millimeter, and a shelf that
@@ -14,12 +12,16 @@
 4. A block whose position and contents are unchanged is left alone.
 5. Stock capacity never counts packs that the shelf isn't deep enough to hold.
 6. Two accepted drawings of the same shelves always get a list.
+7. If an accepted pack list has ignored columns and no minimum stock column, the user is told.
 
 ## Other rules
 - A length is a whole number of millimeters from 1 to 1,000,000.
 - A code is one word, in which case matters. It can't begin with `#`, `=` or `[`.
 - The pack list's columns may be in any order and case, and unknown ones are ignored. A column
   that's used can't be repeated, and `min_stock` may be written with spaces or a hyphen.
+- The warning about minimum stock comes before any complaint about a drawing. It names each ignored
+  heading once, in the file's order, with its spaces tidied. Blank ones don't count, and `Price` and
+  `PRICE` are two. A `min_stock` column stops the warning, even if all its cells are empty.
 - A drawing needs at least one shelf, no two shelves share a name, and codes aren't lined up by tabs.
 - A drawing's lines end with LF or CR LF. Any other line break inside a line is refused.
 - A gap at the right end of a row counts toward the width that the row needs.

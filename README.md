@@ -17,6 +17,17 @@ COF,Coffee,100,180,80,10
 COCO,Cocoa,90,150,90,
 ```
 
+Other columns are ignored, and the command doesn't guess what a heading means. `Min stock` and
+`min-stock` are read, but a minimum under `Minimum` or `MinStock` isn't checked. So if a pack list has
+ignored columns and no `min_stock`, both commands say so on standard error:
+
+```
+packs.csv: minimum stock isn't checked, since there's no min_stock column. Ignored columns: Minimum, Price
+```
+
+That's only a warning. It changes neither the output nor the exit code, so a drawing that's short of
+stock can still get "Everything fits". A column with a blank heading gets no warning.
+
 A drawing shows the shelves from the front, with a code for each pack that you'd see.
 
 ```

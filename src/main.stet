@@ -71,7 +71,9 @@ fn read_proposal(file: cli.File, catalog: Catalog) -> List<Shelf> {
 
 fn read_catalog(file: cli.File) -> Catalog {
   text = read_text(file)
-  packs.parse(text) catch e { fail mistake_in(file, e) }
+  pack_list = packs.parse(text) catch e { fail mistake_in(file, e) }
+  if pack_list.warning is some(warning) { io.print_error(located(file, none, warning)) }
+  pack_list.catalog
 }
 
 fn read_shelves(file: cli.File, catalog: Catalog) -> List<Shelf> {

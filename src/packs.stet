@@ -29,15 +29,17 @@ const optional_columns: List<Text> = ["name", "min_stock"]
 // Where each of those columns is in a row.
 type Columns = Map<Text, Int>
 
-pub fn parse(text: Str) -> Catalog {
-  claim if succeeds { is_keyed_by_code(result) }
+pub data PackList { catalog: Catalog, warning: Text? }
+
+pub fn parse(text: Str) -> PackList {
+  claim if succeeds { is_keyed_by_code(result.catalog) }
 
   parse_rows(text) catch csv.ParseError(e) {
     fail Mistake { line: e.line, message: "{e.kind.message()}" }
   }
 }
 
-fn parse_rows(text: Str) -> Catalog {
+fn parse_rows(text: Str) -> PackList {
   var reader = csv.reader(text, csv.guess_separator(text))
   headings: List<Text> = if reader.next() { reader.row } else { [] }
   columns = find_columns(headings, reader.line)
@@ -57,15 +59,20 @@ fn parse_rows(text: Str) -> Catalog {
     catalog[pack.code] = pack
   }
 
-  catalog
+  PackList { catalog, warning: unchecked_stock_warning(headings, columns) }
+}
+
+// This is none for a column that's ignored.
+fn column_name(heading: Str) -> Text? {
+  name = unicode.words(heading).join("_").lower_ascii().replace("-", "_")
+  if required_columns.has(name) or optional_columns.has(name) { name } else { none }
 }
 
 // csv.named_reader would refuse a repeated heading even among the columns that are ignored.
 fn find_columns(headings: [Text], line: Int) -> Columns {
   var columns = Map<Text, Int>()
   for at, heading in headings {
-    name = unicode.words(heading).join("_").lower_ascii().replace("-", "_")
-    if not required_columns.has(name) and not optional_columns.has(name) { continue }
+    name = column_name(heading) else continue
     if columns.has(name) {
       fail Mistake { line, message: "there are two columns named '{name}'" }
     }
@@ -80,6 +87,21 @@ fn find_columns(headings: [Text], line: Int) -> Columns {
   }
 
   columns
+}
+
+// Any ignored column may have been meant as the minimum stock, so this names them all.
+fn unchecked_stock_warning(headings: [Text], columns: Columns) -> Text? {
+  if columns.has("min_stock") { return none }
+
+  var ignored = Set<Text>()
+  for heading in headings {
+    shown = unicode.words(heading).join(" ")
+    if column_name(heading) is none and not shown.is_empty() { ignored.add(shown) }
+  }
+
+  if ignored.is_empty() { return none }
+  names = ignored.keys().join(", ")
+  "minimum stock isn't checked, since there's no min_stock column. Ignored columns: {names}"
 }
 
 fn parse_pack(row: [Text], columns: Columns, line: Int) -> Pack {

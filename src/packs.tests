@@ -6,20 +6,19 @@ fn mistake_in(text: Str) -> Text {
 }
 
 test "columns are found by name, and others are ignored" {
-  catalog =
-    parse("Depth, Code ,price,Name,height,width,Min stock\n60, TEA ,2.10,Green tea,140,70,12")
-  expect catalog.values()
+  list = parse("Depth, Code ,price,Name,height,width,Min stock\n60, TEA ,2.10,Green tea,140,70,12")
+  expect list.catalog.values()
     == [Pack { code: "TEA", name: "Green tea", width: 70, height: 140, depth: 60, min_stock: 12 }]
 }
 
 test "a spreadsheet's export is read as it is" {
-  catalog = parse("\u{feff}code;width;height;depth\r\nKÄSE;1;2;3\r\n;;;\r\n")
-  expect catalog.values() == [Pack { code: "KÄSE", width: 1, height: 2, depth: 3 }]
+  list = parse("\u{feff}code;width;height;depth\r\nKÄSE;1;2;3\r\n;;;\r\n")
+  expect list.catalog.values() == [Pack { code: "KÄSE", width: 1, height: 2, depth: 3 }]
 }
 
 test "a name is kept to one line" {
-  catalog = parse("code,name,width,height,depth\nA,\"Green\ntea\",1,2,3\n")
-  expect catalog.values()[0].name == "Green tea"
+  list = parse("code,name,width,height,depth\nA,\"Green\ntea\",1,2,3\n")
+  expect list.catalog.values()[0].name == "Green tea"
 }
 
 test "a mistake is reported with its line" {
@@ -40,11 +39,11 @@ test "a code that couldn't be drawn is refused" {
 
 test "a heading is found whatever spaces it was typed with" {
   heading = each("Min stock\u{a0}", "Min\u{a0}stock", "Min  stock", "\"Min\nstock\"", "min-stock")
-  expect parse("code,width,height,depth,{heading}\nA,1,2,3,12").values()[0].min_stock == 12
+  expect parse("code,width,height,depth,{heading}\nA,1,2,3,12").catalog.values()[0].min_stock == 12
 }
 
 test "unknown columns are ignored even if they share a name" {
-  expect parse("code,Price,width,height,depth,Price\nA,2.10,1,2,3,1.99").values()
+  expect parse("code,Price,width,height,depth,Price\nA,2.10,1,2,3,1.99").catalog.values()
     == [Pack { code: "A", width: 1, height: 2, depth: 3 }]
 }
 
