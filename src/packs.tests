@@ -61,3 +61,12 @@ test "a row has a cell for each column" {
   expect mistake_in("{header}{each("A,1,2", "A,1,2,3,4")}")
     == "2: a row has a different number of cells than the header"
 }
+
+test "a wrapped cell with tabs or semicolons in it doesn't get a pack list refused" {
+  wrapped = ",\"Minimum\u{a0}\r\n\t stock\""
+  text = each(
+    "code,width,height,depth{wrapped.repeat(3)}\nA,1,2,3,24,24,24",
+    "code,width,height,depth,note\nA,1,2,3,\"Deliveries\nMon; Wed\nTue; Fri\nSat; Sun\"",
+  )
+  expect parse(text).catalog.values() == [Pack { code: "A", width: 1, height: 2, depth: 3 }]
+}
