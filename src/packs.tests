@@ -70,3 +70,13 @@ test "a wrapped cell with tabs or semicolons in it doesn't get a pack list refus
   )
   expect parse(text).catalog.values() == [Pack { code: "A", width: 1, height: 2, depth: 3 }]
 }
+
+test "what's in an ignored column never changes how the rows are split" {
+  separators: List<Text> = [",", ";", "\t", "|"]
+  (separator, inner) = (each(separators), each(separators))
+  note = "\"{"x{each("", "\n")}y{inner}z".repeat(each(1, 9))}\""
+  names = "code,width,height,depth,".replace(",", separator) + each("note", note)
+  cells = "A,1,2,3,".replace(",", separator) + note
+  expect parse("{names}\n{cells}").catalog.values()
+    == [Pack { code: "A", width: 1, height: 2, depth: 3 }]
+}
