@@ -17,6 +17,7 @@
 ## Other rules
 - A length is a whole number of millimeters from 1 to 1,000,000.
 - A code is one word, in which case matters. It can't begin with `#`, `=` or `[`.
+- The pack list's cells are separated by commas, semicolons, tabs or bars, as its headings are.
 - The pack list's columns may be in any order and case, and unknown ones are ignored. A column
   that's used can't be repeated, and `min_stock` may be written with spaces or a hyphen.
 - The warning about minimum stock comes before any complaint about a drawing. It names each ignored

@@ -347,8 +347,9 @@ test "whatever the headings, a minimum is checked or every ignored column is nam
         expect outcome.stderr.lines() is [line]
           and line.starts_with("packs:1: there are two columns")
       } else if extra.any(heading => heading.is_min_stock) {
+        label = if extra.has(:product_name) { "TEA (24)" } else { "TEA" }
         expect outcome
-          == failed(1, "in: there's room for 12 packs of TEA, but its minimum stock is 24")
+          == failed(1, "in: there's room for 12 packs of {label}, but its minimum stock is 24")
       } else if listed.is_empty() {
         expect outcome.exit_code == 0 and outcome.stderr == ""
       } else {

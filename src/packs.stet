@@ -40,7 +40,7 @@ pub fn parse(text: Str) -> PackList {
 }
 
 fn parse_rows(text: Str) -> PackList {
-  var reader = csv.reader(text, csv.guess_separator(text))
+  var reader = csv.reader(text, find_separator(text))
   headings: List<Text> = if reader.next() { reader.row } else { [] }
   columns = find_columns(headings, reader.line)
 
@@ -60,6 +60,21 @@ fn parse_rows(text: Str) -> PackList {
   }
 
   PackList { catalog, warning: unchecked_stock_warning(headings, columns) }
+}
+
+// What's inside the cells can mislead the library's guess, so the headings have the last word.
+fn find_separator(text: Str) -> csv.Separator {
+  guess = csv.guess_separator(text)
+  candidates: List<csv.Separator> = [guess, ',', ';', '\t', '|']
+  for separator in candidates {
+    var reader = csv.reader(text, separator)
+    has_headings = reader.next() catch csv.ParseError(_) { false }
+    if has_headings and reader.row.any(heading => column_name(heading) == "code") {
+      return separator
+    }
+  }
+
+  guess
 }
 
 // This is none for a column that's ignored.
