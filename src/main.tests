@@ -259,6 +259,7 @@ fn unchecked_stock_warning(file: Str, ignored: Str) -> Text {
 }
 
 const top_board = "=== Top: width 900, headroom 300, depth 400 ===\n"
+const bottom_board = "=== Bottom: width 900, headroom 300, depth 400 ===\n"
 
 test "check warns that a minimum under another heading isn't checked" with scenarios {
   heading = each("Minimum", "MinStock", "Minimum stock")
@@ -390,5 +391,52 @@ test "a min_stock column stops the warning, even if its cells are empty" with sc
     write_file("in", top_board)
     write_file("packs", "code,width,height,depth,Price,min-stock\nA,1,2,3,4,")
     expect run_command("check packs in").stderr == ""
+  })
+}
+
+fn with_groceries(scene: fn()) {
+  sheet = """
+    code,name,width,height,depth
+    TEA,Green tea,70,140,60
+    JAM,Plum jam,80,110,80
+    BOX,,120,60,100
+    TIN,,70,100,70
+    """
+  scenarios.run(main, autostart: false, files: [("packs.csv", sheet.bytes)], scene)
+}
+
+const blank_line_mistake =
+  "there's a blank line between this row and the next. Add a board or take out the blank line"
+
+test "a forgotten board doesn't stack two shelves' goods" with scenarios {
+  with_groceries(() => {
+    write_file("bay.txt", "TEA TEA TEA\n\nJAM JAM JAM JAM\n{bottom_board}")
+    expect run_command("check packs.csv bay.txt") == failed(2, "bay.txt:1: {blank_line_mistake}")
+  })
+}
+
+test "a blank line between rows is refused in either drawing of a reset" with scenarios {
+  with_groceries(() => {
+    write_file("split.txt", "BOX\nBOX\n# the lower shelf\n   \nJAM JAM\n{bottom_board}")
+    write_file("good.txt", "JAM JAM\n{bottom_board}")
+    refused = failed(2, "split.txt:2: {blank_line_mistake}")
+    expect run_command("reset packs.csv split.txt good.txt") == refused
+    expect run_command("reset packs.csv good.txt split.txt") == refused
+  })
+}
+
+test "comments, and blank lines that aren't between rows, are harmless" with scenarios {
+  report = """
+    Shelf  Width  Filled  Free  Headroom  Tallest  Packs
+    Top      900     140   760       300      280     24
+
+    Product          Facings  Capacity  Minimum
+    TEA (Green tea)        4        24        -
+
+    Everything fits. Lengths are in millimeters.
+    """
+  with_groceries(() => {
+    write_file("bay.txt", "\nTEA TEA\n# two high\nTEA TEA\n\n{top_board}\n")
+    expect run_command("check packs.csv bay.txt") == CommandResult { stdout: "{report}\n" }
   })
 }
