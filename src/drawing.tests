@@ -1,4 +1,4 @@
-import ./samples { jam, oats, tea }
+import ./samples { all_pictures, jam, oats, tea }
 
 const cheese = Pack { ..jam, code: "KÄSE" }
 const matcha = Pack { ..tea, code: "抹茶" }
@@ -98,4 +98,54 @@ test "an extra break at either end of a line changes nothing" {
   extra = each(unusual_breaks)
   text = sample_lines.join(each("{extra}\n", "\n{extra}", "{extra}\r\n"))
   expect parse(text, catalog) == parse(sample_lines.join("\n"), catalog)
+}
+
+// An outline has a symbol for each line: r for a row, = for a board, # for a comment, _ for a
+// blank.
+fn draw_outline(outline: Str, blank: Str) -> Text {
+  var text = ""
+  for at, symbol in outline.bytes {
+    text.add(match symbol {
+      'r' => "JAM\n"
+      '=' => "= {at}: width 1, headroom 1, depth 1\n"
+      '#' => " # A note\n"
+      else => "{blank}\n"
+    })
+  }
+
+  text
+}
+
+test "in any order of lines, a shelf's rows make one stack unless a blank comes between them" {
+  blank = each("", "  \t\r", "\u{a0}\u{c}")
+  for outline in all_pictures("r=#_", 6) {
+    text = draw_outline("{outline}=", blank)
+    var above_blank = List<Int>()
+    for at, symbol in outline.bytes {
+      (between, next_row) = outline[at + 1..].cut('r')
+      if symbol == 'r' and next_row is not none and between.has('_') and not between.has('=') {
+        above_blank.push(at + 1)
+      }
+    }
+
+    if above_blank.first() is some(line) {
+      expect mistake_in(text).starts_with("{line}: there's a blank line between this row")
+    } else {
+      heights = outline.split('=').map(lines => lines.count("r"))
+      shelves = parse(text, catalog)
+      expect shelves.size == heights.size
+      for at, height in heights {
+        expect shelves[at].items
+          == if height == 0 { [] } else { [stack_of(List.filled(height, jam))] }
+      }
+    }
+  }
+}
+
+test "a forgotten board is reported even if the rows don't line up" {
+  expect mistake_in("[5] TEA TEA\n\nJAM\n{board}").starts_with("1: there's a blank line")
+}
+
+test "rows that are on no shelf are told that they need a board, blank line or not" {
+  expect mistake_in("{board}\nTEA\n\nJAM") == "4: these goods need a board below them: {board}"
 }
