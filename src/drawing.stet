@@ -13,6 +13,8 @@ import ./stack { Stack }
 // A shelf as it was drawn, which may not fit. `line` is where its board is.
 pub data DrawnShelf { line: Int, fixture: Fixture, items: List<Item> }
 
+type LineKind = blank | comment | row | board
+
 type Row { line: Int, text: Str }
 
 // `column` counts places on screen and not bytes, so words that look lined up are lined up.
@@ -28,26 +30,52 @@ spec fn are_listed(items: [Item], catalog: Catalog) -> Bool {
   }
 }
 
+spec fn has_no_board(lines: [Str], from: Int, to: Int) -> Bool {
+  every at, line in lines {
+    if from <= at < to { kind_of(line) != :board }
+  }
+}
+
+// Whether two rows of one shelf, both before the line `end`, have a blank line between them.
+spec fn has_split_shelf(lines: [Str], end: Int) -> Bool {
+  any lower in 0..min(end, lines.size) {
+    kind_of(lines[lower]) == :row and has_row_over_blank(lines, lower)
+  }
+}
+
+// Whether a row and then a blank come between the line `end` and the latest board before it.
+spec fn has_row_over_blank(lines: [Str], end: Int) -> Bool {
+  any blank in 0..min(end, lines.size) {
+    any upper in 0..blank {
+      kind_of(lines[upper]) == :row
+        and kind_of(lines[blank]) == :blank
+        and has_no_board(lines, upper, end)
+    }
+  }
+}
+
 pub fn parse(text: Str, catalog: Catalog) -> List<DrawnShelf> {
+  claim if succeeds { not has_split_shelf(text.lines(), text.lines().size) }
   claim if succeeds { result.all_distinct(drawn => drawn.fixture.name) }
   claim if succeeds and is_keyed_by_code(catalog) {
     every drawn in result { are_listed(drawn.items, catalog) }
   }
 
   var shelves = List<DrawnShelf>(), names = Set<Text>(), rows = List<Row>()
-  for index, raw in text.lines() {
+  lines = text.lines()
+  for index, raw in lines {
     invariant every drawn in shelves { names.has(drawn.fixture.name) }
 
     line = index + 1
     written = single_line(raw, line)
-    trimmed = unicode.trim(written)
-    if trimmed.is_empty() or trimmed.starts_with("#") { continue }
-    if not trimmed.starts_with("=") {
+    kind = kind_of(raw)
+    if kind is :blank | :comment { continue }
+    if kind is :row {
       rows.push(Row { line, text: written })
       continue
     }
 
-    fixture = parse_board(trimmed, line)
+    fixture = parse_board(unicode.trim(written), line)
     if names.has(fixture.name) {
       fail Mistake { line, message: "there's already a shelf named {fixture.name}" }
     }
@@ -66,6 +94,15 @@ pub fn parse(text: Str, catalog: Catalog) -> List<DrawnShelf> {
   }
 
   shelves
+}
+
+fn kind_of(line: Str) -> LineKind {
+  match unicode.trim(line).get(0) {
+    none => :blank
+    some('#') => :comment
+    some('=') => :board
+    else => :row
+  }
 }
 
 // Only some editors start a new line at these.
