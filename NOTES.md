@@ -1,8 +1,8 @@
 # Notes
 
 ## Open questions
-- **Should a blank line between rows be refused?** It's skipped, so if a board is left out, its goods
-  are stacked on those of the shelf below, provided that they line up and fit.
+- **Is a stray line break at either end of a row a blank line?** Some editors show CR CR LF as one,
+  but it usually comes from converting a file twice. So it's dropped, and the rows still stack.
 
 ## Rules that must always hold
 1. No accepted shelf exceeds its width, headroom or depth, by even a millimeter, and a shelf that
@@ -13,6 +13,7 @@
 5. Stock capacity never counts packs that the shelf isn't deep enough to hold.
 6. Two accepted drawings of the same shelves always get a list.
 7. If an accepted pack list has ignored columns and no minimum stock column, the user is told.
+8. Goods that are drawn with a blank line between them are never taken for one stack.
 
 ## Other rules
 - A length is a whole number of millimeters from 1 to 1,000,000.
@@ -25,6 +26,9 @@
   `PRICE` are two. A `min_stock` column stops the warning, even if all its cells are empty.
 - A drawing needs at least one shelf, no two shelves share a name, and codes aren't lined up by tabs.
 - A drawing's lines end with LF or CR LF. Any other line break inside a line is refused.
+- A line with only spaces, of any kind, is blank. One between two rows of a shelf exits with 2, and
+  names the last row above the first such blank. Rows below the last board are on no shelf, so
+  they're only told that they need a board.
 - A gap at the right end of a row counts toward the width that the row needs.
 - Packs stack one on one, with their left edges in line. A list says so exactly when a shelf that
   has a step holds a stack of packs that differ in width, in the old drawing or the new.

@@ -46,7 +46,9 @@ OAT OAT OAT HON [65] JAM JAM JAM
   below the other, since a line has only one board.
 - A code sits on the code below it that starts in the same column.
 - Packs stand side by side from the left end. `[40]` leaves a gap of 40 mm, and spaces take no room.
-- A line that begins with `#` is a comment.
+- A line that begins with `#` is a comment, and may go anywhere.
+- A blank line between two rows of one shelf is refused, since a board may have been left out. Blank
+  lines are harmless anywhere else.
 
 ## Checking a drawing
 
@@ -139,8 +141,11 @@ them. Every run also tries each shelf's steps on a copy, and those checks are pr
 
 **Only tested:**
 - Reading the files, and that a damaged one causes no crash. All that's proved there is that shelves
-  have distinct names, and that each drawn pack is the pack list's entry for its code.
-- That the command passes the right drawings on, and its messages and exit codes.
+  have distinct names, that each drawn pack is the pack list's entry for its code, and that no
+  accepted shelf has a blank line between two of its rows. Telling blank lines, comments, rows and
+  boards apart is only tested.
+- That the command passes the right drawings on, and its messages and exit codes, including the
+  warning that minimum stock isn't checked.
 - That a block's bottom product stays when only the products on top of it change.
 - That around what has to stay, the steps keep as much as they can on the shelf, and slide it as
   little as they can. The search is compared with every other choice, on small shelves.

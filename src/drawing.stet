@@ -62,19 +62,31 @@ pub fn parse(text: Str, catalog: Catalog) -> List<DrawnShelf> {
   }
 
   var shelves = List<DrawnShelf>(), names = Set<Text>(), rows = List<Row>()
+  var is_below_blank = false  // Whether there's been a blank line since the latest row.
+  var split_at: Int? = none   // The line of the first row with a blank between it and the next.
   lines = text.lines()
   for index, raw in lines {
     invariant every drawn in shelves { names.has(drawn.fixture.name) }
+    invariant every upper in 0..index {
+      if kind_of(lines[upper]) == :row and has_no_board(lines, upper, index) { not rows.is_empty() }
+    }
+
+    invariant if has_row_over_blank(lines, index) { is_below_blank or split_at is not none }
+    invariant if has_split_shelf(lines, index) { split_at is not none and not rows.is_empty() }
 
     line = index + 1
     written = single_line(raw, line)
     kind = kind_of(raw)
+    if kind is :blank { is_below_blank = true }
     if kind is :blank | :comment { continue }
     if kind is :row {
+      if is_below_blank and split_at is none { split_at = rows.last()?.line }
+      is_below_blank = false
       rows.push(Row { line, text: written })
       continue
     }
 
+    if split_at is some(upper) { fail split_shelf(upper) }
     fixture = parse_board(unicode.trim(written), line)
     if names.has(fixture.name) {
       fail Mistake { line, message: "there's already a shelf named {fixture.name}" }
@@ -103,6 +115,11 @@ fn kind_of(line: Str) -> LineKind {
     some('=') => :board
     else => :row
   }
+}
+
+fn split_shelf(line: Int) -> Mistake {
+  advice = "Add a board or take out the blank line"
+  Mistake { line, message: "there's a blank line between this row and the next. {advice}" }
 }
 
 // Only some editors start a new line at these.
