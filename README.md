@@ -47,8 +47,8 @@ OAT OAT OAT HON [65] JAM JAM JAM
 - A code sits on the code below it that starts in the same column.
 - Packs stand side by side from the left end. `[40]` leaves a gap of 40 mm, and spaces take no room.
 - A line that begins with `#` is a comment, and may go anywhere.
-- A blank line between two rows of one shelf is refused, since a board may have been left out. Blank
-  lines are harmless anywhere else.
+- A blank line between two rows of one shelf is refused with exit code 2, since a board may have
+  been left out. Blank lines are harmless anywhere else.
 
 ## Checking a drawing
 
@@ -106,9 +106,13 @@ RETURN TO THE STOCKROOM
 Each step handles one block: identical stacks that stand side by side. Both drawings have to show the
 same shelves, with the same measurements.
 
-The exit code is 1 if a drawing is refused, 2 if a file or the command line can't be understood, and
-3 if the report or the list couldn't be written. A closed pipe, as with `| head`, ends it quietly
-with 141.
+Positions assume that stacked packs have their left edges in line. If a shelf that has a step holds
+a stack of packs with different widths, in either drawing, the list's second line says so: "Where
+stacked packs differ in width, line up their left edges."
+
+The exit code is 1 if a drawing is understood but refused, 2 if a file or the command line can't be
+understood, and 3 if the report or the list couldn't be written. A closed pipe, as with `| head`,
+ends it quietly with 141.
 
 ## How far you can trust it
 
@@ -151,3 +155,4 @@ them. Every run also tries each shelf's steps on a copy, and those checks are pr
   little as they can. The search is compared with every other choice, on small shelves.
 - The printed words and numbers, with each step's pack count, the "Leave" lines and `check`'s tables.
   A model of a clerk measures generated shelves and follows their lists, a millimeter at a time.
+  It also checks that a list has the line about left edges exactly when it should.

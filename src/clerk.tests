@@ -8,6 +8,7 @@ const shelf_width = 40
 const shelf_depth = 10
 const headroom = 4
 const max_slots = 12
+const left_edges_line = "Where stacked packs differ in width, line up their left edges."
 
 pub table Product | code: Str | width: Int | depth: Int {
   a               | "A"       | 2          | 10
@@ -83,6 +84,10 @@ fn products_in(slot: Str) -> List<Product> {
 }
 
 pub fn width_of(slot: Str) -> Int { products_in(slot).map(product => product.width).max() else 1 }
+
+fn is_uneven(slot: Str) -> Bool {
+  products_in(slot).any(product => product.width < width_of(slot))
+}
 
 // Fills a stack from front to back, and returns a code for each pack above its lowest `base`
 // levels.
@@ -163,6 +168,7 @@ fn Clerk.new(drawing: [List<Text>]) -> Clerk {
 fn Clerk.follow(edit self, list: Str) {
   var is_returning = false, step_count = 0
   for line in list.lines() {
+    if line == left_edges_line { continue }
     match line.words().list() {
       [] | ["Measure" | "FETCH" | "MAKE" | "FILL", ..] => {}
       ["RETURN", ..] => is_returning = true
@@ -191,6 +197,12 @@ pub fn expect_list_works(list: Str, before: [List<Text>], after: [List<Text>]) {
   clerk.follow(list)
   expect clerk.shelves == after.map(slots => whole_shelf(slots))
   expect clerk.trolley.all((_, count) => count == 0)
+
+  // The clerk is told how to line packs up, once, just when working on a shelf where that matters.
+  needs_telling =
+    clerk.touched.any(((index, _)) => (before[index] + after[index]).any(slot => is_uneven(slot)))
+  expect list.count(left_edges_line) == if needs_telling { 1 } else { 0 }
+  if needs_telling { expect list.lines()[1] == left_edges_line }
 
   // The list says to leave every pack that no step moves, and no other.
   clerk.unmoved.retain((_, levels) => levels > 0)

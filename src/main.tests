@@ -440,3 +440,75 @@ test "comments, and blank lines that aren't between rows, are harmless" with sce
     expect run_command("check packs.csv bay.txt") == CommandResult { stdout: "{report}\n" }
   })
 }
+
+fn expect_grocery_list(before: Str, after: Str, list: Str) {
+  with_groceries(() => {
+    write_file("old.txt", before)
+    write_file("new.txt", after)
+    expect run_command("reset packs.csv old.txt new.txt") == CommandResult { stdout: "{list}\n" }
+  })
+}
+
+test "the staff are told how to line up an uneven stack in the new drawing" with scenarios {
+  list = """
+    Measure from the left end of each shelf. Pack counts are for full shelves.
+    Where stacked packs differ in width, line up their left edges.
+
+    FETCH FROM THE STOCKROOM
+      10 packs of TIN
+      6 packs of BOX
+
+    MAKE ROOM
+      Shelf Top: already empty
+
+    FILL
+      Shelf Top
+        1. Place  BOX on TIN, 2 wide, at 0-240 mm (16 packs)
+    """
+  expect_grocery_list(top_board, "BOX BOX\nTIN TIN\n{top_board}", list)
+}
+
+test "the staff are told how an uneven stack in the old drawing lines up" with scenarios {
+  list = """
+    Measure from the left end of each shelf. Pack counts are for full shelves.
+    Where stacked packs differ in width, line up their left edges.
+
+    MAKE ROOM
+      Shelf Top
+           Leave  BOX, 1 wide, at 0-120 mm
+        1. Remove TIN, 1 wide, off the top at 0-120 mm (5 packs)
+
+    RETURN TO THE STOCKROOM
+      5 packs of TIN
+    """
+  expect_grocery_list("TIN\nBOX\n{top_board}", "BOX\n{top_board}", list)
+}
+
+test "left edges aren't mentioned for a shelf with no step, or packs of one width" with scenarios {
+  list = """
+    Measure from the left end of each shelf. Pack counts are for full shelves.
+
+    FETCH FROM THE STOCKROOM
+      5 packs of TIN
+      6 packs of TEA (Green tea)
+
+    MAKE ROOM
+      Shelf Top: no changes
+      Shelf Bottom: already empty
+
+    FILL
+      Shelf Bottom
+        1. Place  TIN on TEA (Green tea), 1 wide, at 0-70 mm (11 packs)
+    """
+  top = "BOX\nTIN\n{top_board}"
+  expect_grocery_list(top + bottom_board, "{top}TIN\nTEA\n{bottom_board}", list)
+}
+
+test "a stack that stays counts for left edges if it's uneven and its shelf has a step"
+    with scenarios {
+  kept: Text = each("AB", "AC", "CA", "ABC", "ACA")
+  (before, after): (List<Text>, List<Text>) =
+    each((["D"], ["D"]), (["D"], []), ([], ["D"]), (["D"], ["", "D"]))
+  expect_clerk_can_reset([[], [kept] + before], [[], [kept] + after])
+  expect_clerk_can_reset([[kept], before], [[kept], after])
+}

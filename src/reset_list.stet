@@ -7,7 +7,7 @@ import ./block { Block }
 import ./input { max_millimeters }
 import ./plan { Plan }
 import ./reset { Quantity, Reset }
-import ./shelf { Fixture, has_room, height_limits_packs }
+import ./shelf { Fixture, Shelf, has_room, height_limits_packs }
 import ./step { Step, is_placement }
 import ./stock
 
@@ -24,6 +24,10 @@ pub fn render(reset: Reset) -> Text {
 
   var page = Page {}
   page.add_line("Measure from the left end of each shelf. Pack counts are for full shelves.")
+  if reset.plans.any(needs_lining_up) {
+    page.add_line("Where stacked packs differ in width, line up their left edges.")
+  }
+
   page.add_quantities("FETCH FROM THE STOCKROOM", reset.to_fetch)
   page.add_heading("MAKE ROOM")
   for plan in reset.plans { page.add_clearing(plan) }
@@ -32,6 +36,13 @@ pub fn render(reset: Reset) -> Text {
   page.add_quantities("RETURN TO THE STOCKROOM", reset.to_return)
   page.text
 }
+
+// An uneven stack counts even if the shelf's steps are all about other goods.
+fn needs_lining_up(plan: Plan) -> Bool {
+  not plan.steps.is_empty() and (has_uneven_stack(plan.before) or has_uneven_stack(plan.after))
+}
+
+fn has_uneven_stack(shelf: Shelf) -> Bool { shelf.stacks.any(placed => placed.stack.is_uneven()) }
 
 fn Page.add_line(edit self, line: Str) { @text.add("{printf.replace_control_chars(line)}\n") }
 

@@ -14,6 +14,8 @@ pub fn Stack.width(self) -> Millimeters {
   widest.width
 }
 
+pub fn Stack.is_uneven(self) -> Bool { @packs.any(pack => pack.width != @packs[0].width) }
+
 pub inline fn Stack.height(self) -> Int { @packs.sum(pack => Int(pack.height)) }
 
 // Whether this is the lowest `levels` of another stack.
