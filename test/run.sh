@@ -1,5 +1,6 @@
 #!/bin/sh
-# Runs the built program on a whole store, on a very long shelf and with output that can't be saved.
+# Runs the built program on a whole store, a very long shelf and a very wide pack list, and with
+# output that can't be saved.
 set -e
 
 awk 'BEGIN {
@@ -47,3 +48,11 @@ if [ -w /dev/full ]; then
   "$PROGRAM" check packs new > /dev/full 2> out || code=$?
   [ "$code" = 3 ] || { echo "expected exit code 3 for lost output, but got $code"; exit 1; }
 fi
+
+awk 'BEGIN {
+  printf "code,width,height,depth"
+  for (at = 0; at < 100000; at++) printf ",H%d", at
+}' > wide
+echo "= Top: width 900, headroom 100, depth 400" > bare
+"$PROGRAM" check wide bare > /dev/null 2> out
+expect_count "^wide: minimum stock isn't checked.*columns: H0, H1, .*, H99999$" 1
