@@ -1,19 +1,23 @@
 # Notes
 
 ## Open questions
-- **Is a stray line break at either end of a row a blank line?** Some editors show CR CR LF as one,
-  but it usually comes from converting a file twice. So it's dropped, and the rows still stack.
+- **May shelves in different bays share a name?** With heights, a reset no longer needs the names to
+  differ. But nothing has lifted that rule, so a second `Top` in one drawing still exits with 2.
 
 ## Rules that must always hold
 1. No accepted shelf exceeds its width, headroom or depth, by even a millimeter, and a shelf that
    fits exactly is accepted.
-2. Following the instructions produces exactly the new layout.
+2. Following the instructions produces exactly the new layout, of boards and of goods.
 3. No instruction puts goods in occupied space, or slides them through other goods.
-4. A block whose position and contents are unchanged is left alone.
+4. A block whose position and contents are unchanged is left alone, so long as its board stays,
+   whatever the shelf is now called.
 5. Stock capacity never counts packs that the shelf isn't deep enough to hold.
-6. Two accepted drawings of the same shelves always get a list.
+6. Two accepted drawings always get a list if both have heights, or they show the same shelves.
 7. If an accepted pack list has ignored columns and no minimum stock column, the user is told.
 8. Goods that are drawn with a blank line between them are never taken for one stack.
+9. In an accepted drawing, no two boards in a bay share a height, and no shelf's headroom passes the
+   next board up. A board's thickness isn't counted.
+10. No board is taken out with goods on it, or fitted where there's a board or goods.
 
 ## Other rules
 - A length is a whole number of millimeters from 1 to 1,000,000.
@@ -25,10 +29,16 @@
   heading once, in the file's order, with its spaces tidied. Blank ones don't count, and `Price` and
   `PRICE` are two. A `min_stock` column stops the warning, even if all its cells are empty.
 - A drawing needs at least one shelf, no two shelves share a name, and codes aren't lined up by tabs.
-- A drawing's lines end with LF or CR LF. Any other line break inside a line is refused.
+- A drawing's lines end with LF or CR LF. Any other line break inside a line is refused. A stray
+  one at either end of a row is dropped, and isn't a blank line.
 - A line with only spaces, of any kind, is blank. One between two rows of a shelf exits with 2, and
   names the last row above the first such blank. Rows below the last board are on no shelf, so
   they're only told that they need a board.
+- A board's line may end with a bay and then a height. A bay is one word without commas or colons,
+  in which case matters. A drawing gives them for every board or for none, or else exits with 2 at
+  the first board that's unlike its first.
+- Boards that clash in a bay exit with 1, in any drawing. Each pair of neighbors that clash is named,
+  after any goods that don't fit. Too much headroom is reported at the lower board's line.
 - A gap at the right end of a row counts toward the width that the row needs.
 - Packs stack one on one, with their left edges in line. A list says so exactly when a shelf that
   has a step holds a stack of packs that differ in width, in the old drawing or the new.
@@ -36,13 +46,22 @@
 - A higher level of a stack holds packs only as far back as the level below reaches, but at least one.
 - Capacity is checked against `min_stock`. A product that isn't drawn needn't meet it, and nor need
   a reset's old drawing.
-- For now, both drawings of a reset must have the same shelves, with the same measurements.
-- Shelves are matched by name, and listed in the new drawing's order.
-- The list visits the shelves twice: to make room, and then to fill.
+- If either drawing of a reset has no heights, shelves are matched by name, and must have the same
+  width, headroom and depth. They're listed in the new drawing's order, with no bay or height.
+- If both have heights, a board stays when both have one with its bay, height, width and depth. Every
+  other old board is emptied and taken out, and every other new one is fitted and filled.
+- The list visits the shelves twice: to make room, and then to fill. With heights, the first visit
+  has the old drawing's order and names and the second has the new one's. Boards change in between.
+- All boards come out before any goes in. They go bay by bay, as their own drawing first names the
+  bays, even by a board that stays. The highest comes out first, and the lowest goes in first.
+- An empty board that comes out is "already empty", and one that stays empty has "no changes". A new
+  board with no goods isn't listed under FILL.
+- "Nothing to do" means that neither goods nor boards change. With heights, names and headroom may.
 - An unchanged block is a whole run of identical stacks in the old drawing. Part of a changed run
   may move.
 - An unchanged block stays even if moving it would save work elsewhere. Around such blocks, a reset
   keeps as many facings on the shelf as it can, then slides the fewest, and then the least distance.
 - When a stack changes only at its top, the packs below may stay or slide. A block's bottom product
   always stays if it's wanted in the same places and just as high, whatever goes on top of it.
-- The stockroom lists are net amounts, and assume that the shelves are full.
+- The stockroom lists are net amounts, and assume that the shelves are full. Boards of one size are
+  reused in any bay, but never turned around. They follow the packs, by rising width and then depth.
