@@ -11,22 +11,21 @@ import ./stack { PlacedStack }
 import ./step { Step, is_placement }
 import ./tops { are_bases, tops_above, trimmed }
 
-// The steps are removals, then slides, and then placements. No step moves the `staying` blocks.
+// The staff visit a shelf twice: for the `clearing`, which is removals and then slides, and for the
+// `filling`. No step moves the `staying` blocks.
 pub type Plan {
   pub readonly before: Shelf,
   pub readonly after: Shelf,
-  pub readonly steps: List<Step>,
+  pub readonly clearing: List<Step>,
+  pub readonly filling: List<Step>,
   pub readonly staying: List<Block>,
 }
   claim @before.fixture == @after.fixture
-  claim every step in @steps { step.suits(@before.fixture) }
+  claim every step in @clearing + @filling { step.suits(@before.fixture) }
   claim every block in @staying { block.is_in_range() }
-  claim produces(@before.stacks, @steps, @after.stacks)
-  claim leaves_unchanged_alone(@before.stacks, @steps, @after.stacks)
-  // The printed list saves the placements for a second visit, which mustn't change their turn.
-  claim every at in 1..@steps.size {
-    if is_placement(@steps[at - 1]) { is_placement(@steps[at]) }
-  }
+  claim produces(@before.stacks, @clearing + @filling, @after.stacks)
+  claim leaves_unchanged_alone(@before.stacks, @clearing + @filling, @after.stacks)
+  claim not @clearing.any(is_placement) and @filling.all(is_placement)
 
 pub fn Plan.new(before: Shelf, after: Shelf) -> Plan {
   require before.fixture == after.fixture
@@ -73,8 +72,10 @@ pub fn Plan.new(before: Shelf, after: Shelf) -> Plan {
   }
 
   staying = blocks_of(kept.remnants.filter(each => each.shift == 0).map(each => each.placed))
-  Plan { before, after, steps, staying }
+  Plan { before, after, clearing: removals + slides, filling: placements, staying }
 }
+
+pub fn Plan.has_steps(self) -> Bool { not @clearing.is_empty() or not @filling.is_empty() }
 
 // The goods that remain on a shelf throughout. A base is how many levels of an old stack, or of a
 // new one, they make up.

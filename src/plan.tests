@@ -1,13 +1,15 @@
 import ./samples { all_pictures, sketch }
 
-fn steps_for(before: Str, after: Str) -> List<Step> { Plan(sketch(before), sketch(after)).steps }
+fn Plan.steps(self) -> List<Step> { @clearing + @filling }
+
+fn steps_for(before: Str, after: Str) -> List<Step> { Plan(sketch(before), sketch(after)).steps() }
 
 // The only block in a sketch.
 fn block(picture: Str) -> Block { blocks_of(sketch(picture).stacks)[0] }
 
 test "an unchanged shelf needs no steps" {
   plan = Plan(sketch("aa.B"), sketch("aa.B"))
-  expect plan.steps == []
+  expect plan.steps() == []
   expect plan.staying == [block("aa"), block(".....B")]
 }
 
@@ -39,14 +41,14 @@ test "a block that moves and changes size slides in one piece" {
 test "every pair of small shelves has a plan that passes the checks" {
   shelves = all_pictures("abA.", 4).map(picture => sketch(picture))
   for before in shelves {
-    for after in shelves { expect leads_to(before, Plan(before, after).steps, after) }
+    for after in shelves { expect leads_to(before, Plan(before, after).steps(), after) }
   }
 }
 
 test "so does every pair with mixed widths, mixed stacks and overhangs" {
   shelves = all_pictures("aw1234.", 3).map(picture => sketch(picture))
   for before in shelves {
-    for after in shelves { expect leads_to(before, Plan(before, after).steps, after) }
+    for after in shelves { expect leads_to(before, Plan(before, after).steps(), after) }
   }
 }
 

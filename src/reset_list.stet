@@ -8,7 +8,7 @@ import ./input { max_millimeters }
 import ./plan { Plan }
 import ./reset { Quantity, Reset }
 import ./shelf { Fixture, Shelf, has_room, height_limits_packs }
-import ./step { Step, is_placement }
+import ./step { Step }
 import ./stock
 
 // The steps are numbered through the whole list.
@@ -18,7 +18,7 @@ pub fn render(reset: Reset) -> Text {
   claim never panics except [too_many_steps]
   claim terminates
 
-  if reset.plans.all(plan => plan.steps.is_empty()) {
+  if not reset.plans.any(plan => plan.has_steps()) {
     return "Nothing to do. The shelves already match the new drawing.\n"
   }
 
@@ -31,7 +31,7 @@ pub fn render(reset: Reset) -> Text {
   page.add_quantities("FETCH FROM THE STOCKROOM", reset.to_fetch)
   page.add_heading("MAKE ROOM")
   for plan in reset.plans { page.add_clearing(plan) }
-  if reset.plans.any(plan => plan.steps.any(is_placement)) { page.add_heading("FILL") }
+  if reset.plans.any(plan => not plan.filling.is_empty()) { page.add_heading("FILL") }
   for plan in reset.plans { page.add_filling(plan) }
   page.add_quantities("RETURN TO THE STOCKROOM", reset.to_return)
   page.text
@@ -39,7 +39,7 @@ pub fn render(reset: Reset) -> Text {
 
 // An uneven stack counts even if the shelf's steps are all about other goods.
 fn needs_lining_up(plan: Plan) -> Bool {
-  not plan.steps.is_empty() and (has_uneven_stack(plan.before) or has_uneven_stack(plan.after))
+  plan.has_steps() and (has_uneven_stack(plan.before) or has_uneven_stack(plan.after))
 }
 
 fn has_uneven_stack(shelf: Shelf) -> Bool { shelf.stacks.any(placed => placed.stack.is_uneven()) }
@@ -61,7 +61,7 @@ fn Page.add_quantities(edit self, heading: Str, quantities: [Quantity]) {
 
 fn Page.add_clearing(edit self, plan: Plan) {
   fixture = plan.before.fixture
-  if plan.steps.is_empty() {
+  if not plan.has_steps() {
     @add_line("  Shelf {fixture.name}: no changes")
   } else if plan.before.stacks.is_empty() {
     @add_line("  Shelf {fixture.name}: already empty")
@@ -71,15 +71,14 @@ fn Page.add_clearing(edit self, plan: Plan) {
       @add_line("       Leave  {contents(block)}, at {position(block)}")
     }
 
-    @add_steps(plan.steps.filter(step => not is_placement(step)), fixture)
+    @add_steps(plan.clearing, fixture)
   }
 }
 
 fn Page.add_filling(edit self, plan: Plan) {
-  placements = plan.steps.filter(is_placement)
-  if placements.is_empty() { return }
+  if plan.filling.is_empty() { return }
   @add_line("  Shelf {plan.after.fixture.name}")
-  @add_steps(placements, plan.after.fixture)
+  @add_steps(plan.filling, plan.after.fixture)
 }
 
 fn Page.add_steps(edit self, steps: [Step], fixture: Fixture) {
