@@ -20,15 +20,17 @@ pub type Plan {
   pub readonly filling: List<Step>,
   pub readonly staying: List<Block>,
 }
-  claim @before.fixture == @after.fixture
-  claim every step in @clearing + @filling { step.suits(@before.fixture) }
+  claim @before.fixture.board_size() == @after.fixture.board_size()
+  claim every step in @clearing { step.suits(@before.fixture) }
+  claim every step in @filling { step.suits(@after.fixture) }
   claim every block in @staying { block.is_in_range() }
   claim produces(@before.stacks, @clearing + @filling, @after.stacks)
   claim leaves_unchanged_alone(@before.stacks, @clearing + @filling, @after.stacks)
   claim not @clearing.any(is_placement) and @filling.all(is_placement)
 
+// The shelf's name and headroom may change.
 pub fn Plan.new(before: Shelf, after: Shelf) -> Plan {
-  require before.fixture == after.fixture
+  require before.fixture.board_size() == after.fixture.board_size()
   claim result.before == before and result.after == after
 
   // Any two layouts of a shelf get a plan. The only recursion halves the old stacks each time.
@@ -64,7 +66,7 @@ pub fn Plan.new(before: Shelf, after: Shelf) -> Plan {
   // The plan's rules are proved here, so they don't rest on the checks below.
   prove produces(before.stacks, steps, after.stacks)
     and leaves_unchanged_alone(before.stacks, steps, after.stacks)
-    and every step in steps { step.suits(before.fixture) }
+    and every step in steps { step.suits(before.fixture) or step.suits(after.fixture) }
 
   if not leads_to(before, steps, after) { panic("the steps must produce the new shelf") }
   if not spares_unchanged_blocks(before, steps, after) {
@@ -82,7 +84,7 @@ pub fn Plan.has_steps(self) -> Bool { not @clearing.is_empty() or not @filling.i
 type Kept { remnants: List<Remnant>, old_bases: List<Int>, new_bases: List<Int> }
 
 fn Kept.new(before: Shelf, after: Shelf) -> Kept {
-  proved require before.fixture == after.fixture
+  proved require before.fixture.width == after.fixture.width
   claim are_bases(result.old_bases, before.stacks) and are_bases(result.new_bases, after.stacks)
   claim can_slide(result.remnants, before.fixture)
 

@@ -52,6 +52,15 @@ test "so does every pair with mixed widths, mixed stacks and overhangs" {
   }
 }
 
+test "a change of headroom changes no step" {
+  for low in all_pictures("aw.", 3) {
+    for tall in all_pictures("aA2.", 3) {
+      expect Plan(sketch(low, headroom: 1), sketch(tall)).steps() == steps_for(low, tall)
+      expect Plan(sketch(tall), sketch(low, headroom: 1)).steps() == steps_for(tall, low)
+    }
+  }
+}
+
 test "an overhang comes off before a neighbor slides under it, and goes on after one leaves" {
   expect steps_for("1b", "ab") == [:remove_top(block("1"), 1), :slide(block("...b"), 2)]
   expect steps_for("ab", "1b") == [:slide(block("..b"), 3), :place_top(block("1"), 1)]

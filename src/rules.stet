@@ -69,13 +69,13 @@ pub proof fn unchanged_goes_by_block(
   }
 }
 
-// Whether each step is possible in its turn, and the last leaves exactly the new shelf.
+// Whether each step is possible in its turn, and the last leaves exactly the new goods.
 pub fn leads_to(before: Shelf, steps: [Step], after: Shelf) -> Bool {
-  proved require before.fixture == after.fixture
-  proved require every step in steps { step.suits(before.fixture) }
+  proved require before.fixture.board_size() == after.fixture.board_size()
+  proved require every step in steps { step.suits(before.fixture) or step.suits(after.fixture) }
   claim result == produces(before.stacks, steps, after.stacks)
 
-  var shelf = copy before
+  var shelf = before.with_more_headroom(max(before.fixture.headroom, after.fixture.headroom))
   for done, step in steps {
     invariant can_follow(before.stacks, steps[..done])
     invariant every placed: PlacedStack {
@@ -86,7 +86,7 @@ pub fn leads_to(before: Shelf, steps: [Step], after: Shelf) -> Bool {
   }
 
   proof same_stacks_are_equal(shelf, after)
-  shelf == after
+  shelf.stacks == after.stacks
 }
 
 // Whether the steps keep away from every old block that's also on the new shelf, in the same place.

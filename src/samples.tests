@@ -1,4 +1,5 @@
 // Packs and shelves that the tests share.
+import ./input { Millimeters }
 import ./packs { Pack }
 import ./shelf { Fixture, Item, Shelf }
 import ./stack { Stack }
@@ -9,13 +10,13 @@ pub const jam = Pack { code: "JAM", width: 80, height: 110, depth: 80 }
 
 // Makes a shelf from a sketch such as "aa.B". A letter is a pack that's 2 mm wide, or 3 mm for a w.
 // A capital is a stack of two of them, a digit is a mixed stack, and a dot is a gap of 1 mm.
-pub fn sketch(picture: Str) -> Shelf {
+pub fn sketch(picture: Str, headroom: Millimeters = 3) -> Shelf {
   items: List<Item> = picture.bytes.map(symbol => {
     if symbol == '.' { return :gap(1) }
     :stack(Stack { packs: codes_of(symbol).bytes.map(sketched_pack) })
   })
 
-  Shelf.arrange(Fixture { name: "Top", width: 100, headroom: 3, depth: 1 }, items)
+  Shelf.arrange(Fixture { name: "Top", width: 100, headroom, depth: 1 }, items)
 }
 
 // From the bottom up.

@@ -6,6 +6,10 @@ import ./stack { PlacedStack, Stack }
 // The shelf itself, without its goods.
 pub data Fixture { name: Text, width: Millimeters, headroom: Millimeters, depth: Millimeters }
 
+pub data BoardSize { width: Millimeters, depth: Millimeters }
+
+pub fn Fixture.board_size(self) -> BoardSize { BoardSize { width: @width, depth: @depth } }
+
 // What a drawing puts along a shelf, from left to right.
 pub type Item = gap(Millimeters) | stack(Stack)
 
@@ -116,6 +120,12 @@ pub fn Shelf.arrange(fixture: Fixture, items: [Item]) -> Shelf {
   if left > fixture.width { misfits.push(:too_wide(left)) }
   if not misfits.is_empty() { fail DoesNotFit { misfits } }
   Shelf { fixture, stacks }
+}
+
+pub fn Shelf.with_more_headroom(self, headroom: Millimeters) -> Shelf {
+  proved require headroom >= @fixture.headroom
+
+  Shelf { fixture: Fixture { ..@fixture, headroom }, stacks: @stacks }
 }
 
 // Whether no goods stand between these two distances from the left end.
