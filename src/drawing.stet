@@ -4,10 +4,12 @@
 //     TEA TEA
 //     TEA TEA [40] OAT
 //     === Top: width 900, headroom 320, depth 400 ===
+//
+// A board's line may end with its location, as in "depth 400, bay A, height 1200".
 import unicode
 import ./input { Millimeters, Mistake, parse_millimeters }
 import ./packs { Catalog, Pack, is_keyed_by_code }
-import ./shelf { Fixture, Item }
+import ./shelf { Fixture, Item, Location }
 import ./stack { Stack }
 
 // A shelf as it was drawn, which may not fit. `line` is where its board is.
@@ -57,6 +59,11 @@ spec fn has_row_over_blank(lines: [Str], end: Int) -> Bool {
 pub fn parse(text: Str, catalog: Catalog) -> List<DrawnShelf> {
   claim if succeeds { not has_split_shelf(text.lines(), text.lines().size) }
   claim if succeeds { result.all_distinct(drawn => drawn.fixture.name) }
+  claim if succeeds {
+    result.all(drawn => drawn.fixture.location is none)
+      or result.all(drawn => drawn.fixture.location is not none)
+  }
+
   claim if succeeds and is_keyed_by_code(catalog) {
     every drawn in result { are_listed(drawn.items, catalog) }
   }
@@ -88,6 +95,7 @@ pub fn parse(text: Str, catalog: Catalog) -> List<DrawnShelf> {
 
     if split_at is some(upper) { fail split_shelf(upper) }
     fixture = parse_board(unicode.trim(written), line)
+    if shelves.first() is some(first) { check_located_alike(first.fixture, fixture, line) }
     if names.has(fixture.name) {
       fail Mistake { line, message: "there's already a shelf named {fixture.name}" }
     }
@@ -150,14 +158,41 @@ fn parse_board(text: Str, line: Int) -> Fixture {
   }
 
   spaced = measurements.replace(",", " ")
-  ["width", width, "headroom", headroom, "depth", depth] = unicode.words(spaced) else fail malformed
+  words = unicode.words(spaced)
+  ["width", width, "headroom", headroom, "depth", depth, ..] = words else fail malformed
 
   Fixture {
     name,
     width: parse_millimeters(width, "the width", line),
     headroom: parse_millimeters(headroom, "the headroom", line),
     depth: parse_millimeters(depth, "the depth", line),
+    location: match words[6..] {
+      [] => none
+      ["bay" | "height", ..] => parse_location(words[6..], line)
+      else => fail malformed
+    },
   }
+}
+
+fn parse_location(words: [Str], line: Int) -> Location {
+  ["bay", bay, "height", height] = words else fail Mistake {
+    line,
+    message: "give a one-word bay and a height, like this: bay A, height 1200",
+  }
+
+  Location { bay, height: parse_millimeters(height, "the height", line) }
+}
+
+fn check_located_alike(first: Fixture, fixture: Fixture, line: Int) {
+  if (first.location is none) == (fixture.location is none) { return }
+  (given, missing) = if first.location is none {
+    (fixture.name, first.name)
+  } else {
+    (first.name, fixture.name)
+  }
+
+  difference = "shelf {given} has a bay and a height, but shelf {missing} doesn't"
+  fail Mistake { line, message: "{difference}. Give them for every board or for none" }
 }
 
 // A name may have colons, but a measurement after one means that it has swallowed another board.

@@ -83,6 +83,53 @@ test "a board is read as it's written, or refused if its line has more measureme
   expect mistake_in(line) == "1: a line has one board, with one set of measurements"
 }
 
+const sizes = "width 1, headroom 2, depth 3"
+
+test "a board may end with a bay and a height" {
+  bay = each("A", "a", "12", "Süd-2", "height", "=")
+  ending = each(", bay {bay}, height 1200 ===", " bay\u{a0}{bay},height 1200")
+  expect parse("= Top: {sizes}{ending}", catalog)[0].fixture.location
+    == Location { bay, height: 1200 }
+}
+
+test "a bay or a height in a shelf's name is only part of the name" {
+  name = each("Aisle 3: bay 2", "Top: height 1200", "Top: bay A, height 1200")
+  expect parse("= {name}: {sizes}", catalog)[0].fixture
+    == Fixture { name, width: 1, headroom: 2, depth: 3 }
+}
+
+test "a location is one word for the bay, and then a height" {
+  ending = each(
+    "bay A",
+    "height 5",
+    "height 5, bay A",
+    "bay, height 5",
+    "bay A B, height 5",
+    "bay A,B, height 5",
+    "bay A, height 5 mm",
+  )
+  expect mistake_in("= Top: {sizes}, {ending}")
+    == "1: give a one-word bay and a height, like this: bay A, height 1200"
+}
+
+test "a bay has no colon, a height is a length, and nothing else may end a board" {
+  expect mistake_in("= Top: {sizes}, bay A:1, height 5")
+    == "1: a line has one board, with one set of measurements"
+  expect mistake_in("= Top: {sizes} mm") == "1: a board is drawn like this: {board}"
+  height = each("0", "-5", "1.5", "1000001")
+  expect mistake_in("= Top: {sizes}, bay A, height {height}")
+    == "1: the height must be whole millimeters from 1 to 1000000, not '{height}'"
+}
+
+test "the first board that's unlike the drawing's first is reported" {
+  located = "{sizes}, bay A, height 5"
+  advice = "Give them for every board or for none"
+  expect mistake_in("= A: {located}\n= B: {located}\nJAM\n= C: {sizes}\n= D: {sizes}")
+    == "4: shelf A has a bay and a height, but shelf C doesn't. {advice}"
+  expect mistake_in("= A: {sizes}\n= B: {located}\n= C: {located}")
+    == "2: shelf B has a bay and a height, but shelf A doesn't. {advice}"
+}
+
 // All of Unicode's line breaks but LF.
 const unusual_breaks: List<Text> = ["\r", "\u{b}", "\u{c}", "\u{85}", "\u{2028}", "\u{2029}"]
 const sample_lines: List<Text> = ["# Spring", "    ", "JAM", "TEA OAT", board, "# The end"]

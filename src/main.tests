@@ -512,3 +512,56 @@ test "a stack that stays counts for left edges if it's uneven and its shelf has 
   expect_clerk_can_reset([[], [kept] + before], [[], [kept] + after])
   expect_clerk_can_reset([[kept], before], [[kept], after])
 }
+
+test "a drawing gives heights for every board or for none" with scenarios {
+  top = "=== Top: width 900, headroom 300, depth 400, bay A, height 500 ==="
+  difference = "shelf Top has a bay and a height, but shelf Bottom doesn't"
+  with_groceries(() => {
+    write_file("bay.txt", "TEA\n{top}\nJAM\n{bottom_board}")
+    expect run_command("check packs.csv bay.txt")
+      == failed(2, "bay.txt:4: {difference}. Give them for every board or for none")
+  })
+}
+
+const located_top_board = "=== Top: width 900, headroom 300, depth 400, bay A, height 1200 ===\n"
+
+test "heights don't change check's report" with scenarios {
+  with_groceries(() => {
+    write_file("plain.txt", "TEA\n{top_board}")
+    write_file("bay.txt", "TEA\n{located_top_board}")
+    expect run_command("check packs.csv bay.txt") == run_command("check packs.csv plain.txt")
+  })
+}
+
+test "if only one drawing has heights, the list doesn't mention them" with scenarios {
+  list = """
+    Measure from the left end of each shelf. Pack counts are for full shelves.
+
+    FETCH FROM THE STOCKROOM
+      6 packs of TEA (Green tea)
+
+    MAKE ROOM
+      Shelf Top
+           Leave  TEA (Green tea), 1 wide, at 0-70 mm
+
+    FILL
+      Shelf Top
+        1. Place  TEA (Green tea), 1 wide, at 70-140 mm (6 packs)
+    """
+  expect_grocery_list("TEA\n{top_board}", "TEA TEA\n{located_top_board}", list)
+  expect_grocery_list("TEA\n{located_top_board}", "TEA TEA\n{top_board}", list)
+}
+
+test "if only one drawing has heights, names and measurements have to match" with scenarios {
+  (from, to) = each(("Top", "Tea"), ("900", "901"), ("300", "301"), ("400", "401"))
+  with_groceries(() => {
+    write_file("old", top_board)
+    write_file("new", top_board.replace(from, to))
+    refused = run_command("reset packs.csv old new")
+    expect refused.exit_code == 1
+    (file, text) =
+      each(("old", "{located_top_board}"), ("new", located_top_board.replace(from, to)))
+    write_file(file, text)
+    expect run_command("reset packs.csv old new") == refused
+  })
+}

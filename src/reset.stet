@@ -17,9 +17,13 @@ pub spec fn has_distinct_names(shelves: [Shelf]) -> Bool {
   shelves.all_distinct(shelf => shelf.fixture.name)
 }
 
+spec fn is_same_shelf(a: Fixture, b: Fixture) -> Bool {
+  a.name == b.name and a.width == b.width and a.headroom == b.headroom and a.depth == b.depth
+}
+
 spec fn has_fixtures_of(shelves: [Shelf], others: [Shelf]) -> Bool {
   every other in others {
-    any shelf in shelves { shelf.fixture == other.fixture }
+    any shelf in shelves { is_same_shelf(shelf.fixture, other.fixture) }
   }
 }
 
@@ -41,7 +45,7 @@ pub fn Reset.new(before: [Shelf], after: [Shelf]) -> Reset {
     every at, plan in result.plans {
       plan.after == after[at]
         and before.has(plan.before)
-        and plan.before.fixture == plan.after.fixture
+        and is_same_shelf(plan.before.fixture, plan.after.fixture)
     }
   }
 
@@ -75,12 +79,13 @@ pub fn Reset.new(before: [Shelf], after: [Shelf]) -> Reset {
       plans.size == done and every at, plan in plans {
         plan.after == after[at]
           and before.has(plan.before)
-          and plan.before.fixture == plan.after.fixture
+          and is_same_shelf(plan.before.fixture, plan.after.fixture)
       }
     }
 
     match unmatched.swap_remove(wanted.fixture.name) {
-      some(current) if current.fixture == wanted.fixture => plans.push(Plan(current, wanted))
+      some(current) if has_same_sizes(current.fixture, wanted.fixture) =>
+        plans.push(Plan(current, wanted))
       some(current) => problems.push(resized(current.fixture, wanted.fixture))
       none => problems.push(only_in("new", wanted.fixture))
     }
@@ -97,6 +102,10 @@ pub fn Reset.new(before: [Shelf], after: [Shelf]) -> Reset {
 
   (old_stock, new_stock) = (stock.count(before), stock.count(after))
   Reset { plans, to_fetch: surplus(new_stock, old_stock), to_return: surplus(old_stock, new_stock) }
+}
+
+fn has_same_sizes(before: Fixture, after: Fixture) -> Bool {
+  before.board_size() == after.board_size() and before.headroom == after.headroom
 }
 
 fn only_in(drawing: Str, fixture: Fixture) -> Problem {

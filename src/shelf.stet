@@ -3,8 +3,17 @@ import ./input { Millimeters, max_millimeters }
 import ./packs { Pack }
 import ./stack { PlacedStack, Stack }
 
+// Where a board is. Its height is measured from the floor.
+pub data Location { bay: Text, height: Millimeters }
+
 // The shelf itself, without its goods.
-pub data Fixture { name: Text, width: Millimeters, headroom: Millimeters, depth: Millimeters }
+pub data Fixture {
+  name: Text,
+  width: Millimeters,
+  headroom: Millimeters,
+  depth: Millimeters,
+  location: Location? = none,
+}
 
 pub data BoardSize { width: Millimeters, depth: Millimeters }
 
