@@ -1,4 +1,5 @@
 // Decides whether a whole drawing is accepted, and says why if it isn't.
+import ./bays { Clash, has_no_clash }
 import ./drawing { DrawnShelf }
 import ./packs { Pack }
 import ./shelf { Fixture, Misfit, Shelf, fits }
@@ -8,9 +9,10 @@ import ./stock { capacity_of, is_shown }
 pub data Problem { line: Int? = none, message: Text }
 pub data Refusal { problems: List<Problem> }
 
-// Fails with every misfit on every shelf, so that the buyer can mend them all at once.
+// Fails with every misfit and every clash, so that the buyer can mend them all at once.
 pub fn arrange(drawing: [DrawnShelf]) -> List<Shelf> {
-  claim succeeds == every drawn in drawing { fits(drawn.fixture, drawn.items) }
+  claim succeeds
+    == (has_no_clash(drawing) and every drawn in drawing { fits(drawn.fixture, drawn.items) })
   claim if succeeds { result.size == drawing.size }
   claim if succeeds {
     every at, drawn in drawing {
@@ -34,7 +36,9 @@ pub fn arrange(drawing: [DrawnShelf]) -> List<Shelf> {
     shelves.push(shelf)
   }
 
-  if shelves.size < drawing.size { fail Refusal { problems } }
+  clashes = bays.clashes(drawing)
+  problems.append(clashes.map(explain_clash))
+  if shelves.size < drawing.size or not clashes.is_empty() { fail Refusal { problems } }
   shelves
 }
 
@@ -46,6 +50,24 @@ fn explain(misfit: Misfit, fixture: Fixture) -> Text {
   }
 
   "{what} needs {needed} mm of {measure} and has {available}, so it's {needed - available} mm over"
+}
+
+fn explain_clash(clash: Clash) -> Problem {
+  Clash { lower, upper } = clash
+  place = "at height {upper.height} mm in bay {upper.bay}"
+  if lower.height == upper.height {
+    return Problem {
+      line: max(lower.line, upper.line),
+      message: "shelves {lower.name} and {upper.name} are both {place}",
+    }
+  }
+
+  reach = "shelf {lower.name}: its headroom reaches {lower.top()} mm"
+  excess = lower.top() - upper.height
+  Problem {
+    line: lower.line,
+    message: "{reach} and shelf {upper.name} is {place}, so it's {excess} mm over",
+  }
 }
 
 pub spec fn holds_min_stock(shelves: [Shelf]) -> Bool {

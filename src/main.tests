@@ -565,3 +565,47 @@ test "if only one drawing has heights, names and measurements have to match" wit
     expect run_command("reset packs.csv old new") == refused
   })
 }
+
+test "headroom may reach the next board up in its bay, but not pass it" with scenarios {
+  bay = """
+    JAM
+    === Bottom: width 900, headroom 301, depth 400, bay A, height 100 ===
+    === Other: width 900, headroom 300, depth 400, bay B, height 200 ===
+    TEA
+    === Upper: width 900, headroom 300, depth 400, bay A, height 400 ===
+    """
+  problem = """
+    bay.txt:2: shelf Bottom: its headroom reaches 401 mm and shelf Upper is at height 400 mm in bay A, so it's 1 mm over
+    """
+  with_groceries(() => {
+    write_file("bay.txt", bay)
+    write_file("good.txt", bay.replace("301", "300"))
+    write_file("plain.txt", top_board)
+    expect run_command("check packs.csv good.txt").exit_code == 0
+    expect run_command("check packs.csv bay.txt") == failed(1, problem)
+    for other in ["good.txt", "plain.txt"] {
+      expect run_command("reset packs.csv bay.txt {other}") == failed(1, problem)
+      expect run_command("reset packs.csv {other} bay.txt") == failed(1, problem)
+    }
+  })
+}
+
+test "boards in a bay can't share a height, which is reported with the other problems"
+    with scenarios {
+  bay = """
+    = One: width 900, headroom 300, depth 400, bay A, height 100
+    = Top: width 900, headroom 100, depth 400, bay A, height 350
+    = Two: width 600, headroom 100, depth 300, bay A, height 100
+    TEA
+    = Far: width 69, headroom 300, depth 400, bay a, height 100
+    """
+  problems = """
+    in:5: shelf Far: the row needs 70 mm of width and has 69, so it's 1 mm over
+    in:3: shelves Two and One are both at height 100 mm in bay A
+    in:1: shelf One: its headroom reaches 400 mm and shelf Top is at height 350 mm in bay A, so it's 50 mm over
+    """
+  with_groceries(() => {
+    write_file("in", bay)
+    expect run_command("check packs.csv in") == failed(1, problems)
+  })
+}

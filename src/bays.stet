@@ -1,0 +1,45 @@
+// Finds the shelves that get in each other's way in a bay. A board's thickness isn't counted.
+import ./drawing { DrawnShelf }
+import ./input { Millimeters }
+import ./shelf { Fixture, Location }
+
+// The part of a bay that a shelf takes up. `line` is where its board is drawn.
+pub data Space { line: Int, name: Text, bay: Text, height: Millimeters, headroom: Millimeters }
+
+pub fn Space.top(self) -> Int { @height + @headroom }
+
+// `upper` is the next board up from `lower`, or at the same height.
+pub data Clash { lower: Space, upper: Space }
+
+pub spec fn are_clear(a: Fixture, b: Fixture) -> Bool {
+  if a.location is some(here) and b.location is some(there) and here.bay == there.bay {
+    here.height + a.headroom <= there.height or there.height + b.headroom <= here.height
+  }
+}
+
+pub spec fn has_no_clash(drawing: [DrawnShelf]) -> Bool {
+  every j in 0..drawing.size {
+    every i in 0..j { are_clear(drawing[i].fixture, drawing[j].fixture) }
+  }
+}
+
+pub fn clashes(drawing: [DrawnShelf]) -> List<Clash> {
+  claim result.is_empty() == has_no_clash(drawing)
+
+  // Of shelves that share a height, the one with the most headroom is compared with the next up.
+  spaces =
+    drawing.filter_map(space_of).sorted_by(space => (space.bay[..], space.height, space.headroom))
+  var found = List<Clash>()
+  for at in 1..spaces.size {
+    (lower, upper) = (spaces[at - 1], spaces[at])
+    if lower.bay == upper.bay and lower.top() > upper.height { found.push(Clash { lower, upper }) }
+  }
+
+  found
+}
+
+fn space_of(drawn: DrawnShelf) -> Space? {
+  fixture = drawn.fixture
+  Location { bay, height } = try fixture.location
+  Space { line: drawn.line, name: fixture.name, bay, height, headroom: fixture.headroom }
+}
