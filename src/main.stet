@@ -6,8 +6,9 @@ import ./fit_report
 import ./input { Mistake }
 import ./layout { Refusal, has_one_pack_per_code, holds_min_stock }
 import ./packs { Catalog, is_keyed_by_code }
-import ./reset { Reset, has_distinct_names }
+import ./reset { Reset }
 import ./reset_list
+import ./schedule { has_distinct_names }
 import ./shelf { Shelf }
 
 // Checks drawings of supermarket shelves, and lists the steps from one drawing to the next.

@@ -18,21 +18,22 @@ pub fn render(reset: Reset) -> Text {
   claim never panics except [too_many_steps]
   claim terminates
 
-  if not reset.plans.any(plan => plan.has_steps()) {
+  schedule = reset.schedule
+  if not schedule.to_clear.any(plan => plan.has_steps()) {
     return "Nothing to do. The shelves already match the new drawing.\n"
   }
 
   var page = Page {}
   page.add_line("Measure from the left end of each shelf. Pack counts are for full shelves.")
-  if reset.plans.any(needs_lining_up) {
+  if schedule.to_clear.any(plan => needs_lining_up(plan.value)) {
     page.add_line("Where stacked packs differ in width, line up their left edges.")
   }
 
   page.add_quantities("FETCH FROM THE STOCKROOM", reset.to_fetch)
   page.add_heading("MAKE ROOM")
-  for plan in reset.plans { page.add_clearing(plan) }
-  if reset.plans.any(plan => not plan.filling.is_empty()) { page.add_heading("FILL") }
-  for plan in reset.plans { page.add_filling(plan) }
+  for plan in schedule.to_clear { page.add_clearing(plan.value) }
+  if schedule.to_fill.any(plan => not plan.filling.is_empty()) { page.add_heading("FILL") }
+  for plan in schedule.to_fill { page.add_filling(plan.value) }
   page.add_quantities("RETURN TO THE STOCKROOM", reset.to_return)
   page.text
 }

@@ -1,0 +1,96 @@
+// Matches the old drawing's shelves with the new one's, and puts the work on them in order.
+import ./layout { Problem, Refusal }
+import ./plan { Plan }
+import ./shelf { Fixture, Shelf }
+
+// The staff go through these lists in turn. A shelf that stays has the same plan in both.
+pub data Schedule { to_clear: List<Frozen<Plan>>, to_fill: List<Frozen<Plan>> }
+
+pub spec fn has_distinct_names(shelves: [Shelf]) -> Bool {
+  shelves.all_distinct(shelf => shelf.fixture.name)
+}
+
+spec fn is_same_shelf(a: Fixture, b: Fixture) -> Bool {
+  a.name == b.name and a.width == b.width and a.headroom == b.headroom and a.depth == b.depth
+}
+
+pub spec fn has_fixtures_of(shelves: [Shelf], others: [Shelf]) -> Bool {
+  every other in others {
+    any shelf in shelves { is_same_shelf(shelf.fixture, other.fixture) }
+  }
+}
+
+// Each shelf has exactly one plan, from its old layout to its new one, in the new drawing's order.
+pub spec fn Schedule.matches_by_name(self, before: [Shelf], after: [Shelf]) -> Bool {
+  @to_clear == @to_fill
+    and @to_fill.size == after.size
+    and @to_fill.all_distinct(plan => plan.before.fixture.name)
+    and before.all(shelf => @to_fill.any(plan => plan.before == shelf))
+    and every at, plan in @to_fill {
+      plan.after == after[at]
+        and before.has(plan.before)
+        and is_same_shelf(plan.before.fixture, plan.after.fixture)
+    }
+}
+
+// Fails unless both drawings show the same shelves.
+pub fn Schedule.by_name(before: [Shelf], after: [Shelf]) -> Schedule {
+  proved require has_distinct_names(before) and has_distinct_names(after)
+  claim succeeds == (has_fixtures_of(before, after) and has_fixtures_of(after, before))
+  claim if succeeds { result.matches_by_name(before, after) }
+
+  var unmatched = Map.of(before, shelf => (shelf.fixture.name, shelf))
+  var plans = List<Frozen<Plan>>(), problems = List<Problem>()
+  for done, wanted in after {
+    invariant every name, shelf in unmatched { shelf.fixture.name == name and before.has(shelf) }
+    invariant every shelf in before {
+      unmatched.has(shelf.fixture.name)
+        == every at in 0..done { after[at].fixture.name != shelf.fixture.name }
+    }
+
+    invariant problems.is_empty() == has_fixtures_of(before, after[..done])
+    invariant if problems.is_empty() {
+      plans.size == done and every at, plan in plans {
+        plan.after == after[at]
+          and before.has(plan.before)
+          and is_same_shelf(plan.before.fixture, plan.after.fixture)
+      }
+    }
+
+    match unmatched.swap_remove(wanted.fixture.name) {
+      some(current) if has_same_sizes(current.fixture, wanted.fixture) =>
+        plans.push(Frozen.of(Plan(current, wanted)))
+      some(current) => problems.push(resized(current.fixture, wanted.fixture))
+      none => problems.push(only_in("new", wanted.fixture))
+    }
+  }
+
+  for done, current in before {
+    invariant problems.is_empty()
+      == (has_fixtures_of(before, after) and has_fixtures_of(after, before[..done]))
+
+    if unmatched.has(current.fixture.name) { problems.push(only_in("old", current.fixture)) }
+  }
+
+  if not problems.is_empty() { fail Refusal { problems } }
+
+  Schedule { to_clear: plans, to_fill: plans }
+}
+
+fn has_same_sizes(before: Fixture, after: Fixture) -> Bool {
+  before.board_size() == after.board_size() and before.headroom == after.headroom
+}
+
+fn only_in(drawing: Str, fixture: Fixture) -> Problem {
+  Problem { message: "shelf {fixture.name} is only in the {drawing} drawing" }
+}
+
+fn resized(before: Fixture, after: Fixture) -> Problem {
+  Problem {
+    message: "shelf {after.name} has {sizes(after)}, but the old drawing says {sizes(before)}",
+  }
+}
+
+fn sizes(fixture: Fixture) -> Text {
+  "width {fixture.width}, headroom {fixture.headroom}, depth {fixture.depth}"
+}
