@@ -609,3 +609,52 @@ test "boards in a bay can't share a height, which is reported with the other pro
     expect run_command("check packs.csv in") == failed(1, problems)
   })
 }
+
+test "with heights, new names, order and headroom are nothing to do" with scenarios {
+  before = """
+    TEA TEA
+    === Left: width 900, headroom 300, depth 400, bay A, height 100 ===
+    JAM
+    === Right: width 900, headroom 300, depth 400, bay B, height 100 ===
+    """
+  after = """
+    JAM
+    === Left: width 900, headroom 250, depth 400, bay B, height 100 ===
+    TEA TEA
+    === Tea: width 900, headroom 300, depth 400, bay A, height 100 ===
+    """
+  list = """
+    Nothing to do. The shelves already match the new drawing.
+    """
+  expect_grocery_list(before, after, list)
+}
+
+test "a raised board is emptied, taken out, fitted and filled" with scenarios {
+  before = """
+    TEA
+    === Top: width 900, headroom 300, depth 400, bay A, height 1200 ===
+    === Bare: width 900, headroom 300, depth 400, bay A, height 100 ===
+    """
+  after = """
+    TEA
+    === Top: width 900, headroom 300, depth 400, bay A, height 1250 ===
+    === Bare: width 900, headroom 300, depth 400, bay A, height 100 ===
+    """
+  list = """
+    Measure from the left end of each shelf. Pack counts are for full shelves.
+
+    MAKE ROOM
+      Shelf Top (bay A, height 1200 mm)
+        1. Remove TEA (Green tea), 1 wide, from 0-70 mm (6 packs)
+      Shelf Bare (bay A, height 100 mm): no changes
+
+    CHANGE THE BOARDS
+        2. Take out shelf Top (bay A, height 1200 mm), a board of 900 x 400 mm
+        3. Fit shelf Top (bay A, height 1250 mm), a board of 900 x 400 mm
+
+    FILL
+      Shelf Top (bay A, height 1250 mm)
+        4. Place  TEA (Green tea), 1 wide, at 0-70 mm (6 packs)
+    """
+  expect_grocery_list(before, after, list)
+}

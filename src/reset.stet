@@ -1,4 +1,5 @@
 // The reset of a whole drawing: the work on the shelves, and the stock that comes and goes.
+import ./boards { have_locations }
 import ./packs { Pack }
 import ./schedule { Schedule, has_distinct_names, has_fixtures_of }
 import ./shelf { Shelf }
@@ -12,15 +13,17 @@ spec fn amount_of(quantities: [Quantity], code: Str) -> Int {
   quantities.sum(quantity => if quantity.pack.code == code { quantity.count } else { 0 })
 }
 
-// Shelves are matched by name. Fails unless both drawings show the same shelves.
+// Shelves are matched by location if both drawings give one, and otherwise by name.
 pub fn Reset.new(before: [Shelf], after: [Shelf]) -> Reset {
   proved require has_distinct_names(before) and has_distinct_names(after)
-  claim succeeds == (has_fixtures_of(before, after) and has_fixtures_of(after, before))
+  spec are_located = have_locations(before) and have_locations(after)
+  claim succeeds
+    == (are_located or (has_fixtures_of(before, after) and has_fixtures_of(after, before)))
 
   claim never panics except ["deep recursion", stock.too_many_packs]
   claim terminates
 
-  claim if succeeds { result.schedule.matches_by_name(before, after) }
+  claim if succeeds and not are_located { result.schedule.matches_by_name(before, after) }
 
   // The stockroom lists have just what each product gains or loses.
   claim if succeeds {
@@ -31,7 +34,12 @@ pub fn Reset.new(before: [Shelf], after: [Shelf]) -> Reset {
     }
   }
 
-  schedule = Schedule.by_name(before, after)
+  schedule = if have_locations(before) and have_locations(after) {
+    Schedule.by_location(before, after)
+  } else {
+    Schedule.by_name(before, after)
+  }
+
   (old_stock, new_stock) = (stock.count(before), stock.count(after))
   Reset {
     schedule,

@@ -1,37 +1,43 @@
 // What `reset` prints for the staff.
 //
 // Every shelf is cleared before any is filled, so goods that change shelves are at hand when
-// they're needed.
+// they're needed. Boards are changed in between.
 import printf
 import ./block { Block }
 import ./input { max_millimeters }
 import ./plan { Plan }
 import ./reset { Quantity, Reset }
-import ./shelf { Fixture, Shelf, has_room, height_limits_packs }
+import ./schedule { Schedule }
+import ./shelf { BoardSize, Fixture, Shelf, has_room, height_limits_packs }
 import ./step { Step }
 import ./stock
 
 // The steps are numbered through the whole list.
-type Page { text: Text = "", step_count: Int = 0 }
+type Page { shows_locations: Bool, text: Text = "", step_count: Int = 0 }
 
 pub fn render(reset: Reset) -> Text {
   claim never panics except [too_many_steps]
   claim terminates
 
   schedule = reset.schedule
-  if not schedule.to_clear.any(plan => plan.has_steps()) {
+  if not schedule.changes_boards() and not schedule.to_clear.any(plan => plan.has_steps()) {
     return "Nothing to do. The shelves already match the new drawing.\n"
   }
 
-  var page = Page {}
+  var page = Page { shows_locations: schedule.is_by_location }
   page.add_line("Measure from the left end of each shelf. Pack counts are for full shelves.")
-  if schedule.to_clear.any(plan => needs_lining_up(plan.value)) {
+  if (schedule.to_clear + schedule.to_fill).any(plan => needs_lining_up(plan.value)) {
     page.add_line("Where stacked packs differ in width, line up their left edges.")
   }
 
   page.add_quantities("FETCH FROM THE STOCKROOM", reset.to_fetch)
   page.add_heading("MAKE ROOM")
-  for plan in schedule.to_clear { page.add_clearing(plan.value) }
+  leaving = Set.of(schedule.to_take_out)
+  for plan in schedule.to_clear {
+    page.add_clearing(plan.value, comes_out: leaving.has(plan.before.fixture))
+  }
+
+  page.add_board_changes(schedule)
   if schedule.to_fill.any(plan => not plan.filling.is_empty()) { page.add_heading("FILL") }
   for plan in schedule.to_fill { page.add_filling(plan.value) }
   page.add_quantities("RETURN TO THE STOCKROOM", reset.to_return)
@@ -60,14 +66,22 @@ fn Page.add_quantities(edit self, heading: Str, quantities: [Quantity]) {
   }
 }
 
-fn Page.add_clearing(edit self, plan: Plan) {
-  fixture = plan.before.fixture
-  if not plan.has_steps() {
-    @add_line("  Shelf {fixture.name}: no changes")
-  } else if plan.before.stacks.is_empty() {
-    @add_line("  Shelf {fixture.name}: already empty")
+fn Page.label(self, fixture: Fixture) -> Text {
+  if @shows_locations and fixture.location is some(location) {
+    "{fixture.name} (bay {location.bay}, height {location.height} mm)"
   } else {
-    @add_line("  Shelf {fixture.name}")
+    fixture.name
+  }
+}
+
+fn Page.add_clearing(edit self, plan: Plan, comes_out: Bool) {
+  fixture = plan.before.fixture
+  if not plan.has_steps() and not comes_out {
+    @add_line("  Shelf {@label(fixture)}: no changes")
+  } else if plan.before.stacks.is_empty() {
+    @add_line("  Shelf {@label(fixture)}: already empty")
+  } else {
+    @add_line("  Shelf {@label(fixture)}")
     for block in plan.staying {
       @add_line("       Leave  {contents(block)}, at {position(block)}")
     }
@@ -76,19 +90,33 @@ fn Page.add_clearing(edit self, plan: Plan) {
   }
 }
 
+fn Page.add_board_changes(edit self, schedule: Schedule) {
+  if schedule.changes_boards() { @add_heading("CHANGE THE BOARDS") }
+  for fixture in schedule.to_take_out { @add_board_step("Take out", fixture) }
+  for fixture in schedule.to_fit { @add_board_step("Fit", fixture) }
+}
+
+fn Page.add_board_step(edit self, verb: Str, fixture: Fixture) {
+  @add_step("{verb} shelf {@label(fixture)}, a board of {dimensions(fixture.board_size())}")
+}
+
+fn dimensions(size: BoardSize) -> Text { "{size.width} x {size.depth} mm" }
+
 fn Page.add_filling(edit self, plan: Plan) {
   if plan.filling.is_empty() { return }
-  @add_line("  Shelf {plan.after.fixture.name}")
+  @add_line("  Shelf {@label(plan.after.fixture)}")
   @add_steps(plan.filling, plan.after.fixture)
 }
 
 fn Page.add_steps(edit self, steps: [Step], fixture: Fixture) {
   proved require every step in steps { step.suits(fixture) }
 
-  for step in steps {
-    @step_count = @step_count.checked_add(1) else too_many_steps()
-    @add_line("{"{@step_count}".pad_start(5)}. {instruction(step, fixture)}")
-  }
+  for step in steps { @add_step(instruction(step, fixture)) }
+}
+
+fn Page.add_step(edit self, wording: Str) {
+  @step_count = @step_count.checked_add(1) else too_many_steps()
+  @add_line("{"{@step_count}".pad_start(5)}. {wording}")
 }
 
 fn too_many_steps() -> never { panic("a list has fewer than 2^63 steps") }

@@ -1,10 +1,23 @@
 // Matches the old drawing's shelves with the new one's, and puts the work on them in order.
+import ./boards { have_locations }
 import ./layout { Problem, Refusal }
 import ./plan { Plan }
 import ./shelf { Fixture, Shelf }
 
-// The staff go through these lists in turn. A shelf that stays has the same plan in both.
-pub data Schedule { to_clear: List<Frozen<Plan>>, to_fill: List<Frozen<Plan>> }
+// The staff go through these lists in turn. A board that stays has the same plan in the first and
+// the last. One that comes out has a plan that ends bare, and one that goes in has one that starts
+// so.
+pub data Schedule {
+  to_clear: List<Frozen<Plan>>,
+  to_take_out: List<Fixture> = [],
+  to_fit: List<Fixture> = [],
+  to_fill: List<Frozen<Plan>>,
+  is_by_location: Bool = false,
+}
+
+pub fn Schedule.changes_boards(self) -> Bool {
+  not @to_take_out.is_empty() or not @to_fit.is_empty()
+}
 
 pub spec fn has_distinct_names(shelves: [Shelf]) -> Bool {
   shelves.all_distinct(shelf => shelf.fixture.name)
@@ -22,7 +35,9 @@ pub spec fn has_fixtures_of(shelves: [Shelf], others: [Shelf]) -> Bool {
 
 // Each shelf has exactly one plan, from its old layout to its new one, in the new drawing's order.
 pub spec fn Schedule.matches_by_name(self, before: [Shelf], after: [Shelf]) -> Bool {
-  @to_clear == @to_fill
+  not @is_by_location
+    and not @changes_boards()
+    and @to_clear == @to_fill
     and @to_fill.size == after.size
     and @to_fill.all_distinct(plan => plan.before.fixture.name)
     and before.all(shelf => @to_fill.any(plan => plan.before == shelf))
@@ -93,4 +108,28 @@ fn resized(before: Fixture, after: Fixture) -> Problem {
 
 fn sizes(fixture: Fixture) -> Text {
   "width {fixture.width}, headroom {fixture.headroom}, depth {fixture.depth}"
+}
+
+pub fn Schedule.by_location(before: [Shelf], after: [Shelf]) -> Schedule {
+  proved require have_locations(before) and have_locations(after)
+
+  old_shelves = Map.of(before, shelf => (shelf.fixture.board(), shelf))
+  to_fill = after.map(wanted => match old_shelves.get(wanted.fixture.board()) {
+    some(current) => Frozen.of(Plan(current, wanted))
+    none => Frozen.of(Plan(Shelf.bare(wanted.fixture), wanted))
+  })
+
+  plans = Map.of(to_fill, plan => (plan.after.fixture.board(), plan))
+  to_clear = before.map(current => match plans.get(current.fixture.board()) {
+    some(plan) => plan
+    none => Frozen.of(Plan(current, Shelf.bare(current.fixture)))
+  })
+
+  Schedule {
+    to_clear,
+    to_take_out: boards.missing_from(after, before, :downward),
+    to_fit: boards.missing_from(before, after, :upward),
+    to_fill,
+    is_by_location: true,
+  }
 }

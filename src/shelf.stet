@@ -19,6 +19,15 @@ pub data BoardSize { width: Millimeters, depth: Millimeters }
 
 pub fn Fixture.board_size(self) -> BoardSize { BoardSize { width: @width, depth: @depth } }
 
+// A board stays through a reset if all of this is the same in both drawings.
+pub data Board { location: Location, size: BoardSize }
+
+pub fn Fixture.board(self) -> Board {
+  proved require @location is not none
+
+  Board { location: @location else panic("the drawing has heights"), size: @board_size() }
+}
+
 // What a drawing puts along a shelf, from left to right.
 pub type Item = gap(Millimeters) | stack(Stack)
 
@@ -130,6 +139,8 @@ pub fn Shelf.arrange(fixture: Fixture, items: [Item]) -> Shelf {
   if not misfits.is_empty() { fail DoesNotFit { misfits } }
   Shelf { fixture, stacks }
 }
+
+pub fn Shelf.bare(fixture: Fixture) -> Shelf { Shelf { fixture, stacks: [] } }
 
 pub fn Shelf.with_more_headroom(self, headroom: Millimeters) -> Shelf {
   proved require headroom >= @fixture.headroom
