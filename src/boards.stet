@@ -1,5 +1,5 @@
 // The boards that come out or go in, when both drawings say where their boards are.
-import ./shelf { Fixture, Shelf }
+import ./shelf { BoardSize, Fixture, Shelf }
 
 pub fn have_locations(shelves: [Shelf]) -> Bool {
   shelves.all(shelf => shelf.fixture.location is not none)
@@ -25,4 +25,23 @@ pub fn missing_from(others: [Shelf], shelves: [Shelf], direction: Direction) -> 
     location = fixture.board().location
     (ranks.get(location.bay) else panic("every bay has a rank"), direction.sign * location.height)
   })
+}
+
+pub data BoardQuantity { size: BoardSize, count: Int }
+
+// The sizes of which `held` has more boards than `other`, by rising width and then depth.
+pub fn surplus(held: [Fixture], other: [Fixture]) -> List<BoardQuantity> {
+  other_counts = count_by_size(other)
+  quantities = count_by_size(held).filter_map((size, held_count) => {
+    count = held_count - (other_counts.get(size) else 0)
+    if count > 0 { BoardQuantity { size, count } } else { none }
+  })
+
+  quantities.sorted_by(quantity => (quantity.size.width, quantity.size.depth))
+}
+
+fn count_by_size(fixtures: [Fixture]) -> Map<BoardSize, Int> {
+  var counts = Map<BoardSize, Int>()
+  for fixture in fixtures { counts.increment(fixture.board_size()) }
+  counts
 }

@@ -1,5 +1,5 @@
 // The reset of a whole drawing: the work on the shelves, and the stock that comes and goes.
-import ./boards { have_locations }
+import ./boards { BoardQuantity, have_locations }
 import ./packs { Pack }
 import ./schedule { Schedule, has_distinct_names, has_fixtures_of }
 import ./shelf { Shelf }
@@ -7,7 +7,13 @@ import ./stock { Stock, capacity_of }
 
 pub data Quantity { pack: Pack, count: Int }
 
-pub data Reset { schedule: Schedule, to_fetch: List<Quantity>, to_return: List<Quantity> }
+pub data Reset {
+  schedule: Schedule,
+  to_fetch: List<Quantity>,
+  to_return: List<Quantity>,
+  boards_to_fetch: List<BoardQuantity>,
+  boards_to_return: List<BoardQuantity>,
+}
 
 spec fn amount_of(quantities: [Quantity], code: Str) -> Int {
   quantities.sum(quantity => if quantity.pack.code == code { quantity.count } else { 0 })
@@ -42,9 +48,11 @@ pub fn Reset.new(before: [Shelf], after: [Shelf]) -> Reset {
 
   (old_stock, new_stock) = (stock.count(before), stock.count(after))
   Reset {
-    schedule,
     to_fetch: surplus(new_stock, old_stock),
     to_return: surplus(old_stock, new_stock),
+    boards_to_fetch: boards.surplus(schedule.to_fit, schedule.to_take_out),
+    boards_to_return: boards.surplus(schedule.to_take_out, schedule.to_fit),
+    schedule,
   }
 }
 

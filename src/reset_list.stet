@@ -4,6 +4,7 @@
 // they're needed. Boards are changed in between.
 import printf
 import ./block { Block }
+import ./boards { BoardQuantity }
 import ./input { max_millimeters }
 import ./plan { Plan }
 import ./reset { Quantity, Reset }
@@ -30,7 +31,7 @@ pub fn render(reset: Reset) -> Text {
     page.add_line("Where stacked packs differ in width, line up their left edges.")
   }
 
-  page.add_quantities("FETCH FROM THE STOCKROOM", reset.to_fetch)
+  page.add_quantities("FETCH FROM THE STOCKROOM", reset.to_fetch, reset.boards_to_fetch)
   page.add_heading("MAKE ROOM")
   leaving = Set.of(schedule.to_take_out)
   for plan in schedule.to_clear {
@@ -40,7 +41,7 @@ pub fn render(reset: Reset) -> Text {
   page.add_board_changes(schedule)
   if schedule.to_fill.any(plan => not plan.filling.is_empty()) { page.add_heading("FILL") }
   for plan in schedule.to_fill { page.add_filling(plan.value) }
-  page.add_quantities("RETURN TO THE STOCKROOM", reset.to_return)
+  page.add_quantities("RETURN TO THE STOCKROOM", reset.to_return, reset.boards_to_return)
   page.text
 }
 
@@ -58,11 +59,15 @@ fn Page.add_heading(edit self, heading: Str) {
   @add_line(heading)
 }
 
-fn Page.add_quantities(edit self, heading: Str, quantities: [Quantity]) {
-  if quantities.is_empty() { return }
+fn Page.add_quantities(edit self, heading: Str, packs: [Quantity], boards: [BoardQuantity]) {
+  if packs.is_empty() and boards.is_empty() { return }
   @add_heading(heading)
-  for quantity in quantities {
+  for quantity in packs {
     @add_line("  {quantity.count.with_noun("pack")} of {quantity.pack.label()}")
+  }
+
+  for quantity in boards {
+    @add_line("  {quantity.count.with_noun("board")} of {dimensions(quantity.size)}")
   }
 }
 
