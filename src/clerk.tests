@@ -62,16 +62,22 @@ pub fn slots_of(edits: [Edit], is_new: Bool) -> List<Text> {
 pub fn draw(shelves: [List<Text>]) -> Text {
   var text = ""
   for index, slots in shelves {
-    for level in reverse 0..headroom {
-      blank = if level == 0 { "[1] " } else { "    " }
-      for slot in slots {
-        if slot.get(level) is some(code) { text.add("{Char(code)}   ") } else { text.add(blank) }
-      }
+    text.add(draw_rows(slots))
+    text.add("= {index}: width {shelf_width}, headroom {headroom}, depth {shelf_depth}\n")
+  }
 
-      text.add("\n")
+  text
+}
+
+pub fn draw_rows(slots: [Text]) -> Text {
+  var text = ""
+  for level in reverse 0..headroom {
+    blank = if level == 0 { "[1] " } else { "    " }
+    for slot in slots {
+      if slot.get(level) is some(code) { text.add("{Char(code)}   ") } else { text.add(blank) }
     }
 
-    text.add("= {index}: width {shelf_width}, headroom {headroom}, depth {shelf_depth}\n")
+    text.add("\n")
   }
 
   text
@@ -145,16 +151,18 @@ fn whole_shelf(slots: [Text]) -> List<Cell> {
 // By a shelf and a left edge, how many levels of the stack there are meant, from the bottom up.
 type Levels = Map<(Int, Int), Int>
 
-type Clerk {
+pub type Clerk {
   shelves: List<List<Cell>>,
   current: Int = 0,
+  step_count: Int = 0,
+  is_returning: Bool = false,
   trolley: Map<Text, Int> = Map(),
   touched: Set<(Int, Int)> = Set(),  // Each shelf and millimeter that a step has used.
   unmoved: Levels = Map(),
   told_to_leave: Levels = Map(),
 }
 
-fn Clerk.new(drawing: [List<Text>]) -> Clerk {
+pub fn Clerk.new(drawing: [List<Text>]) -> Clerk {
   var clerk = Clerk { shelves: drawing.map(slots => whole_shelf(slots)) }
   for index, cells in clerk.shelves {
     for left, cell in cells {
@@ -165,15 +173,14 @@ fn Clerk.new(drawing: [List<Text>]) -> Clerk {
   clerk
 }
 
-fn Clerk.follow(edit self, list: Str) {
-  var is_returning = false, step_count = 0
+pub fn Clerk.follow(edit self, list: Str) {
   for line in list.lines() {
     if line == left_edges_line { continue }
     match line.words().list() {
       [] | ["Measure" | "FETCH" | "MAKE" | "FILL", ..] => {}
-      ["RETURN", ..] => is_returning = true
+      ["RETURN", ..] => @is_returning = true
       [count, "pack" | "packs", "of", code] => {
-        @load(code, if is_returning { -number(count) } else { number(count) })
+        @load(code, if @is_returning { -number(count) } else { number(count) })
       }
       ["Nothing", "to", "do.", ..] => for index in 0..@shelves.size { @leave_shelf(index) }
       ["Shelf", name] => @current = number(name)
@@ -183,8 +190,7 @@ fn Clerk.follow(edit self, list: Str) {
       }
       ["Leave", ..] => @leave(read_instruction(line))
       [label, "Remove" | "Slide" | "Place", ..] => {
-        step_count += 1
-        expect label == "{step_count}."
+        expect label == "{@count_step()}."
         @obey(read_instruction(line))
       }
       else => panic("the clerk understands every line")
@@ -192,31 +198,46 @@ fn Clerk.follow(edit self, list: Str) {
   }
 }
 
+// Returns the number that the step should have.
+pub fn Clerk.count_step(edit self) -> Int {
+  @step_count += 1
+  @step_count
+}
+
+// Every pack is 1 mm high.
+pub fn Clerk.tallest_on(self, index: Int) -> Int {
+  @shelves[index].map(cell => cell.slot.size).max() else 0
+}
+
 pub fn expect_list_works(list: Str, before: [List<Text>], after: [List<Text>]) {
   var clerk = Clerk(before)
   clerk.follow(list)
-  expect clerk.shelves == after.map(slots => whole_shelf(slots))
-  expect clerk.trolley.all((_, count) => count == 0)
+  clerk.expect_finished(list, before, after)
+}
+
+pub fn Clerk.expect_finished(edit self, list: Str, before: [List<Text>], after: [List<Text>]) {
+  expect @shelves == after.map(slots => whole_shelf(slots))
+  expect @trolley.all((_, count) => count == 0)
 
   // The clerk is told how to line packs up, once, just when working on a shelf where that matters.
   needs_telling =
-    clerk.touched.any(((index, _)) => (before[index] + after[index]).any(slot => is_uneven(slot)))
+    @touched.any(((index, _)) => (before[index] + after[index]).any(slot => is_uneven(slot)))
   expect list.count(left_edges_line) == if needs_telling { 1 } else { 0 }
   if needs_telling { expect list.lines()[1] == left_edges_line }
 
   // The list says to leave every pack that no step moves, and no other.
-  clerk.unmoved.retain((_, levels) => levels > 0)
-  expect clerk.told_to_leave == clerk.unmoved
+  @unmoved.retain((_, levels) => levels > 0)
+  expect @told_to_leave == @unmoved
 
   for index, slots in before {
     var left = 0
     for block in slots.chunks_by(slot => slot) {
       cells = cells_of(block)
-      if block[0] != "" and clerk.shelves[index][left..].starts_with(cells) {
-        for at in 0..cells.size { expect not clerk.touched.has((index, left + at)) }
+      if block[0] != "" and @shelves[index][left..].starts_with(cells) {
+        for at in 0..cells.size { expect not @touched.has((index, left + at)) }
       }
 
-      if block[0] != "" { clerk.expect_bottom_stays(index, left, block) }
+      if block[0] != "" { @expect_bottom_stays(index, left, block) }
       left += cells.size
     }
   }

@@ -1,6 +1,7 @@
 // These tests run the real main on a simulated machine.
 import server/scenarios { CommandResult, run_command, write_file }
 import ./clerk
+import ./fitter
 
 const pack_list: [u8] = embed "../examples/packs.csv"
 const winter: [u8] = embed "../examples/winter.txt"
@@ -826,4 +827,30 @@ test "a deeper board in the same place is a new board" with scenarios {
       1 board of 900 x 300 mm
     """
   expect_grocery_list(before, after, list)
+}
+
+test "a fitter and a clerk who follow the list end with the new boards and goods" (
+  sites: List<fitter.Site>,
+) with scenarios {
+  before = fitter.shelves_of(sites, is_new: false)
+  after = fitter.shelves_of(sites, is_new: true)
+  scenarios.run(main, autostart: false, () => {
+    write_file("packs", clerk.pack_list)
+    write_file("old", fitter.draw(before))
+    write_file("new", fitter.draw(after))
+    outcome = run_command("reset packs old new")
+    expect outcome.exit_code == 0
+    fitter.expect_list_works(outcome.stdout, before, after)
+  })
+}
+
+test "a board that's fitted needs its minimum stock, and one that comes out doesn't"
+    with scenarios {
+  with_examples(() => {
+    write_file("good", "COF\n= A: width 100, headroom 200, depth 800, bay A, height 100")
+    write_file("short", "COF\n= B: width 100, headroom 200, depth 799, bay A, height 200")
+    expect run_command("reset packs good short")
+      == failed(1, "short: there's room for 9 packs of COF (Coffee), but its minimum stock is 10")
+    expect run_command("reset packs short good").exit_code == 0
+  })
 }
