@@ -1,6 +1,6 @@
 #!/bin/sh
-# Runs the built program on a whole store, a very long shelf and a very wide pack list, and with
-# output that can't be saved.
+# Runs the built program on a whole store, a very long shelf, very tall bays and a very wide pack
+# list, and with output that can't be saved.
 set -e
 
 awk 'BEGIN {
@@ -56,3 +56,21 @@ awk 'BEGIN {
 echo "= Top: width 900, headroom 100, depth 400" > bare
 "$PROGRAM" check wide bare > /dev/null 2> out
 expect_count "^wide: minimum stock isn't checked.*columns: H0, H1, .*, H99999$" 1
+
+# draw_bays SHIFT: 50,000 shelves in two bays, of which every other one in a bay is raised by SHIFT.
+draw_bays() {
+  awk -v shift="$1" 'BEGIN {
+    for (at = 0; at < 50000; at++) {
+      level = int(at / 2)
+      printf "THIN\n= S%d: width %d, headroom 10, depth 400, ", at + shift, 50 + at
+      printf "bay %d, height %d\n", at % 2, 1 + level * 20 + level % 2 * shift
+    }
+  }'
+}
+
+printf 'code,width,height,depth\nTHIN,50,10,80\n' > thin
+draw_bays 0 > old
+draw_bays 10 > new
+"$PROGRAM" reset thin old new > out
+for wording in 'no changes' Remove 'Take out' Fit Place; do expect_count "$wording" 25000; done
+expect_count STOCKROOM 0
