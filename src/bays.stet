@@ -1,7 +1,9 @@
 // Finds the shelves that get in each other's way in a bay. A board's thickness isn't counted.
+part proofs/bays
+
 import ./drawing { DrawnShelf }
 import ./input { Millimeters }
-import ./shelf { Fixture, Location }
+import ./shelf { Fixture, Location, Shelf }
 
 // The part of a bay that a shelf takes up. `line` is where its board is drawn.
 pub data Space { line: Int, name: Text, bay: Text, height: Millimeters, headroom: Millimeters }
@@ -23,14 +25,34 @@ pub spec fn has_no_clash(drawing: [DrawnShelf]) -> Bool {
   }
 }
 
+// The same, once the goods are arranged.
+pub spec fn are_spaced(shelves: [Shelf]) -> Bool {
+  every j in 0..shelves.size {
+    every i in 0..j { are_clear(shelves[i].fixture, shelves[j].fixture) }
+  }
+}
+
 pub fn clashes(drawing: [DrawnShelf]) -> List<Clash> {
   claim result.is_empty() == has_no_clash(drawing)
 
   // Of shelves that share a height, the one with the most headroom is compared with the next up.
   spaces =
     drawing.filter_map(space_of).sorted_by(space => (space.bay[..], space.height, space.headroom))
+  proof spaces_show_clashes(drawing)
+  proof permutation_all_pairs(spaces, drawing.filter_map(space_of), are_apart)
+  prove has_no_clash(drawing) == are_all_apart(spaces)
+  prove every j in 0..spaces.size {
+    every i in 0..j {
+      if spaces[i].bay == spaces[j].bay {
+        spaces[j - 1].bay == spaces[j].bay and spaces[i].height <= spaces[j].height
+      }
+    }
+  }
+
   var found = List<Clash>()
   for at in 1..spaces.size {
+    invariant found.is_empty() == are_all_apart(spaces.first_items(at))
+
     (lower, upper) = (spaces[at - 1], spaces[at])
     if lower.bay == upper.bay and lower.top() > upper.height { found.push(Clash { lower, upper }) }
   }

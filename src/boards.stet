@@ -1,8 +1,23 @@
 // The boards that come out or go in, when both drawings say where their boards are.
-import ./shelf { BoardSize, Fixture, Shelf }
+import ./shelf { BoardSize, Fixture, Location, Shelf }
 
 pub fn have_locations(shelves: [Shelf]) -> Bool {
   shelves.all(shelf => shelf.fixture.location is not none)
+}
+
+pub spec fn is_same_board(a: Fixture, b: Fixture) -> Bool {
+  a.location == b.location and a.width == b.width and a.depth == b.depth
+}
+
+pub spec fn has_board(shelves: [Shelf], fixture: Fixture) -> Bool {
+  any shelf in shelves { is_same_board(shelf.fixture, fixture) }
+}
+
+// The list has each of the shelves whose board `others` lacks, once, and nothing else.
+pub spec fn lists_missing(list: [Fixture], others: [Shelf], shelves: [Shelf]) -> Bool {
+  list.all_distinct(fixture => fixture.location)
+    and list.all(fixture => shelves.any(shelf => shelf.fixture == fixture))
+    and shelves.all(shelf => list.has(shelf.fixture) != has_board(others, shelf.fixture))
 }
 
 pub table Direction | sign: Int {
@@ -10,37 +25,70 @@ pub table Direction | sign: Int {
   downward          | -1
 }
 
+type Turn { order: (Int, Int), fixture: Fixture }
+
 // The shelves whose boards `others` lacks. They go bay by bay, as `shelves` first names the bays.
 pub fn missing_from(others: [Shelf], shelves: [Shelf], direction: Direction) -> List<Fixture> {
   proved require have_locations(others) and have_locations(shelves)
-
-  var ranks = Map<Text, Int>()
-  for at, shelf in shelves {
-    _ = ranks.get_or_insert(shelf.fixture.board().location.bay, at)
-  }
+  proved require shelves.all_distinct(shelf => shelf.fixture.location)
+  claim lists_missing(result, others, shelves)
+  claim never panics
 
   staying = Set.of(others.map(other => other.fixture.board()))
-  missing = shelves.map(shelf => shelf.fixture).filter(fixture => not staying.has(fixture.board()))
-  missing.sorted_by(fixture => {
-    location = fixture.board().location
-    (ranks.get(location.bay) else panic("every bay has a rank"), direction.sign * location.height)
-  })
+  var first_named = Map<Text, Int>(), turns = List<Turn>()
+  for at, shelf in shelves {
+    invariant lists_missing(turns.map(turn => turn.fixture), others, shelves[..at])
+
+    board = shelf.fixture.board()
+    bay_rank: Int = first_named.get_or_insert(board.location.bay, at)
+    prove staying.has(board) == has_board(others, shelf.fixture)
+    if staying.has(board) { continue }
+    order = (bay_rank, direction.sign * board.location.height)
+    turns.push(Turn { order, fixture: shelf.fixture })
+  }
+
+  prove lists_missing(turns.map(turn => turn.fixture), others, shelves)
+  turns.sorted_by(turn => turn.order).map(turn => turn.fixture)
 }
 
 pub data BoardQuantity { size: BoardSize, count: Int }
 
+pub spec fn boards_listed(quantities: [BoardQuantity], size: BoardSize) -> Int {
+  quantities.sum(quantity => if quantity.size == size { quantity.count } else { 0 })
+}
+
+pub spec fn count_of_size(fixtures: [Fixture], size: BoardSize) -> Int {
+  fixtures.count(fixture => fixture.width == size.width and fixture.depth == size.depth)
+}
+
 // The sizes of which `held` has more boards than `other`, by rising width and then depth.
 pub fn surplus(held: [Fixture], other: [Fixture]) -> List<BoardQuantity> {
-  other_counts = count_by_size(other)
-  quantities = count_by_size(held).filter_map((size, held_count) => {
+  claim every size: BoardSize {
+    boards_listed(result, size) == max(count_of_size(held, size) - count_of_size(other, size), 0)
+  }
+
+  (held_counts, other_counts) = (count_by_size(held), count_by_size(other))
+  quantities = held_counts.filter_map((size, held_count) => {
     count = held_count - (other_counts.get(size) else 0)
     if count > 0 { BoardQuantity { size, count } } else { none }
   })
+
+  prove every size: BoardSize {
+    boards_listed(quantities, size)
+      == if held_counts.get(size) is some(count) {
+        max(count - (other_counts.get(size) else 0), 0)
+      } else {
+        0
+      }
+  }
 
   quantities.sorted_by(quantity => (quantity.size.width, quantity.size.depth))
 }
 
 fn count_by_size(fixtures: [Fixture]) -> Map<BoardSize, Int> {
+  claim every size: BoardSize { (result.get(size) else 0) == count_of_size(fixtures, size) }
+  claim every _, count in result { count > 0 }
+
   var counts = Map<BoardSize, Int>()
   for fixture in fixtures { counts.increment(fixture.board_size()) }
   counts

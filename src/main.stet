@@ -1,6 +1,7 @@
 // The command line. This is the only module that reads files or prints.
 import cli
 import io
+import ./bays { are_spaced }
 import ./drawing
 import ./fit_report
 import ./input { Mistake }
@@ -78,7 +79,7 @@ fn read_catalog(file: cli.File) -> Catalog {
 }
 
 fn read_shelves(file: cli.File, catalog: Catalog) -> List<Shelf> {
-  claim if succeeds { has_distinct_names(result) }
+  claim if succeeds { has_distinct_names(result) and are_spaced(result) }
   claim if succeeds and is_keyed_by_code(catalog) { has_one_pack_per_code(result) }
 
   text = read_text(file)

@@ -1,4 +1,5 @@
 // The reset of a whole drawing: the work on the shelves, and the stock that comes and goes.
+import ./bays { are_spaced }
 import ./boards { BoardQuantity, have_locations }
 import ./packs { Pack }
 import ./schedule { Schedule, has_distinct_names, has_fixtures_of }
@@ -22,6 +23,7 @@ spec fn amount_of(quantities: [Quantity], code: Str) -> Int {
 // Shelves are matched by location if both drawings give one, and otherwise by name.
 pub fn Reset.new(before: [Shelf], after: [Shelf]) -> Reset {
   proved require has_distinct_names(before) and has_distinct_names(after)
+  proved require are_spaced(before) and are_spaced(after)
   spec are_located = have_locations(before) and have_locations(after)
   claim succeeds
     == (are_located or (has_fixtures_of(before, after) and has_fixtures_of(after, before)))

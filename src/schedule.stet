@@ -1,4 +1,5 @@
 // Matches the old drawing's shelves with the new one's, and puts the work on them in order.
+import ./bays { are_spaced }
 import ./boards { have_locations }
 import ./layout { Problem, Refusal }
 import ./plan { Plan }
@@ -112,6 +113,7 @@ fn sizes(fixture: Fixture) -> Text {
 
 pub fn Schedule.by_location(before: [Shelf], after: [Shelf]) -> Schedule {
   proved require have_locations(before) and have_locations(after)
+  proved require are_spaced(before) and are_spaced(after)
 
   old_shelves = Map.of(before, shelf => (shelf.fixture.board(), shelf))
   to_fill = after.map(wanted => match old_shelves.get(wanted.fixture.board()) {

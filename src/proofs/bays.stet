@@ -1,0 +1,30 @@
+// Why it's enough to compare each shelf with its neighbor in a sorted list.
+part of bays
+
+spec fn are_apart(a: Space, b: Space) -> Bool {
+  a.bay != b.bay or a.top() <= b.height or b.top() <= a.height
+}
+
+spec fn are_all_apart(spaces: [Space]) -> Bool {
+  every j in 0..spaces.size {
+    every i in 0..j { are_apart(spaces[i], spaces[j]) }
+  }
+}
+
+proof fn spaces_show_clashes(drawing: [DrawnShelf]) {
+  claim has_no_clash(drawing) == are_all_apart(drawing.filter_map(space_of))
+
+  last = drawing.last() else return
+  others = drawing[..drawing.size - 1]
+  spaces_show_clashes(others)
+  prove has_no_clash(drawing)
+    == (has_no_clash(others) and every other in others { are_clear(other.fixture, last.fixture) })
+  if space_of(last) is some(space) {
+    earlier = others.filter_map(space_of)
+    prove drawing.filter_map(space_of) == earlier + [space]
+    prove are_all_apart(earlier + [space])
+      == (are_all_apart(earlier) and every other in earlier { are_apart(other, space) })
+    prove (every other in earlier { are_apart(other, space) })
+      == every other in others { are_clear(other.fixture, last.fixture) }
+  }
+}
