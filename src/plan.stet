@@ -2,10 +2,10 @@
 import ./block { Block, blocks_of }
 import ./matching { pair_up, shelf_can_be_scored }
 import ./rules {
-  is_unchanged, leads_to, leaves_unchanged_alone, no_steps, produces, spares_unchanged_blocks,
-  steps_join,
+  bare_shelf_starts_by_placing, is_unchanged, leads_to, leaves_unchanged_alone, no_steps, produces,
+  spares_unchanged_blocks, stands_after, steps_join,
 }
-import ./shelf { Shelf }
+import ./shelf { Shelf, has_room }
 import ./slides { Remnant, can_slide, slide_into_place }
 import ./stack { PlacedStack }
 import ./step { Step, is_placement }
@@ -27,6 +27,13 @@ pub type Plan {
   claim produces(@before.stacks, @clearing + @filling, @after.stacks)
   claim leaves_unchanged_alone(@before.stacks, @clearing + @filling, @after.stacks)
   claim not @clearing.any(is_placement) and @filling.all(is_placement)
+  claim if @before.stacks.is_empty() { @clearing.is_empty() }
+  // Between the visits, the goods fit the new headroom, and a shelf that ends bare is already so.
+  claim every placed: PlacedStack {
+    if stands_after(@before.stacks, @clearing, placed) {
+      has_room(@after.fixture, placed.stack) and not @after.stacks.is_empty()
+    }
+  }
 
 // The shelf's name and headroom may change.
 pub fn Plan.new(before: Shelf, after: Shelf) -> Plan {
@@ -56,6 +63,12 @@ pub fn Plan.new(before: Shelf, after: Shelf) -> Plan {
     steps_join(before.stacks, removals + slides, unfilled, placements, after.stacks)
   }
 
+  prove every placed: PlacedStack {
+    if stands_after(before.stacks, removals + slides, placed) {
+      kept.remnants.any(each => each.moved() == placed)
+    }
+  }
+
   // An unchanged stack has no top and no shift, so each kind of step keeps clear of it.
   prove leaves_unchanged_alone(before.stacks, removals, after.stacks)
     and leaves_unchanged_alone(before.stacks, slides, after.stacks)
@@ -68,6 +81,7 @@ pub fn Plan.new(before: Shelf, after: Shelf) -> Plan {
     and leaves_unchanged_alone(before.stacks, steps, after.stacks)
     and every step in steps { step.suits(before.fixture) or step.suits(after.fixture) }
 
+  proof bare_shelf_starts_by_placing(before.stacks, steps, after.stacks)
   if not leads_to(before, steps, after) { panic("the steps must produce the new shelf") }
   if not spares_unchanged_blocks(before, steps, after) {
     panic("unchanged blocks must be left alone")
@@ -87,6 +101,8 @@ fn Kept.new(before: Shelf, after: Shelf) -> Kept {
   proved require before.fixture.width == after.fixture.width
   claim are_bases(result.old_bases, before.stacks) and are_bases(result.new_bases, after.stacks)
   claim can_slide(result.remnants, before.fixture)
+  claim every each in result.remnants { has_room(after.fixture, each.placed.stack) }
+  claim if before.stacks.is_empty() or after.stacks.is_empty() { result.remnants.is_empty() }
 
   // The remnants start as the bases of the old stacks, and end as those of the new ones.
   claim every placed: PlacedStack {

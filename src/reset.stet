@@ -1,9 +1,10 @@
 // The reset of a whole drawing: the work on the shelves, and the stock that comes and goes.
 import ./bays { are_spaced }
-import ./boards { BoardQuantity, have_locations }
+import ./board_rules { fits_only_in_free_space, matches_by_location, takes_out_only_bare_boards }
+import ./boards { BoardQuantity, boards_listed, count_of_size, have_locations }
 import ./packs { Pack }
 import ./schedule { Schedule, has_distinct_names, has_fixtures_of }
-import ./shelf { Shelf }
+import ./shelf { BoardSize, Shelf }
 import ./stock { Stock, capacity_of }
 
 pub data Quantity { pack: Pack, count: Int }
@@ -32,6 +33,9 @@ pub fn Reset.new(before: [Shelf], after: [Shelf]) -> Reset {
   claim terminates
 
   claim if succeeds and not are_located { result.schedule.matches_by_name(before, after) }
+  claim if succeeds and are_located { matches_by_location(result.schedule, before, after) }
+  claim if succeeds { takes_out_only_bare_boards(result.schedule) }
+  claim if succeeds { fits_only_in_free_space(result.schedule) }
 
   // The stockroom lists have just what each product gains or loses.
   claim if succeeds {
@@ -39,6 +43,16 @@ pub fn Reset.new(before: [Shelf], after: [Shelf]) -> Reset {
       gain = capacity_of(after, code) - capacity_of(before, code)
       amount_of(result.to_fetch, code) == max(gain, 0)
         and amount_of(result.to_return, code) == max(-gain, 0)
+    }
+  }
+
+  // A board is only fetched or returned if it can't be reused.
+  claim if succeeds {
+    every size: BoardSize {
+      gain = count_of_size(result.schedule.to_fit, size)
+        - count_of_size(result.schedule.to_take_out, size)
+      boards_listed(result.boards_to_fetch, size) == max(gain, 0)
+        and boards_listed(result.boards_to_return, size) == max(-gain, 0)
     }
   }
 
@@ -61,6 +75,9 @@ pub fn Reset.new(before: [Shelf], after: [Shelf]) -> Reset {
 // The products of which `held` has more than `other`, and by how many packs.
 fn surplus(held: Stock, other: Stock) -> List<Quantity> {
   proved require every code, holding in held { holding.pack.code == code }
+  proved require every code: Text { (held.get(code)?.capacity else 0) >= 0 }
+  proved require every code: Text { (other.get(code)?.capacity else 0) >= 0 }
+  claim never panics
   claim every code: Text {
     amount_of(result, code)
       == if held.get(code) is some(holding) {

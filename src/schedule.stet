@@ -1,6 +1,7 @@
 // Matches the old drawing's shelves with the new one's, and puts the work on them in order.
 import ./bays { are_spaced }
-import ./boards { have_locations }
+import ./board_rules { fits_only_in_free_space, matches_by_location, takes_out_only_bare_boards }
+import ./boards { has_board, have_locations, is_same_board }
 import ./layout { Problem, Refusal }
 import ./plan { Plan }
 import ./shelf { Fixture, Shelf }
@@ -114,18 +115,52 @@ fn sizes(fixture: Fixture) -> Text {
 pub fn Schedule.by_location(before: [Shelf], after: [Shelf]) -> Schedule {
   proved require have_locations(before) and have_locations(after)
   proved require are_spaced(before) and are_spaced(after)
+  claim matches_by_location(result, before, after)
+  claim takes_out_only_bare_boards(result)
+  claim fits_only_in_free_space(result)
 
   old_shelves = Map.of(before, shelf => (shelf.fixture.board(), shelf))
-  to_fill = after.map(wanted => match old_shelves.get(wanted.fixture.board()) {
-    some(current) => Frozen.of(Plan(current, wanted))
-    none => Frozen.of(Plan(Shelf.bare(wanted.fixture), wanted))
-  })
+  prove before.all_distinct(shelf => shelf.fixture.location)
+  prove after.all_distinct(shelf => shelf.fixture.location)
+  prove every wanted in after {
+    old_shelves.has(wanted.fixture.board()) == has_board(before, wanted.fixture)
+  }
+
+  prove every board, shelf in old_shelves { before.has(shelf) and shelf.fixture.board() == board }
+  var to_fill = List<Frozen<Plan>>()
+  for done, wanted in after {
+    invariant to_fill.size == done and every at, plan in to_fill {
+      plan.after == after[at]
+        and is_same_board(plan.before.fixture, plan.after.fixture)
+        and if has_board(before, plan.after.fixture) {
+          before.has(plan.before)
+        } else {
+          plan.before.stacks.is_empty()
+        }
+    }
+
+    current = old_shelves.get(wanted.fixture.board()) else Shelf.bare(wanted.fixture)
+    to_fill.push(Frozen.of(Plan(current, wanted)))
+  }
 
   plans = Map.of(to_fill, plan => (plan.after.fixture.board(), plan))
+  prove every plan in to_fill { plans.get(plan.after.fixture.board()) == plan }
+  prove every current in before {
+    plans.has(current.fixture.board()) == has_board(after, current.fixture)
+  }
+
   to_clear = before.map(current => match plans.get(current.fixture.board()) {
     some(plan) => plan
     none => Frozen.of(Plan(current, Shelf.bare(current.fixture)))
   })
+
+  prove every at, current in before {
+    every plan in to_fill {
+      if is_same_board(current.fixture, plan.after.fixture) {
+        to_clear[at] == plan and plan.before == current
+      }
+    }
+  }
 
   Schedule {
     to_clear,

@@ -33,3 +33,17 @@ pub proof fn steps_join(
     }
   }
 }
+
+pub proof fn bare_shelf_starts_by_placing(
+  before: [PlacedStack],
+  steps: [Step],
+  after: [PlacedStack],
+) {
+  require produces(before, steps, after)
+  claim if before.is_empty() and not steps.is_empty() { steps[0] is :place(_) | :place_top(_, _) }
+
+  first = steps.first() else return
+  placed = PlacedStack { left: first.block().left, stack: first.block().stack }
+  prove first.block().edge(0) == placed.left
+  prove if first.takes(placed) { stands_after(before, steps[..0], placed) }
+}
