@@ -139,6 +139,7 @@ fn Kept.new(before: Shelf, after: Shelf) -> Kept {
       base == 0 or any each in 0..done { pairs[each].before == at }
     }
 
+    // A new stack, like an old one, has no base until it's paired.
     invariant every at, base in new_bases {
       base == 0 or any each in 0..done { pairs[each].after == at }
     }

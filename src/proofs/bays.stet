@@ -17,14 +17,9 @@ proof fn spaces_show_clashes(drawing: [DrawnShelf]) {
   last = drawing.last() else return
   others = drawing[..drawing.size - 1]
   spaces_show_clashes(others)
-  prove has_no_clash(drawing)
-    == (has_no_clash(others) and every other in others { are_clear(other.fixture, last.fixture) })
   if space_of(last) is some(space) {
     earlier = others.filter_map(space_of)
-    prove drawing.filter_map(space_of) == earlier + [space]
     prove are_all_apart(earlier + [space])
       == (are_all_apart(earlier) and every other in earlier { are_apart(other, space) })
-    prove (every other in earlier { are_apart(other, space) })
-      == every other in others { are_clear(other.fixture, last.fixture) }
   }
 }
