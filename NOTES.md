@@ -38,7 +38,8 @@
   in which case matters. A drawing gives them for every board or for none, or else exits with 2 at
   the first board that's unlike its first.
 - Boards that clash in a bay exit with 1, in any drawing. Each pair of neighbors that clash is named,
-  after any goods that don't fit. Too much headroom is reported at the lower board's line.
+  after any goods that don't fit. Too much headroom is reported at the lower board's line, and a
+  shared height at the later one's.
 - A gap at the right end of a row counts toward the width that the row needs.
 - Packs stack one on one, with their left edges in line. A list says so exactly when a shelf that
   has a step holds a stack of packs that differ in width, in the old drawing or the new.

@@ -50,6 +50,20 @@ OAT OAT OAT HON [65] JAM JAM JAM
 - A blank line between two rows of one shelf is refused with exit code 2, since a board may have
   been left out. Blank lines are harmless anywhere else.
 
+A board's line may end with its bay and its height from the floor, which lets a reset
+[change the boards](#changing-the-boards).
+
+```
+=== Top: width 900, headroom 300, depth 400, bay A, height 1200 ===
+```
+
+- Give both for every board of a drawing, or for none. Anything else is refused with exit code 2.
+- A bay is one word without commas or colons, and case matters. Shelves need different names, even
+  in different bays.
+- A shelf's height plus its headroom may reach the next board up in its bay, but not pass it, and two
+  boards in a bay can't share a height. Either mistake is refused with exit code 1.
+- **A board's thickness isn't counted,** so allow for it in the headroom that you give.
+
 ## Checking a drawing
 
 ```
@@ -103,12 +117,46 @@ RETURN TO THE STOCKROOM
   5 packs of OAT (Oats)
 ```
 
-Each step handles one block: identical stacks that stand side by side. Both drawings have to show the
-same shelves, with the same measurements.
+Each step handles one block: identical stacks that stand side by side. Unless both drawings give heights,
+shelves are matched by name, and must have the same width, headroom and depth.
 
 Positions assume that stacked packs have their left edges in line. If a shelf that has a step holds
 a stack of packs with different widths, in either drawing, the list's second line says so: "Where
 stacked packs differ in width, line up their left edges."
+
+## Changing the boards
+
+When both drawings give heights, shelves are matched by where they are. A board stays if both have
+one with the same bay, height, width and depth, though its name and headroom may change. Every other
+old board is emptied and taken out, and every other new one is fitted and filled.
+
+```
+FETCH FROM THE STOCKROOM
+  1 pack of TEA (Green tea)
+  1 board of 900 x 450 mm
+
+MAKE ROOM
+  Shelf Top (bay A, height 1200 mm)
+    1. Remove TEA (Green tea), 1 wide, from 0-70 mm (6 packs)
+
+CHANGE THE BOARDS
+    2. Take out shelf Top (bay A, height 1200 mm), a board of 900 x 400 mm
+    3. Fit shelf Top (bay A, height 1250 mm), a board of 900 x 450 mm
+
+FILL
+  Shelf Top (bay A, height 1250 mm)
+    4. Place  TEA (Green tea), 1 wide, at 0-70 mm (7 packs)
+
+RETURN TO THE STOCKROOM
+  1 board of 900 x 400 mm
+```
+
+MAKE ROOM has the old drawing's order and names, and FILL has the new one's. All boards come out
+before any goes in. They come out bay by bay, highest first, and go in lowest first. A board's size is
+its width and then its depth. Boards of one size are reused in any bay, so the stockroom lists give
+the net number.
+
+## Exit codes
 
 The exit code is 1 if a drawing is understood but refused, 2 if a file or the command line can't be
 understood, and 3 if the report or the list couldn't be written. A closed pipe, as with `| head`,
@@ -121,6 +169,8 @@ over to be printed.
 
 **Proved of every drawing:**
 - No accepted shelf exceeds its width, headroom or depth, and no two stacks on it overlap.
+- A drawing is refused for its heights exactly when two boards in a bay share one, or a shelf's
+  headroom passes a board above it.
 - A shelf is never said not to fit when it does. It holds just the stacks that were read for it, each
   where the packs and gaps to its left end.
 - No level of a stack is counted as holding more packs than fit in the shelf's depth. The bottom
@@ -130,24 +180,29 @@ over to be printed.
   a report or becomes the goal of a reset.
 
 **Proved of every reset:**
-- Two accepted drawings get a list exactly when they have the same shelves, with the same
-  measurements. Making the list always ends, and can't crash unless memory or stack runs out, or
-  there are 2^63 steps or packs of one product. Nothing is proved about how long it takes.
+- Two accepted drawings get a list exactly when both have heights, or they have the same shelves, with
+  the same measurements. Making the list always ends, and can't crash unless memory or stack runs out,
+  or there are 2^63 steps or packs of one product. Nothing is proved about how long it takes.
 - Each shelf gets one set of steps, which turns its old layout into exactly its new one.
+- With heights, the boards that come out are just those that the new drawing lacks, and those that go
+  in are just those that the old one lacks, once each. A new board is filled from empty.
+- No board is taken out with goods on it, or fitted where there's a board or goods.
 - Each step finds the goods that it names, and stays within the shelf's measurements. It never puts
   goods in occupied space, or slides them through other goods.
-- No step touches a block of the old drawing whose stacks are all unchanged, in the same places.
+- On a board that stays, whatever it's now called, no step touches a block of the old drawing whose
+  stacks are all unchanged, in the same places.
 - A shelf's placements come after its removals and slides, so they can wait for the second visit.
-- The stockroom lists have just the capacity that each product gains or loses.
+- The stockroom lists have just the capacity that each product gains or loses, and the net number of
+  boards of each size.
 
 The rules for steps are stated in src/rules.stet and src/step.stet, apart from the code that plans
 them. Every run also tries each shelf's steps on a copy, and those checks are proved never to fail.
 
 **Only tested:**
 - Reading the files, and that a damaged one causes no crash. All that's proved there is that shelves
-  have distinct names, that each drawn pack is the pack list's entry for its code, and that no
-  accepted shelf has a blank line between two of its rows. Telling blank lines, comments, rows and
-  boards apart is only tested.
+  have distinct names, that all boards have heights or none has, that each drawn pack is the pack
+  list's entry for its code, and that no accepted shelf has a blank line between two of its rows.
+  Telling blank lines, comments, rows and boards apart is only tested.
 - That the command passes the right drawings on, and its messages and exit codes, including the
   warning that minimum stock isn't checked.
 - That a block's bottom product stays when only the products on top of it change.
@@ -156,3 +211,5 @@ them. Every run also tries each shelf's steps on a copy, and those checks are pr
 - The printed words and numbers, with each step's pack count, the "Leave" lines and `check`'s tables.
   A model of a clerk measures generated shelves and follows their lists, a millimeter at a time.
   It also checks that a list has the line about left edges exactly when it should.
+- The order of the printed sections, and of the boards in their steps and in the stockroom lists. A
+  model of a fitter follows generated lists along with the clerk.
