@@ -2,6 +2,8 @@
 import ./shelf { BoardSize, Fixture, Location, Shelf }
 
 pub fn have_locations(shelves: [Shelf]) -> Bool {
+  claim result == every shelf in shelves { shelf.fixture.location is not none }
+
   shelves.all(shelf => shelf.fixture.location is not none)
 }
 
