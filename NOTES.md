@@ -1,8 +1,7 @@
 # Notes
 
 ## Open questions
-- **May shelves in different bays share a name?** With heights, a reset no longer needs the names to
-  differ. But nothing has lifted that rule, so a second `Top` in one drawing still exits with 2.
+None.
 
 ## Rules that must always hold
 1. No accepted shelf exceeds its width, headroom or depth, by even a millimeter, and a shelf that
@@ -18,6 +17,8 @@
 9. In an accepted drawing, no two boards in a bay share a height, and no shelf's headroom passes the
    next board up. A board's thickness isn't counted.
 10. No board is taken out with goods on it, or fitted where there's a board or goods.
+11. No list has more steps than it would with a slide for each block, and a list with nothing to
+    join is just that list.
 
 ## Other rules
 - A length is a whole number of millimeters from 1 to 1,000,000.
@@ -28,7 +29,8 @@
 - The warning about minimum stock comes before any complaint about a drawing. It names each ignored
   heading once, in the file's order, with its spaces tidied. Blank ones don't count, and `Price` and
   `PRICE` are two. A `min_stock` column stops the warning, even if all its cells are empty.
-- A drawing needs at least one shelf, no two shelves share a name, and codes aren't lined up by tabs.
+- A drawing needs at least one shelf, and codes aren't lined up by tabs.
+- No two shelves of a drawing share a name, even in different bays, since `check` gives the name alone.
 - A drawing's lines end with LF or CR LF. Any other line break inside a line is refused. A stray
   one at either end of a row is dropped, and isn't a blank line.
 - A line with only spaces, of any kind, is blank. One between two rows of a shelf exits with 2, and
@@ -62,6 +64,12 @@
   may move.
 - An unchanged block stays even if moving it would save work elsewhere. Around such blocks, a reset
   keeps as many facings on the shelf as it can, then slides the fewest, and then the least distance.
+- A shelf's slides to the left come first, from left to right, and then those to the right, from
+  right to left. Slides that follow one another, as far and the same way, are joined into one step.
+- A joined slide moves all the goods in its stretch. So by rules 2 and 4, slides aren't joined across
+  goods that stay or go the other way. They are joined across the room left by goods that came off.
+- A joined slide's blocks and gaps are those that are left after the removals, so an overhang that
+  came off can leave a gap to keep.
 - When a stack changes only at its top, the packs below may stay or slide. A block's bottom product
   always stays if it's wanted in the same places and just as high, whatever goes on top of it.
 - The stockroom lists are net amounts, and assume that the shelves are full. Boards of one size are
