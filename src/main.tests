@@ -534,6 +534,15 @@ test "heights don't change check's report" with scenarios {
   })
 }
 
+test "shelves need different names, even in different bays" with scenarios {
+  other_bay = "=== Top: width 900, headroom 300, depth 400, bay B, height 1200 ===\n"
+  with_groceries(() => {
+    write_file("new.txt", "TEA\n{located_top_board}JAM\n{other_bay}")
+    expect run_command("check packs.csv new.txt")
+      == failed(2, "new.txt:4: there's already a shelf named Top")
+  })
+}
+
 test "if only one drawing has heights, the list doesn't mention them" with scenarios {
   list = """
     Measure from the left end of each shelf. Pack counts are for full shelves.
