@@ -151,6 +151,9 @@ fn whole_shelf(slots: [Text]) -> List<Cell> {
 // By a shelf and a left edge, how many levels of the stack there are meant, from the bottom up.
 type Levels = Map<(Int, Int), Int>
 
+// A slide, and where its goods ended up.
+data Slid { shelf: Int, shift: Int, left: Int, right: Int }
+
 pub type Clerk {
   shelves: List<List<Cell>>,
   current: Int = 0,
@@ -160,6 +163,7 @@ pub type Clerk {
   touched: Set<(Int, Int)> = Set(),  // Each shelf and millimeter that a step has used.
   unmoved: Levels = Map(),
   told_to_leave: Levels = Map(),
+  last_slide: Slid? = none,
 }
 
 pub fn Clerk.new(drawing: [List<Text>]) -> Clerk {
@@ -189,6 +193,10 @@ pub fn Clerk.follow(edit self, list: Str) {
         expect @shelves[number(name.trim_suffix(":"))] == whole_shelf([])
       }
       ["Leave", ..] => @leave(read_instruction(line))
+      [label, "Slide", _, "blocks,", ..] => {
+        expect label == "{@count_step()}."
+        @slide_together(line)
+      }
       [label, "Remove" | "Slide" | "Place", ..] => {
         expect label == "{@count_step()}."
         @obey(read_instruction(line))
@@ -266,17 +274,25 @@ data Instruction { verb: Text, slot: Text, count: Int, place: Text, ends: List<I
 // Takes a line such as "    1. Slide  B on A 2 high, 3 wide, from 0-6 mm to 1-7 mm (1 mm right)".
 fn read_instruction(line: Str) -> Instruction {
   [wording, wide, place] = line[14..].split(',').list() else panic("a step has three parts")
+  Instruction {
+    verb: line[7..14].trim(),
+    slot: read_slot(wording),
+    count: number(wide.trim().trim_suffix(" wide")),
+    place,
+    ends: read_ends(place),
+  }
+}
+
+fn read_slot(wording: Str) -> Text {
   runs = wording.split_text(" on ").map(run => {
     if run.words().list() is [code, height, "high"] { code.repeat(number(height)) } else { "{run}" }
   })
 
-  Instruction {
-    verb: line[7..14].trim(),
-    slot: runs.reversed().join(""),
-    count: number(wide.trim().trim_suffix(" wide")),
-    place,
-    ends: place.words().filter(word => word.has('-')).flat_map(word => word.split('-').map(number)),
-  }
+  runs.reversed().join("")
+}
+
+fn read_ends(place: Str) -> List<Int> {
+  place.words().filter(word => word.has('-')).flat_map(word => word.split('-').map(number))
 }
 
 fn Clerk.leave(edit self, instruction: Instruction) {
@@ -305,20 +321,11 @@ fn Clerk.obey(edit self, instruction: Instruction) {
   Instruction { verb, slot, count, place, ends } = instruction
   left = ends[0]
   goods = cells_of(List.filled(count, slot))
-  empty = List.filled(goods.size, Cell {})
   is_top = place.contains(" top ")
   if not is_top { expect ends[1] == left + goods.size }
 
   if verb == "Slide" {
-    shift = ends[2] - left
-    expect shift != 0 and ends[3] == ends[1] + shift
-    expect place.ends_with("({shift.abs()} mm {if shift < 0 { "left" } else { "right" }})")
-    for at in 0..count { @note_moved(left + at * width_of(slot), above: 0) }
-    for moved in 0..shift.abs() {
-      @exchange(left + moved * shift.sign(), goods, empty)
-      @exchange(left + (moved + 1) * shift.sign(), empty, goods)
-    }
-
+    @slide(goods, place)
     return
   }
 
@@ -342,6 +349,45 @@ fn Clerk.obey(edit self, instruction: Instruction) {
   for code in packs.chars {
     @load("{code}", if is_removal { 1 } else { -1 })
   }
+}
+
+// Takes a line such as "    1. Slide  3 blocks, A to B on C, from 0-7 mm to 1-8 mm (1 mm right)",
+// and moves whatever stands in that stretch.
+fn Clerk.slide_together(edit self, line: Str) {
+  (wording, some(place)) = line[14..].cut_text(", from ") else panic("a slide says where")
+  [count, names] = wording.split_text(" blocks, ").list() else panic("it counts and names blocks")
+  ends = read_ends(place)
+  goods = copy @shelves[@current][ends[0]..ends[1]]
+  runs = goods.chunks_by(cell => cell.slot).map(run => run[0].slot)
+  expect number(count) == runs.count(slot => slot != "") and number(count) >= 2
+  expect names.split_text(" to ").map(read_slot) == [runs[0], runs[runs.size - 1]]
+  expect goods[0].offset == 0 and goods.last()?.offset == width_of(runs[runs.size - 1]) - 1
+  @slide(goods, place)
+}
+
+fn Clerk.slide(edit self, goods: [Cell], place: Str) {
+  [left, right, new_left, new_right] = read_ends(place) else panic("a slide has two places")
+  shift = new_left - left
+  expect shift != 0 and new_right == right + shift
+  gaps = if goods.has(Cell {}) { ", keeping the gaps" } else { "" }
+  expect place.ends_with("({shift.abs()} mm {if shift < 0 { "left" } else { "right" }}){gaps}")
+  for at, cell in goods {
+    if cell.slot != "" and cell.offset == 0 { @note_moved(left + at, above: 0) }
+  }
+
+  empty = List.filled(goods.size, Cell {})
+  for moved in 0..shift.abs() {
+    @exchange(left + moved * shift.sign(), goods, empty)
+    @exchange(left + (moved + 1) * shift.sign(), empty, goods)
+  }
+
+  // Slides that go just as far should have been one, unless other goods stand between them.
+  if @last_slide is some(last) and last.shelf == @current and last.shift == shift {
+    between = @shelves[@current][min(last.right, new_right)..max(last.left, new_left)]
+    expect between.any(cell => cell.slot != "")
+  }
+
+  @last_slide = Slid { shelf: @current, shift, left: new_left, right: new_right }
 }
 
 fn Clerk.exchange(edit self, left: Int, found: [Cell], put: [Cell]) {

@@ -12,6 +12,7 @@ import ./schedule { Schedule }
 import ./shelf { BoardSize, Fixture, Shelf, has_room, height_limits_packs }
 import ./step { Step }
 import ./stock
+import ./stretch { Stretch }
 
 // The steps are numbered through the whole list.
 type Page { shows_locations: Bool, text: Text = "", step_count: Int = 0 }
@@ -134,12 +135,20 @@ fn instruction(step: Step, fixture: Fixture) -> Text {
     :remove_top(block, base) => "Remove {goods_above(base, block, "off the top at", fixture)}"
     :place(block) => "Place  {goods_above(0, block, "at", fixture)}"
     :place_top(block, base) => "Place  {goods_above(base, block, "on top at", fixture)}"
-    :slide(block, to) => {
-      direction = if to < block.left { "left" } else { "right" }
-      path = "from {position(block)} to {position(block.moved_to(to))}"
-      "Slide  {contents(block)}, {path} ({(to - block.left).abs()} mm {direction})"
+    :slide(stretch, shift) => {
+      (left, right) = (stretch.left(), stretch.right())
+      path = "from {extent(left, right)} to {extent(left + shift, right + shift)}"
+      direction = if shift < 0 { "left" } else { "right" }
+      gaps = if stretch.has_gaps() { ", keeping the gaps" } else { "" }
+      "Slide  {summary(stretch)}, {path} ({shift.abs()} mm {direction}){gaps}"
     }
   }
+}
+
+fn summary(stretch: Stretch) -> Text {
+  if stretch.blocks is [block] { return contents(block) }
+  ends = "{stretch.leftmost().stack.describe()} to {stretch.rightmost().stack.describe()}"
+  "{stretch.blocks.size} blocks, {ends}"
 }
 
 fn contents(block: Block) -> Text { "{block.stack.describe()}, {block.count} wide" }
@@ -147,8 +156,10 @@ fn contents(block: Block) -> Text { "{block.stack.describe()}, {block.count} wid
 fn position(block: Block) -> Text {
   proved require block.is_in_range()
 
-  "{block.left}-{block.right()} mm"
+  extent(block.left, block.right())
 }
+
+fn extent(left: Int, right: Int) -> Text { "{left}-{right} mm" }
 
 // Says what a block has above its lowest `base` levels, where that is and how many packs it takes.
 fn goods_above(base: Int, block: Block, preposition: Str, fixture: Fixture) -> Text {

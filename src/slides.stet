@@ -1,12 +1,12 @@
 // Slides the goods that remain on a shelf to their new places, in an order that keeps them apart.
 part proofs/slides
 
-import ./block { Block, block_is_its_stacks, blocks_of, stacks_in }
 import ./rules { one_step, produces, steps_join }
 import ./runs { runs_are_slices, size_of }
 import ./shelf { Fixture, has_room }
 import ./stack { PlacedStack, are_apart }
 import ./step { Step }
+import ./stretch { Stretch }
 
 // What's left of an old stack after the removals, and how far to the right it has to go.
 pub type Remnant { pub readonly placed: PlacedStack, pub readonly shift: Int }
@@ -36,7 +36,9 @@ pub spec fn can_slide(remnants: [Remnant], fixture: Fixture) -> Bool {
   }
 }
 
-// Remaining stacks keep their order, so a block can only be in the way of one that's going in the
+// Neighbors with the same shift go in one step. Goods that stay, or go elsewhere, end a stretch.
+//
+// Remaining stacks keep their order, so a stretch can only be in the way of one that's going in the
 // same direction behind it. The one in front goes first.
 pub fn slide_into_place(remnants: [Remnant], fixture: Fixture) -> List<Step> {
   proved require can_slide(remnants, fixture)
@@ -56,21 +58,9 @@ pub fn slide_into_place(remnants: [Remnant], fixture: Fixture) -> List<Step> {
       remnants[at] == run[at - first] and remnants[at].shift == shift
     }
 
-    blocks = blocks_of(run.map(each => each.placed))
-    for done, block in blocks {
-      invariant handles(leftward, rightward, remnants, fixture, first + stacks_in(blocks[..done]))
-
-      slide = Step.slide(block, block.left + shift)
-      proof handles_next(
-        leftward,
-        rightward,
-        remnants,
-        fixture,
-        first + stacks_in(blocks[..done]),
-        slide,
-      )
-      if shift < 0 { leftward.push(slide) } else if shift > 0 { rightward.push(slide) }
-    }
+    slide = Step.slide(Stretch.of(run.map(each => each.placed)), shift)
+    proof handles_next(leftward, rightward, remnants, fixture, first, first + run.size, slide)
+    if shift < 0 { leftward.push(slide) } else if shift > 0 { rightward.push(slide) }
   }
 
   proof handles_everything(leftward, rightward, remnants, fixture)

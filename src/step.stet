@@ -3,12 +3,14 @@ import ./block { Block, block_has_no_gaps }
 import ./input { max_millimeters }
 import ./shelf { Fixture, Shelf, base_has_room, has_room }
 import ./stack { PlacedStack }
+import ./stretch { Stretch }
 
-// In the steps for a top, the block is at its full height, and its lowest `base` levels remain.
+// In the steps for a top, the block is at its full height, and its lowest `base` levels remain. A
+// slide's `shift` is how far it goes to the right.
 pub type Step =
   | remove(Block)
   | remove_top(Block, base: Int)
-  | slide(Block, to: Int)
+  | slide(Stretch, shift: Int)
   | place(Block)
   | place_top(Block, base: Int)
 
@@ -17,9 +19,10 @@ pub fn is_placement(step: Step) -> Bool { step is :place(_) | :place_top(_, _) }
 // Whether the step needs this stack on the shelf, and moves or changes it.
 pub spec fn Step.takes(self, placed: PlacedStack) -> Bool {
   match self {
-    :remove(block) | :remove_top(block, _) | :slide(block, _) => {
+    :remove(block) | :remove_top(block, _) => {
       block.has_stack_at(placed.left) and placed.stack == block.stack
     }
+    :slide(stretch, _) => stretch.has(placed, 0)
     :place(_) => false
     :place_top(block, base) => {
       block.has_stack_at(placed.left) and placed.stack.is_base_of(block.stack, base)
@@ -34,31 +37,32 @@ pub spec fn Step.brings(self, placed: PlacedStack) -> Bool {
     :remove_top(block, base) => {
       block.has_stack_at(placed.left) and placed.stack.is_base_of(block.stack, base)
     }
-    :slide(block, to) => {
-      block.has_stack_at(placed.left - (to - block.left)) and placed.stack == block.stack
-    }
+    :slide(stretch, shift) => stretch.has(placed, shift)
     :place(block) | :place_top(block, _) => {
       block.has_stack_at(placed.left) and placed.stack == block.stack
     }
   }
 }
 
-pub spec fn Step.block(self) -> Block {
+// The leftmost and rightmost blocks that the step handles. Only a slide can have several.
+pub spec fn Step.leftmost(self) -> Block {
   match self {
-    :remove(block) | :remove_top(block, _) | :slide(block, _) => block
-    :place(block) | :place_top(block, _) => block
+    :remove(block) | :remove_top(block, _) | :place(block) | :place_top(block, _) => block
+    :slide(stretch, _) => stretch.blocks[0]
   }
 }
 
-// Whether the block is this far to the right of where it began, at some moment of the step.
-spec fn Step.passes(self, shift: Int) -> Bool {
-  :slide(block, to) = self else return shift == 0
-  0 <= shift <= to - block.left or to - block.left <= shift <= 0
+pub spec fn Step.rightmost(self) -> Block {
+  if self is :slide(stretch, _) { stretch.blocks[stretch.blocks.size - 1] } else { @leftmost() }
 }
 
-// Whether the block is ever over the millimeter that begins at this distance.
+// Whether the goods are this far to the right of where they began, at some moment of the step.
+spec fn Step.passes(self, shift: Int) -> Bool { 0 <= shift <= @shift() or @shift() <= shift <= 0 }
+
+// Whether the goods, or a gap between them, are ever over the millimeter that begins at this
+// distance. Gaps count because staff would take along anything that stood in one.
 pub spec fn Step.touches(self, distance: Int) -> Bool {
-  any part in @block().left..@block().end() { @passes(distance - part) }
+  any part in @leftmost().left..@rightmost().end() { @passes(distance - part) }
 }
 
 pub spec fn Step.keeps_clear_of(self, other: PlacedStack) -> Bool {
@@ -82,6 +86,7 @@ pub spec fn Step.is_possible_on(self, stacks: [PlacedStack]) -> Bool {
 pub spec fn Step.is_well_formed(self) -> Bool {
   0 <= @start()
     and @end() <= max_millimeters
+    and (if self is :slide(stretch, _) { stretch.is_in_range() })
     and if self is :remove_top(block, base) | :place_top(block, base) {
       0 < base < block.stack.packs.size
     }
@@ -89,16 +94,22 @@ pub spec fn Step.is_well_formed(self) -> Bool {
 
 // Whether the step stays within the shelf's measurements.
 pub spec fn Step.suits(self, fixture: Fixture) -> Bool {
-  @is_well_formed() and @end() <= fixture.width and has_room(fixture, @block().stack)
+  @is_well_formed()
+    and @end() <= fixture.width
+    and if self is :slide(stretch, _) {
+      every block in stretch.blocks { has_room(fixture, block.stack) }
+    } else {
+      has_room(fixture, @leftmost().stack)
+    }
 }
 
 pub spec fn Step.shift(self) -> Int {
-  if self is :slide(block, to) { to - block.left } else { 0 }
+  if self is :slide(_, shift) { shift } else { 0 }
 }
 
-pub spec fn Step.start(self) -> Int { @block().left + min(@shift(), 0) }
+pub spec fn Step.start(self) -> Int { @leftmost().left + min(@shift(), 0) }
 
-pub spec fn Step.end(self) -> Int { @block().end() + max(@shift(), 0) }
+pub spec fn Step.end(self) -> Int { @rightmost().end() + max(@shift(), 0) }
 
 proof fn touches_one_stretch(step: Step, distance: Int) {
   about step.touches(distance)
@@ -129,7 +140,9 @@ proof fn brings_what_fits(step: Step, fixture: Fixture, placed: PlacedStack) {
   claim step.start() <= placed.left and placed.end() <= step.end()
   claim if step.suits(fixture) { has_room(fixture, placed.stack) }
 
-  if step.suits(fixture) { base_has_room(fixture, placed.stack, step.block().stack) }
+  if step.suits(fixture) and step is not :slide(_, _) {
+    base_has_room(fixture, placed.stack, step.leftmost().stack)
+  }
 }
 
 // The stacks that the step changes, as they stand before it.
@@ -139,7 +152,8 @@ fn Step.departures(self) -> List<PlacedStack> {
   claim result.all_distinct(placed => placed.left)
 
   match self {
-    :remove(block) | :remove_top(block, _) | :slide(block, _) => block.stacks()
+    :remove(block) | :remove_top(block, _) => block.stacks()
+    :slide(stretch, _) => stretch.stacks(shift: 0)
     :place(_) => []
     :place_top(block, base) => block.stacks().map(placed => placed.below(base))
   }
@@ -156,7 +170,7 @@ fn Step.arrivals(self) -> List<PlacedStack> {
   match self {
     :remove(_) => []
     :remove_top(block, base) => block.stacks().map(placed => placed.below(base))
-    :slide(block, to) => block.moved_to(to).stacks()
+    :slide(stretch, shift) => stretch.stacks(shift)
     :place(block) | :place_top(block, _) => block.stacks()
   }
 }
@@ -170,7 +184,7 @@ pub fn Step.span(self) -> (Int, Int) {
   match self {
     :remove(block) | :place(block) => (block.left, block.right())
     :remove_top(block, _) | :place_top(block, _) => (block.left, block.right())
-    :slide(block, to) => (min(block.left, to), max(block.right(), block.moved_to(to).right()))
+    :slide(stretch, shift) => (stretch.left() + min(shift, 0), stretch.right() + max(shift, 0))
   }
 }
 

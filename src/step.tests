@@ -7,6 +7,11 @@ fn block_of(pack: Pack, left: Int, count: Int = 1) -> Block {
   Block { left, stack: Stack { packs: [pack] }, count }
 }
 
+fn slide(take blocks: List<Block>, to: Int) -> Step {
+  shift = to - blocks[0].left
+  :slide(Stretch { blocks }, shift)
+}
+
 // Starts with tea at 0-140 and jam at 300-380, and returns where the stacks are after the step.
 fn lefts_after(step: Step) -> List<Int>? {
   fixture = Fixture { name: "Top", width: 600, headroom: 200, depth: 400 }
@@ -44,9 +49,16 @@ test "packs can be put on top where there's headroom, and taken off again" {
 }
 
 test "a block can slide up to its neighbor, but not into it, over it or off the shelf" {
-  expect lefts_after(:slide(block_of(tea, 0, 2), 10)) == [10, 80, 300]
-  expect lefts_after(:slide(block_of(tea, 0, 2), 160)) == [160, 230, 300]
-  expect lefts_after(:slide(block_of(jam, 300), 140)) == [0, 70, 140]
-  expect lefts_after(:slide(block_of(jam, 300), 139)) is none
-  expect lefts_after(:slide(block_of(tea, 0, 2), each(161, 400, -1))) is none
+  expect lefts_after(slide([block_of(tea, 0, 2)], 10)) == [10, 80, 300]
+  expect lefts_after(slide([block_of(tea, 0, 2)], 160)) == [160, 230, 300]
+  expect lefts_after(slide([block_of(jam, 300)], 140)) == [0, 70, 140]
+  expect lefts_after(slide([block_of(jam, 300)], 139)) is none
+  expect lefts_after(slide([block_of(tea, 0, 2)], each(161, 400, -1))) is none
+}
+
+test "blocks slide together and keep their gap, if they're all there and stay on the shelf" {
+  (teas, jams) = (block_of(tea, 0, 2), block_of(jam, 300))
+  expect lefts_after(slide([teas, jams], 220)) == [220, 290, 520]
+  expect lefts_after(slide([teas, jams], each(221, -1))) is none
+  expect lefts_after(slide([teas, block_of(jam, 200), jams], 10)) is none
 }

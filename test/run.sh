@@ -23,7 +23,7 @@ expect_count() {
   [ "$count" = "$2" ] || { echo "expected $2 lines with '$1', but got $count"; exit 1; }
 }
 
-# Each shelf loses its first pack and gains a last one, and all the others slide.
+# Each shelf loses its first pack and gains a last one, and all the others slide together.
 try_reset() {
   draw "$1" "$2" 0 > old
   draw "$1" "$2" 1 > new
@@ -31,12 +31,14 @@ try_reset() {
   expect_count '^Everything fits' 1
   "$PROGRAM" reset packs old new > out
   expect_count Remove "$1"
-  expect_count 'Slide.*(50 mm left)' $(($1 * ($2 - 1)))
+  expect_count Slide "$1"
+  path="from 50-$(($2 * 50)) mm to 0-$(($2 * 50 - 50)) mm (50 mm left)"
+  expect_count "Slide  $(($2 - 1)) blocks, P01 to P$((($2 - 1) % 100)), $path$" "$1"
   expect_count Place "$1"
 }
 
 try_reset 1 5000
-try_reset 5000 25
+try_reset 15000 25
 
 # The store's list takes megabytes, which is more than a pipe holds.
 { "$PROGRAM" reset packs old new && echo 0 > code || echo $? > code; } | head -n 1 > out

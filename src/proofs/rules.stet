@@ -43,7 +43,7 @@ pub proof fn bare_shelf_starts_by_placing(
   claim if before.is_empty() and not steps.is_empty() { steps[0] is :place(_) | :place_top(_, _) }
 
   first = steps.first() else return
-  placed = PlacedStack { left: first.block().left, stack: first.block().stack }
-  prove first.block().edge(0) == placed.left
+  placed = PlacedStack { left: first.leftmost().left, stack: first.leftmost().stack }
+  prove first.leftmost().edge(0) == placed.left
   prove if first.takes(placed) { stands_after(before, steps[..0], placed) }
 }

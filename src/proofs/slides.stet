@@ -1,4 +1,4 @@
-// The proof goes a block at a time, for the slides in both directions at once.
+// The proof goes a stretch at a time, for the slides in both directions at once.
 part of slides
 
 // Where the remnants are when those before `left_end` have done any slide to the left, and those
@@ -39,12 +39,11 @@ proof fn handles_nothing(remnants: [Remnant], fixture: Fixture) {
   claim handles([], [], remnants, fixture, 0)
 }
 
-// The slide's block is the remnants from index `first` on, and it goes as far as each of them has
-// to.
-spec fn is_slide_of(slide: Step, remnants: [Remnant], first: Int) -> Bool {
-  slide is :slide(block, _)
-    and block.is_at(remnants.map(each => each.placed), first)
-    and every at in first..first + block.count { remnants[at].shift == slide.shift() }
+// The slide's goods are the remnants at `first..end`, and it goes as far as each of them has to.
+spec fn is_slide_of(slide: Step, remnants: [Remnant], first: Int, end: Int) -> Bool {
+  slide is :slide(stretch, shift)
+    and stretch.is_at(remnants.map(each => each.placed), first, end)
+    and every at in first..end { remnants[at].shift == shift }
 }
 
 proof fn handles_next(
@@ -53,12 +52,12 @@ proof fn handles_next(
   remnants: [Remnant],
   fixture: Fixture,
   first: Int,
+  end: Int,
   slide: Step,
 ) {
-  require can_slide(remnants, fixture), is_slide_of(slide, remnants, first)
+  require can_slide(remnants, fixture), is_slide_of(slide, remnants, first, end)
   require handles(leftward, rightward, remnants, fixture, first)
 
-  spec end = first + slide.block().count
   claim if slide.shift() < 0 {
     handles(leftward + [slide], rightward, remnants, fixture, end)
   }
@@ -71,11 +70,11 @@ proof fn handles_next(
 
   size = remnants.size
   (start, finish) = (partway(remnants, 0, size), partway(remnants, size, 0))
-  is_harmless(slide, remnants, fixture, first)
+  is_harmless(slide, remnants, fixture, first, end)
 
   (before_left, after_left) = (partway(remnants, first, size), partway(remnants, end, size))
   if slide.shift() < 0 {
-    slides_freely(slide, before_left, after_left, first)
+    slides_freely(slide, before_left, after_left, first, end)
     steps_join(start, leftward, before_left, [slide], after_left)
   } else {
     prove before_left == after_left
@@ -83,32 +82,35 @@ proof fn handles_next(
 
   (before_right, after_right) = (partway(remnants, size, end), partway(remnants, size, first))
   if slide.shift() > 0 {
-    slides_freely(slide, before_right, after_right, first)
+    slides_freely(slide, before_right, after_right, first, end)
 
-    // This block is further right than those so far, so its slide goes before theirs.
+    // This stretch is further right than those so far, so its slide goes before theirs.
     steps_join(before_right, [slide], after_right, rightward.reversed(), finish)
   }
 }
 
-proof fn is_harmless(slide: Step, remnants: [Remnant], fixture: Fixture, first: Int) {
-  require can_slide(remnants, fixture), is_slide_of(slide, remnants, first)
+proof fn is_harmless(slide: Step, remnants: [Remnant], fixture: Fixture, first: Int, end: Int) {
+  require can_slide(remnants, fixture), is_slide_of(slide, remnants, first, end)
   claim if slide.shift() != 0 { are_harmless([slide], remnants, fixture) }
-
-  block_is_its_stacks(slide.block(), remnants.map(each => each.placed), first)
 }
 
-// If a block is between the same neighbors at both ends of its slide, nothing is on its path.
-proof fn slides_freely(slide: Step, before: [PlacedStack], after: [PlacedStack], first: Int) {
-  require slide is :slide(_, _), slide.block().is_at(before, first)
+// If a stretch is between the same neighbors at both ends of its slide, nothing is on its path.
+proof fn slides_freely(
+  slide: Step,
+  before: [PlacedStack],
+  after: [PlacedStack],
+  first: Int,
+  end: Int,
+) {
+  require slide is :slide(stretch, _) and stretch.is_at(before, first, end)
   require are_apart(before), are_apart(after), after.size == before.size
   require every at, placed in before {
-    shift = if first <= at < first + slide.block().count { slide.shift() } else { 0 }
+    shift = if first <= at < end { slide.shift() } else { 0 }
     after[at].stack == placed.stack and after[at].left == placed.left + shift
   }
 
   claim produces(before, [slide], after)
 
-  block_is_its_stacks(slide.block(), before, first)
   one_step(before, slide, after)
 }
 
