@@ -1012,3 +1012,11 @@ test "slides aren't joined across a block that has to be left alone" with scenar
     list,
   )
 }
+
+test "a clerk can slide the goods on both sides of a stack, whatever becomes of it" with scenarios {
+  gap: List<Text> = List.filled(each(0, 2), "")
+  middle: List<Text> = each(["AC"], ["A", ""], ["", "A"], ["", "", ""], ["C"], ["B"])
+  before: List<Text> = ["B"] + gap + ["AC"] + gap + ["B"]
+  after: List<Text> = ["", "B"] + each(gap + middle + gap, middle + gap + gap) + ["B"]
+  expect_clerk_can_reset([before, after], [after, before])
+}
