@@ -1,6 +1,6 @@
 // Staff handle goods in blocks: identical stacks that stand side by side, with no gaps.
 import ./input { max_millimeters }
-import ./stack { PlacedStack, Stack }
+import ./stack { PlacedStack, Stack, are_apart }
 
 pub data Block { left: Int, stack: Stack, count: Int } where count >= 1
 
@@ -74,6 +74,7 @@ pub fn Block.moved_to(self, left: Int) -> Block { Block { ..self, left } }
 pub fn Block.stacks(self) -> List<PlacedStack> {
   proved require @is_in_range()
   claim result.size == @count and @is_at(result, 0)
+  claim are_apart(result)
   claim every placed: PlacedStack {
     result.has(placed) == (placed.stack == @stack and @has_stack_at(placed.left))
   }

@@ -2,7 +2,7 @@
 
 pub spec fn size_of<T: Exact>(runs: [[T]]) -> Int { runs.sum(run => run.size) }
 
-// The runs cut the list into slices, each with a single key.
+// The runs cut the list into slices, each with a single key that the one before it lacks.
 pub proof fn runs_are_slices<T: Exact>(items: [T], key: fn(T) -> Int) {
   decreases items.size
 
@@ -15,6 +15,11 @@ pub proof fn runs_are_slices<T: Exact>(items: [T], key: fn(T) -> Int) {
 
   claim every run in runs {
     every item in run { key(item) == key(run[0]) }
+  }
+
+  claim every at in 1..runs.size {
+    first = size_of(runs[..at])
+    0 < first < items.size and key(items[first - 1]) != key(items[first])
   }
 
   if items.size > 0 {

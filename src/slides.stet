@@ -44,6 +44,8 @@ pub fn slide_into_place(remnants: [Remnant], fixture: Fixture) -> List<Step> {
   proved require can_slide(remnants, fixture)
   claim produces(remnants.map(each => each.placed), result, remnants.map(each => each.moved()))
   claim are_harmless(result, remnants, fixture)
+  claim result.size == slides_needed(remnants, remnants.size)
+  claim result.size <= moving_blocks(remnants, remnants.size)
 
   runs = remnants.chunks_by(each => each.shift)
   proof runs_are_slices(remnants, each => each.shift)
@@ -51,6 +53,7 @@ pub fn slide_into_place(remnants: [Remnant], fixture: Fixture) -> List<Step> {
   var leftward = List<Step>(), rightward = List<Step>()
   for runs_done, run in runs {
     invariant handles(leftward, rightward, remnants, fixture, size_of(runs[..runs_done]))
+    invariant leftward.size + rightward.size == slides_needed(remnants, size_of(runs[..runs_done]))
 
     shift = run[0].shift
     spec first = size_of(runs[..runs_done])
@@ -60,11 +63,31 @@ pub fn slide_into_place(remnants: [Remnant], fixture: Fixture) -> List<Step> {
 
     slide = Step.slide(Stretch.of(run.map(each => each.placed)), shift)
     proof handles_next(leftward, rightward, remnants, fixture, first, first + run.size, slide)
+    proof run_needs_one_slide(remnants, first, first + run.size)
     if shift < 0 { leftward.push(slide) } else if shift > 0 { rightward.push(slide) }
   }
 
   proof handles_everything(leftward, rightward, remnants, fixture)
   leftward + rightward.reversed()
+}
+
+// How many of the first `count` remnants move, and can't go along with the one on their left.
+spec fn slides_needed(remnants: [Remnant], count: Int) -> Int {
+  claim result <= moving_blocks(remnants, count)
+
+  last = remnants.get(count - 1) else return 0
+  is_carried = count > 1 and remnants[count - 2].shift == last.shift
+  slides_needed(remnants, count - 1) + if last.shift == 0 or is_carried { 0 } else { 1 }
+}
+
+// How many of the first `count` remnants move, and begin a block or a part of one that splits off.
+spec fn moving_blocks(remnants: [Remnant], count: Int) -> Int {
+  last = remnants.get(count - 1) else return 0
+  is_same_block = remnants.get(count - 2) is some(neighbor)
+    and neighbor.shift == last.shift
+    and neighbor.placed.stack == last.placed.stack
+    and neighbor.placed.end() == last.placed.left
+  moving_blocks(remnants, count - 1) + if last.shift == 0 or is_same_block { 0 } else { 1 }
 }
 
 // The steps are slides that stay within the shelf, and away from every remnant that's in its place.

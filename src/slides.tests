@@ -61,9 +61,12 @@ test "the slides are those of each block, joined wherever no other goods are bet
         before.stacks.size,
         at => Remnant(before.stacks[at], to: after.stacks[at].left),
       )
-      expected = join(slides_by_block(remnants), remnants)
-      expect slide_into_place(remnants, before.fixture)
-        == expected.map(slide => Step.slide(Stretch { blocks: slide.blocks }, slide.shift))
+      slides = slide_into_place(remnants, before.fixture).map(step => {
+        :slide(stretch, shift) = step else panic("every step is a slide")
+        Slide { blocks: stretch.blocks, shift }
+      })
+
+      expect slides == join(slides_by_block(remnants), remnants)
     }
   }
 }

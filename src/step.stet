@@ -22,7 +22,7 @@ pub spec fn Step.takes(self, placed: PlacedStack) -> Bool {
     :remove(block) | :remove_top(block, _) => {
       block.has_stack_at(placed.left) and placed.stack == block.stack
     }
-    :slide(stretch, _) => stretch.has(placed, 0)
+    :slide(stretch, _) => stretch.has(placed.stack, placed.left)
     :place(_) => false
     :place_top(block, base) => {
       block.has_stack_at(placed.left) and placed.stack.is_base_of(block.stack, base)
@@ -37,7 +37,7 @@ pub spec fn Step.brings(self, placed: PlacedStack) -> Bool {
     :remove_top(block, base) => {
       block.has_stack_at(placed.left) and placed.stack.is_base_of(block.stack, base)
     }
-    :slide(stretch, shift) => stretch.has(placed, shift)
+    :slide(stretch, shift) => stretch.has(placed.stack, placed.left - shift)
     :place(block) | :place_top(block, _) => {
       block.has_stack_at(placed.left) and placed.stack == block.stack
     }
@@ -86,7 +86,6 @@ pub spec fn Step.is_possible_on(self, stacks: [PlacedStack]) -> Bool {
 pub spec fn Step.is_well_formed(self) -> Bool {
   0 <= @start()
     and @end() <= max_millimeters
-    and (if self is :slide(stretch, _) { stretch.is_in_range() })
     and if self is :remove_top(block, base) | :place_top(block, base) {
       0 < base < block.stack.packs.size
     }

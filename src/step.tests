@@ -7,9 +7,8 @@ fn block_of(pack: Pack, left: Int, count: Int = 1) -> Block {
   Block { left, stack: Stack { packs: [pack] }, count }
 }
 
-fn slide(take blocks: List<Block>, to: Int) -> Step {
-  shift = to - blocks[0].left
-  :slide(Stretch { blocks }, shift)
+fn slide(blocks: [Block], to: Int) -> Step {
+  :slide(Stretch.of(blocks.flat_map(block => block.stacks())), to - blocks[0].left)
 }
 
 // Starts with tea at 0-140 and jam at 300-380, and returns where the stacks are after the step.

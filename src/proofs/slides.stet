@@ -111,6 +111,14 @@ proof fn slides_freely(
 
   claim produces(before, [slide], after)
 
+  prove every placed: PlacedStack {
+    slide.takes(placed) == any at in first..end { before[at] == placed }
+  }
+
+  prove every placed: PlacedStack {
+    slide.brings(placed) == any at in first..end { after[at] == placed }
+  }
+
   one_step(before, slide, after)
 }
 
@@ -128,4 +136,14 @@ proof fn handles_everything(
 
   size = remnants.size
   steps_join(start, leftward, partway(remnants, size, size), rightward.reversed(), finish)
+}
+
+proof fn run_needs_one_slide(remnants: [Remnant], first: Int, end: Int) {
+  require 0 <= first < end <= remnants.size
+  require first == 0 or remnants[first - 1].shift != remnants[first].shift
+  require every at in first..end { remnants[at].shift == remnants[first].shift }
+  claim slides_needed(remnants, end)
+    == slides_needed(remnants, first) + if remnants[first].shift == 0 { 0 } else { 1 }
+
+  if end > first + 1 { run_needs_one_slide(remnants, first, end - 1) }
 }
