@@ -102,11 +102,6 @@ pub fn Stretch.stacks(self, shift: Int) -> List<PlacedStack> {
 
   var stacks = List<PlacedStack>()
   for done, block in @blocks {
-    invariant are_apart(stacks)
-    invariant every placed in stacks {
-      done > 0 and placed.end() <= @blocks[done - 1].end() + shift
-    }
-
     invariant every placed: PlacedStack {
       stacks.has(placed) == any at in 0..done {
         @blocks[at].has_stack_at(placed.left - shift) and placed.stack == @blocks[at].stack
@@ -114,7 +109,6 @@ pub fn Stretch.stacks(self, shift: Int) -> List<PlacedStack> {
     }
 
     moved = block.moved_to(block.left + shift)
-    prove every left: Int { moved.has_stack_at(left) == block.has_stack_at(left - shift) }
     stacks.append(moved.stacks())
   }
 

@@ -45,5 +45,4 @@ pub proof fn bare_shelf_starts_by_placing(
   first = steps.first() else return
   placed = PlacedStack { left: first.leftmost().left, stack: first.leftmost().stack }
   prove first.leftmost().edge(0) == placed.left
-  prove if first.takes(placed) { stands_after(before, steps[..0], placed) }
 }

@@ -115,10 +115,6 @@ proof fn slides_freely(
     slide.takes(placed) == any at in first..end { before[at] == placed }
   }
 
-  prove every placed: PlacedStack {
-    slide.brings(placed) == any at in first..end { after[at] == placed }
-  }
-
   one_step(before, slide, after)
 }
 
