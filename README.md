@@ -117,8 +117,19 @@ RETURN TO THE STOCKROOM
   5 packs of OAT (Oats)
 ```
 
-Each step handles one block: identical stacks that stand side by side. Unless both drawings give heights,
-shelves are matched by name, and must have the same width, headroom and depth.
+Unless both drawings give heights, shelves are matched by name, and must have the same width, headroom
+and depth.
+
+A step handles one block: identical stacks that stand side by side. But neighboring blocks that slide
+the same distance in the same direction share a step:
+
+```
+    2. Slide  3 blocks, JAM (Plum jam) to TIN, from 240-530 mm to 0-290 mm (240 mm left)
+```
+
+Staff move that whole stretch together. The step names its leftmost block and then its rightmost, and
+if there's any gap between the blocks, it ends `(240 mm left), keeping the gaps`. Slides aren't joined
+across goods that stay where they are or go the other way.
 
 Positions assume that stacked packs have their left edges in line. If a shelf that has a step holds
 a stack of packs with different widths, in either drawing, the list's second line says so: "Where
@@ -188,7 +199,10 @@ over to be printed.
   in are just those that the old one lacks, once each. A new board is filled from empty.
 - No board is taken out with goods on it, or fitted where there's a board or goods.
 - Each step finds the goods that it names, and stays within the shelf's measurements. It never puts
-  goods in occupied space, or slides them through other goods.
+  goods in occupied space, or slides them through other goods. No other goods stand in the stretch
+  that a slide moves, even in its gaps.
+- Once it's chosen which goods slide and how far, there are just as many slides as runs of neighbors
+  that go the same distance in the same direction. That's never more than one for each block that slides.
 - On a board that stays, whatever it's now called, no step touches a block of the old drawing whose
   stacks are all unchanged, in the same places.
 - A shelf's placements come after its removals and slides, so they can wait for the second visit.
@@ -208,7 +222,10 @@ them. Every run also tries each shelf's steps on a copy, and those checks are pr
 - That a block's bottom product stays when only the products on top of it change.
 - That around what has to stay, the steps keep as much as they can on the shelf, and slide it as
   little as they can. The search is compared with every other choice, on small shelves.
-- The printed words and numbers, with each step's pack count, the "Leave" lines and `check`'s tables.
+- That joining slides keeps their order, and changes nothing where there's nothing to join. They're
+  compared with a model that starts from a slide for each block, on small shelves.
+- The printed words and numbers, with each step's pack or block count, "keeping the gaps", the "Leave"
+  lines and `check`'s tables.
   A model of a clerk measures generated shelves and follows their lists, a millimeter at a time.
   It also checks that a list has the line about left edges exactly when it should.
 - The order of the printed sections, and of the boards in their steps and in the stockroom lists. A
