@@ -69,7 +69,7 @@ None.
 - A joined slide moves all the goods in its stretch. So by rules 2 and 4, slides aren't joined across
   goods that stay or go the other way. They are joined across the room left by goods that came off.
 - A joined slide's blocks and gaps are those that are left after the removals, so an overhang that
-  came off can leave a gap to keep.
+  came off can leave a gap to keep. Its count of blocks has no commas, like a block's width.
 - When a stack changes only at its top, the packs below may stay or slide. A block's bottom product
   always stays if it's wanted in the same places and just as high, whatever goes on top of it.
 - The stockroom lists are net amounts, and assume that the shelves are full. Boards of one size are
