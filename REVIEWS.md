@@ -1,0 +1,42 @@
+# Reviews
+
+## 2027-01-07, at 14a0165: no bug found
+
+### Tried, on the built program
+- 10,000 random resets, with and without heights, whose printed lists a separate model followed. It
+  checked free space, unchanged blocks, the final layout, pack and block counts, "keeping the gaps"
+  and the stockroom lists. They had 3,107 joined slides. In the 55 places where like slides followed
+  one another unjoined, other goods stood between them.
+- About 80 cases by hand: exact fits and a millimeter over, ties, overhangs, renamed shelves, falling
+  headroom, byte-order marks, other encodings, wide and control characters, quotes in the pack list,
+  files doubled or cut short, links, pipes and a full disk.
+- Size: 10,000 shelves with 100,000 products took 1 s, and a stack of 1,000,000 packs 4 s. Time grows
+  with the square of one shelf's stacks: 0.3 s for 5,000 and 31 s for 50,000, which no real shelf has.
+
+### For the owner to decide
+None of these breaks a stated rule, but each could hurt a user. All exit with 0.
+
+1. **A board's thickness isn't counted.** With TEA, 140 mm tall, on a board at height 800 with
+   headroom 140, the list fits a board at height 940. A real board needs more room than that.
+2. **A missing board makes two shelves into one, unless a blank line is left.** The lines `TEA`,
+   `# Bottom shelf`, `JAM` and one board are read as TEA on JAM, and "Everything fits". The same goes
+   for a board that's commented out, and for a U+2028 or a form feed at the end or start of a row,
+   which some editors show as a blank line.
+3. **Minimum stock can go unchecked.** With room for 5 packs, a minimum of 99 passes with a warning
+   under the heading `Minimum`. It passes with none under a blank heading, or if there's also an empty
+   `min_stock` column. A product that's left out of the new drawing all goes back to the stockroom,
+   whatever its minimum.
+4. **If only one drawing has heights, they're ignored without a word.** The same goods on a shelf of
+   the same name get "Nothing to do. The shelves already match the new drawing", whatever its height.
+5. **`bay a` isn't `bay A`.** That slip hides two boards at one height. Between two drawings, it has
+   staff empty, take out, refit and refill a shelf that hasn't changed.
+6. **A file that's cut short can still be read.** A board's line needs no closing `===`, so one cut
+   from `height 1200 ===` to `height 120` moves the board to 120 mm. With heights, a new drawing that's
+   cut after a board has all the later shelves taken out.
+7. **A stray quote in the pack list can give a product another's sizes.** The rows `A,"Big,700,70,70,`
+   and `B,Small 9",80,80,80,` are one valid CSV row, so A is 80 mm wide. Only its odd name shows it.
+8. **Two boards on a line are read as one if the first lacks its colon.** In `=== Left width 100,
+   headroom 100, depth 100 === === Top: width 900, headroom 300, depth 400 ===`, all before the colon
+   is the name, and the goods are checked against 900 mm.
+9. **An overhang counts as support.** On a 400 mm shelf, a pack 210 mm deep carries one 390 mm deep,
+   which is counted as carrying six of 60 mm. Two of those are wholly over empty space.
