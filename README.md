@@ -176,7 +176,7 @@ ends it quietly with 141.
 ## How far you can trust it
 
 The proofs start from the shelves as they were read, and stop at the steps and totals that are handed
-over to be printed.
+over to be printed. They treat a board as having no thickness.
 
 **Proved of every drawing:**
 - No accepted shelf exceeds its width, headroom or depth, and no two stacks on it overlap.
@@ -201,10 +201,11 @@ over to be printed.
 - Each step finds the goods that it names, and stays within the shelf's measurements. It never puts
   goods in occupied space, or slides them through other goods. No other goods stand in the stretch
   that a slide moves, even in its gaps.
-- Once it's chosen which goods slide and how far, there are just as many slides as runs of neighbors
-  that go the same distance in the same direction. That's never more than one for each block that slides.
+- When a shelf's slides are worked out, each run of neighbors that go the same distance in the same
+  direction gets one. So there are never more slides than blocks that slide. That the list then has
+  just those slides is only tested.
 - On a board that stays, whatever it's now called, no step touches a block of the old drawing whose
-  stacks are all unchanged, in the same places.
+  stacks are all unchanged, in the same places. If part of a block changes, the rest may be moved too.
 - A shelf's placements come after its removals and slides, so they can wait for the second visit.
 - The stockroom lists have just the capacity that each product gains or loses, and the net number of
   boards of each size.
@@ -213,15 +214,15 @@ The rules for steps are stated in src/rules.stet and src/step.stet, apart from t
 them. Every run also tries each shelf's steps on a copy, and those checks are proved never to fail.
 
 **Only tested:**
-- Reading the files, and that a damaged one causes no crash. All that's proved there is that shelves
-  have distinct names, that all boards have heights or none has, that each drawn pack is the pack
-  list's entry for its code, and that no accepted shelf has a blank line between two of its rows.
-  Telling blank lines, comments, rows and boards apart is only tested.
+- Reading the files: that the sizes, products and stacks are the ones that you wrote, that blank lines,
+  comments, rows and boards are told apart, and that a damaged file causes no crash. All that's proved
+  there is that shelves have distinct names, that all boards have heights or none has, that every pack
+  comes from the pack list, and that no accepted shelf has a blank line between two of its rows.
 - That the command passes the right drawings on, and its messages and exit codes, including the
   warning that minimum stock isn't checked.
 - That a block's bottom product stays when only the products on top of it change.
-- That around what has to stay, the steps keep as much as they can on the shelf, and slide it as
-  little as they can. The search is compared with every other choice, on small shelves.
+- That once unchanged blocks are left alone, the steps keep as much else as they can on the shelf, and
+  slide it as little as they can. Their choice is compared with every other, on small shelves.
 - That joining slides keeps their order, and changes nothing where there's nothing to join. They're
   compared with a model that starts from a slide for each block, on small shelves.
 - The printed words and numbers, with each step's pack or block count, "keeping the gaps", the "Leave"
