@@ -40,3 +40,45 @@ None of these breaks a stated rule, but each could hurt a user. All exit with 0.
    is the name, and the goods are checked against 900 mm.
 9. **An overhang counts as support.** On a 400 mm shelf, a pack 210 mm deep carries one 390 mm deep,
    which is counted as carrying six of 60 mm. Two of those are wholly over empty space.
+
+## 2027-01-07, at 17e8420: a second review, no bug found
+
+### Tried, on the built program
+- 20,000 random shelves against the build from before slides were joined (493d629). The 5,880 joined
+  slides were just what the ticket makes of that build's slides, and no other line changed but for its
+  number.
+- The same shelves, of up to about 40 stacks, against a separate search. Each reset kept the most
+  facings, then slid the fewest, then the least distance. `check`'s two tables matched a separate count.
+- 20,000 runs on the example files with random damage. None crashed, and none printed part of a
+  report or a list before refusing.
+- About 110 cases by hand: the command line, CSV as spreadsheets save it, codes in other scripts and
+  emoji, names that look alike, three or four boards that clash, and the gaps that NOTES.md names.
+- Size, mostly of what's refused: 100,000 misfits, clashes, renamed shelves or short products, a
+  million empty rows in the pack list, and a shelf of 100,000 facings. Each took under a second.
+
+### For the owner to decide
+These are numbered on from the first review's. None breaks a stated rule, and all but 16 exit with 0.
+
+10. **Goods can come off and go back in the very same place.** From `JAM JAM JAM JAM TEA TEA TEA TEA`
+    to `[320] TEA TEA TEA JAM JAM JAM JAM`, with JAM 80 mm wide, the list removes all the TEA, slides
+    the JAM past, and places three TEA just where they stood. Only a whole block of the old drawing
+    counts as unchanged, so losing one facing is enough. SPEC.md could also be read as protecting them.
+11. **Without heights, shelves that change places are "Nothing to do".** Draw shelf `Tea` above `Jam`,
+    and then `Jam` above `Tea`, each with its goods and both of one size. The list says "The shelves
+    already match the new drawing". It's likeliest where shelves are named for what's on them.
+12. **A pack can't lie across two, and a stack that would topple is accepted.** `BOX` (120 mm) drawn
+    over `TIN TIN` (70 mm each) is put on the first tin alone, and the second goes at 120 mm, not 70.
+    A 400 mm tray on one tin, with their left edges in line, is accepted, and staff are told to slide it.
+13. **Bays that look the same can differ.** `bay Café` with `é` as one character isn't the one with
+    `e` and an accent. As in 5, that hides a clash or refits a shelf, but here nobody can see why.
+    `Top` and `Top` with a zero-width space also pass as two shelves, which the list prints alike.
+14. **Codes in a right-to-left script are placed in the order that they're typed.** In the row
+    `תה קפה`, the first code goes at the left end, though most editors show it on the right. The
+    shelf is then the mirror image of what the buyer saw.
+15. **A row that begins with `#` is dropped, even if it's all goods.** With product `101` in the pack
+    list, `#101 #101` is an empty shelf on which "Everything fits", and a reset to it clears the shelf.
+16. **An old drawing that's a millimeter over gets no list.** Three 70 mm packs on a 209 mm shelf exit
+    with 1, even if the reset is to take one off. The same would follow if a pack's size were updated
+    for next season, since both drawings use one pack list.
+17. **A pack list that's cut short can still be read,** like the drawing in 6. If its last cell is a
+    depth of 450 that's cut to 45, the pack fits a 400 mm shelf, eight deep.
