@@ -116,12 +116,16 @@ test "reset prints the instructions, shelf by shelf" with scenarios {
 
 fn board(name: Str) -> Text { "= {name}: width 200, headroom 200, depth 80\n" }
 
-test "shelves are matched by name and not by order" with scenarios {
-  with_examples(() => {
-    write_file("old", "JAM\n{board("A")}HON\n{board("B")}")
-    write_file("new", "HON\n{board("B")}JAM\n{board("A")}")
-    expect run_command("reset packs old new")
-      == CommandResult { stdout: "Nothing to do. The shelves already match the new drawing.\n" }
+fn out_of_order(new_name: Str, old_name: Str) -> Text {
+  advice = "Keep the shelves in the same order, or give heights in both drawings"
+  "new: shelf {new_name} is drawn where the old drawing has shelf {old_name}. {advice}"
+}
+
+test "shelves that are matched by name can't change places" with scenarios {
+  with_groceries(() => {
+    write_file("old", "TIN\n{board("Top")}TEA\n{board("Tea")}JAM\n{board("Jam")}")
+    write_file("new", "TIN\n{board("Top")}JAM\n{board("Jam")}TEA\n{board("Tea")}")
+    expect run_command("reset packs.csv old new") == failed(1, out_of_order("Jam", "Tea"))
   })
 }
 
