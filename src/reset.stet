@@ -3,7 +3,7 @@ import ./bays { are_spaced }
 import ./board_rules { fits_only_in_free_space, matches_by_location, takes_out_only_bare_boards }
 import ./boards { BoardQuantity, boards_listed, count_of_size, have_locations }
 import ./packs { Pack }
-import ./schedule { Schedule, has_distinct_names, has_fixtures_of }
+import ./schedule { Schedule, are_same_shelves, has_distinct_names }
 import ./shelf { BoardSize, Shelf }
 import ./stock { Stock, capacity_of }
 
@@ -26,8 +26,7 @@ pub fn Reset.new(before: [Shelf], after: [Shelf]) -> Reset {
   proved require has_distinct_names(before) and has_distinct_names(after)
   proved require are_spaced(before) and are_spaced(after)
   spec are_located = have_locations(before) and have_locations(after)
-  claim succeeds
-    == (are_located or (has_fixtures_of(before, after) and has_fixtures_of(after, before)))
+  claim succeeds == (are_located or are_same_shelves(before, after))
 
   claim never panics except ["deep recursion", stock.too_many_packs]
   claim terminates

@@ -29,31 +29,32 @@ spec fn is_same_shelf(a: Fixture, b: Fixture) -> Bool {
   a.name == b.name and a.width == b.width and a.headroom == b.headroom and a.depth == b.depth
 }
 
-pub spec fn has_fixtures_of(shelves: [Shelf], others: [Shelf]) -> Bool {
+spec fn has_fixtures_of(shelves: [Shelf], others: [Shelf]) -> Bool {
   every other in others {
     any shelf in shelves { is_same_shelf(shelf.fixture, other.fixture) }
   }
 }
 
-// Each shelf has exactly one plan, from its old layout to its new one, in the new drawing's order.
+// From top to bottom, each shelf is drawn where the other drawing has it.
+pub spec fn are_same_shelves(before: [Shelf], after: [Shelf]) -> Bool {
+  before.size == after.size
+    and every at, shelf in after { is_same_shelf(before[at].fixture, shelf.fixture) }
+}
+
+// Each shelf has exactly one plan, from its old layout to its new one, in both drawings' order.
 pub spec fn Schedule.matches_by_name(self, before: [Shelf], after: [Shelf]) -> Bool {
   not @is_by_location
     and not @changes_boards()
     and @to_clear == @to_fill
+    and are_same_shelves(before, after)
     and @to_fill.size == after.size
-    and @to_fill.all_distinct(plan => plan.before.fixture.name)
-    and before.all(shelf => @to_fill.any(plan => plan.before == shelf))
-    and every at, plan in @to_fill {
-      plan.after == after[at]
-        and before.has(plan.before)
-        and is_same_shelf(plan.before.fixture, plan.after.fixture)
-    }
+    and every at, plan in @to_fill { plan.before == before[at] and plan.after == after[at] }
 }
 
-// Fails unless both drawings show the same shelves.
+// Fails unless both drawings show the same shelves, in the same order.
 pub fn Schedule.by_name(before: [Shelf], after: [Shelf]) -> Schedule {
   proved require has_distinct_names(before) and has_distinct_names(after)
-  claim succeeds == (has_fixtures_of(before, after) and has_fixtures_of(after, before))
+  claim succeeds == are_same_shelves(before, after)
   claim if succeeds { result.matches_by_name(before, after) }
 
   var unmatched = Map.of(before, shelf => (shelf.fixture.name, shelf))
