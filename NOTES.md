@@ -11,7 +11,8 @@ None.
 4. A block whose position and contents are unchanged is left alone, so long as its board stays,
    whatever the shelf is now called.
 5. Stock capacity never counts packs that the shelf isn't deep enough to hold.
-6. Two accepted drawings always get a list if both have heights, or they show the same shelves.
+6. Two accepted drawings always get a list if both have heights, or they show the same shelves in
+   the same order. Shelves that are matched by name never get a list, or "Nothing to do", otherwise.
 7. If an accepted pack list has ignored columns and no minimum stock column, the user is told.
 8. Goods that are drawn with a blank line between them are never taken for one stack.
 9. In an accepted drawing, no two boards in a bay share a height, and no shelf's headroom passes the
@@ -50,7 +51,8 @@ None.
 - Capacity is checked against `min_stock`. A product that isn't drawn needn't meet it, and nor need
   a reset's old drawing.
 - If either drawing of a reset has no heights, shelves are matched by name, and must have the same
-  width, headroom and depth. They're listed in the new drawing's order, with no bay or height.
+  width, headroom, depth and order. They're listed with no bay or height. Only the first place where
+  the order differs is named, and only if no shelf is missing or resized.
 - If both have heights, a board stays when both have one with its bay, height, width and depth. Every
   other old board is emptied and taken out, and every other new one is fitted and filled.
 - The list visits the shelves twice: to make room, and then to fill. With heights, the first visit

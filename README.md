@@ -118,7 +118,7 @@ RETURN TO THE STOCKROOM
 ```
 
 Unless both drawings give heights, shelves are matched by name, and must have the same width, headroom
-and depth.
+and depth. They must also be drawn in the same order, or the reset is refused with exit code 1.
 
 A step handles one block: identical stacks that stand side by side. But neighboring blocks that slide
 the same distance in the same direction share a step:
@@ -192,8 +192,9 @@ over to be printed. They treat a board as having no thickness.
 
 **Proved of every reset:**
 - Two accepted drawings get a list exactly when both have heights, or they have the same shelves, with
-  the same measurements. Making the list always ends, and can't crash unless memory or stack runs out,
-  or there are 2^63 steps or packs of one product. Nothing is proved about how long it takes.
+  the same measurements, in the same order.
+- Making the list always ends, and can't crash unless memory or stack runs out, or there are 2^63
+  steps or packs of one product. Nothing is proved about how long it takes.
 - Each shelf gets one set of steps, which turns its old layout into exactly its new one.
 - With heights, the boards that come out are just those that the new drawing lacks, and those that go
   in are just those that the old one lacks, once each. A new board is filled from empty.

@@ -129,6 +129,20 @@ test "shelves that are matched by name can't change places" with scenarios {
   })
 }
 
+test "order isn't mentioned if a shelf is missing or resized" with scenarios {
+  resized = "shelf C has width 200, headroom 200, depth 81, but the old drawing says"
+  (last, problem): (Text, Text) = each(
+    ("", "shelf C is only in the old drawing"),
+    (board("C") + board("D"), "shelf D is only in the new drawing"),
+    (board("C").replace("80", "81"), "{resized} width 200, headroom 200, depth 80"),
+  )
+  with_examples(() => {
+    write_file("old", board("A") + board("B") + board("C"))
+    write_file("new", board("B") + board("A") + last)
+    expect run_command("reset packs old new") == failed(1, "new: {problem}")
+  })
+}
+
 test "goods are left alone when only the product on top of them changes" with scenarios {
   shelf = "= A: width 900, headroom 300, depth 90"
   steps = """

@@ -57,8 +57,34 @@ pub fn Schedule.by_name(before: [Shelf], after: [Shelf]) -> Schedule {
   claim succeeds == are_same_shelves(before, after)
   claim if succeeds { result.matches_by_name(before, after) }
 
+  check_same_fixtures(before, after)
+
+  var plans = List<Frozen<Plan>>()
+  for done, wanted in after {
+    invariant done <= before.size and plans.size == done and every at, plan in plans {
+      plan.before == before[at]
+        and plan.after == after[at]
+        and is_same_shelf(before[at].fixture, after[at].fixture)
+    }
+
+    current = before[done]
+    if current.fixture.name != wanted.fixture.name {
+      fail Refusal { problems: [out_of_order(current.fixture, wanted.fixture)] }
+    }
+
+    plans.push(Frozen.of(Plan(current, wanted)))
+  }
+
+  Schedule { to_clear: plans, to_fill: plans }
+}
+
+// Fails with every shelf that's missing or resized, whatever their order.
+fn check_same_fixtures(before: [Shelf], after: [Shelf]) {
+  proved require has_distinct_names(before) and has_distinct_names(after)
+  claim succeeds == (has_fixtures_of(before, after) and has_fixtures_of(after, before))
+
   var unmatched = Map.of(before, shelf => (shelf.fixture.name, shelf))
-  var plans = List<Frozen<Plan>>(), problems = List<Problem>()
+  var problems = List<Problem>()
   for done, wanted in after {
     invariant every name, shelf in unmatched { shelf.fixture.name == name and before.has(shelf) }
     invariant every shelf in before {
@@ -67,17 +93,9 @@ pub fn Schedule.by_name(before: [Shelf], after: [Shelf]) -> Schedule {
     }
 
     invariant problems.is_empty() == has_fixtures_of(before, after[..done])
-    invariant if problems.is_empty() {
-      plans.size == done and every at, plan in plans {
-        plan.after == after[at]
-          and before.has(plan.before)
-          and is_same_shelf(plan.before.fixture, plan.after.fixture)
-      }
-    }
 
     match unmatched.swap_remove(wanted.fixture.name) {
-      some(current) if has_same_sizes(current.fixture, wanted.fixture) =>
-        plans.push(Frozen.of(Plan(current, wanted)))
+      some(current) if has_same_sizes(current.fixture, wanted.fixture) => {}
       some(current) => problems.push(resized(current.fixture, wanted.fixture))
       none => problems.push(only_in("new", wanted.fixture))
     }
@@ -91,8 +109,6 @@ pub fn Schedule.by_name(before: [Shelf], after: [Shelf]) -> Schedule {
   }
 
   if not problems.is_empty() { fail Refusal { problems } }
-
-  Schedule { to_clear: plans, to_fill: plans }
 }
 
 fn has_same_sizes(before: Fixture, after: Fixture) -> Bool {
@@ -107,6 +123,12 @@ fn resized(before: Fixture, after: Fixture) -> Problem {
   Problem {
     message: "shelf {after.name} has {sizes(after)}, but the old drawing says {sizes(before)}",
   }
+}
+
+fn out_of_order(before: Fixture, after: Fixture) -> Problem {
+  difference = "shelf {after.name} is drawn where the old drawing has shelf {before.name}"
+  advice = "Keep the shelves in the same order, or give heights in both drawings"
+  Problem { message: "{difference}. {advice}" }
 }
 
 fn sizes(fixture: Fixture) -> Text {
