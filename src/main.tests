@@ -420,6 +420,9 @@ fn with_groceries(scene: fn()) {
     JAM,Plum jam,80,110,80
     BOX,,120,60,100
     TIN,,70,100,70
+    PAN,,139,30,100
+    LID,,140,30,100
+    TRAY,,400,30,300
     """
   scenarios.run(main, autostart: false, files: [("packs.csv", sheet.bytes)], scene)
 }
@@ -1037,4 +1040,38 @@ test "a clerk can slide the goods on both sides of a stack, whatever becomes of 
   before: List<Text> = ["B"] + gap + ["AC"] + gap + ["B"]
   after: List<Text> = ["", "B"] + each(gap + middle + gap, middle + gap + gap) + ["B"]
   expect_clerk_can_reset([before, after], [after, before])
+}
+
+const lid_topples = "LID is 140 mm wide and TIN below it is only 70, so the stack would topple"
+
+test "a pack can't be twice as wide as any pack below it" with scenarios {
+  with_groceries(() => {
+    write_file("old", top_board)
+    write_file("new", "LID\nBOX\nTIN TIN\n{top_board}")
+    command = each("check packs.csv new", "reset packs.csv old new", "reset packs.csv new new")
+    expect run_command(command) == failed(1, "new:4: shelf Top: {lid_topples}")
+  })
+}
+
+test "a stack that would topple can be taken down, and 139 mm may stand on 70" with scenarios {
+  list = """
+    Measure from the left end of each shelf. Pack counts are for full shelves.
+    Where stacked packs differ in width, line up their left edges.
+
+    FETCH FROM THE STOCKROOM
+      3 packs of PAN
+
+    MAKE ROOM
+      Shelf Top
+           Leave  TIN, 1 wide, at 0-70 mm
+        1. Remove TRAY, 1 wide, off the top at 0-400 mm (1 pack)
+
+    FILL
+      Shelf Top
+        2. Place  PAN, 1 wide, on top at 0-139 mm (3 packs)
+
+    RETURN TO THE STOCKROOM
+      1 pack of TRAY
+    """
+  expect_grocery_list("TRAY\nTIN\n{top_board}", "PAN\nTIN\n{top_board}", list)
 }
