@@ -10,7 +10,7 @@ import ./packs { Catalog, is_keyed_by_code }
 import ./reset { Reset }
 import ./reset_list
 import ./schedule { has_distinct_names }
-import ./shelf { Shelf }
+import ./shelf { Shelf, have_steady_stacks }
 
 // Checks drawings of supermarket shelves, and lists the steps from one drawing to the next.
 type Command =
@@ -30,6 +30,10 @@ type Failure { cause: Cause, message: Text }
 // A drawing that's short of stock is never reported as fitting, or made the goal of a reset.
 claim before fit_report.render(shelves) { holds_min_stock(shelves) }
 claim before Reset.new(_, wanted) { holds_min_stock(wanted) }
+
+// A stack that would topple is never reported as fitting, and no list builds, slides or leaves one.
+claim before fit_report.render(shelves) { have_steady_stacks(shelves) }
+claim before reset_list.render(reset) { reset.schedule.topples_nothing() }
 
 fn main() -> u8 {
   command = cli.read<Command>("shelves") catch e { return cli.report(e) }

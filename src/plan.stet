@@ -2,14 +2,14 @@
 import ./block { Block, blocks_of }
 import ./matching { pair_up, shelf_can_be_scored }
 import ./rules {
-  bare_shelf_starts_by_placing, is_unchanged, leads_to, leaves_unchanged_alone, no_steps, produces,
-  spares_unchanged_blocks, stands_after, steps_join,
+  bare_shelf_starts_by_placing, bring_steady_stacks, is_unchanged, leads_to, leaves_unchanged_alone,
+  no_steps, produces, spares_unchanged_blocks, stands_after, steps_join,
 }
 import ./shelf { Shelf, has_room }
 import ./slides { Remnant, can_slide, slide_into_place }
 import ./stack { PlacedStack }
 import ./step { Step, is_placement }
-import ./tops { are_bases, tops_above, trimmed }
+import ./tops { are_bases, removals_leave_bases, tops_above, trimmed }
 
 // The staff visit a shelf twice: for the `clearing`, which is removals and then slides, and for the
 // `filling`. No step moves the `staying` blocks.
@@ -33,6 +33,11 @@ pub type Plan {
     if stands_after(@before.stacks, @clearing, placed) {
       has_room(@after.fixture, placed.stack) and not @after.stacks.is_empty()
     }
+  }
+  // Stacks that would topple are taken down, and never slid or left, unless they're still wanted.
+  claim if @after.has_steady_stacks() {
+    bring_steady_stacks(@clearing + @filling)
+      and every block in @staying { block.stack.is_steady() }
   }
 
 // The shelf's name and headroom may change.
@@ -73,6 +78,14 @@ pub fn Plan.new(before: Shelf, after: Shelf) -> Plan {
   prove leaves_unchanged_alone(before.stacks, removals, after.stacks)
     and leaves_unchanged_alone(before.stacks, slides, after.stacks)
     and leaves_unchanged_alone(before.stacks, placements, after.stacks)
+
+  // Whatever stays or slides is the lower part of a new stack.
+  prove if after.has_steady_stacks() { bring_steady_stacks(removals + slides + placements) } by {
+    prove every each in kept.remnants { each.moved().stack.is_steady() }
+    removals_leave_bases(tops_above(before, kept.old_bases), before, kept.old_bases)
+    prove bring_steady_stacks(slides)
+    prove bring_steady_stacks(placements)
+  }
 
   steps = removals + slides + placements
 

@@ -4,7 +4,7 @@ import ./board_rules { fits_only_in_free_space, matches_by_location, takes_out_o
 import ./boards { BoardQuantity, boards_listed, count_of_size, have_locations }
 import ./packs { Pack }
 import ./schedule { Schedule, are_same_shelves, has_distinct_names }
-import ./shelf { BoardSize, Shelf }
+import ./shelf { BoardSize, Shelf, have_steady_stacks }
 import ./stock { Stock, capacity_of }
 
 pub data Quantity { pack: Pack, count: Int }
@@ -35,6 +35,7 @@ pub fn Reset.new(before: [Shelf], after: [Shelf]) -> Reset {
   claim if succeeds and are_located { matches_by_location(result.schedule, before, after) }
   claim if succeeds { takes_out_only_bare_boards(result.schedule) }
   claim if succeeds { fits_only_in_free_space(result.schedule) }
+  claim if succeeds and have_steady_stacks(after) { result.schedule.topples_nothing() }
 
   // The stockroom lists have just what each product gains or loses.
   claim if succeeds {

@@ -57,6 +57,15 @@ pub spec fn leaves_unchanged_alone(
   }
 }
 
+// No step builds or slides a stack that would topple, or leaves one behind when a top comes off.
+pub spec fn bring_steady_stacks(steps: [Step]) -> Bool {
+  every step in steps {
+    every placed: PlacedStack {
+      if step.brings(placed) { placed.stack.is_steady() }
+    }
+  }
+}
+
 pub proof fn unchanged_goes_by_block(
   before: [PlacedStack],
   after: [PlacedStack],

@@ -4,6 +4,7 @@ import ./board_rules { fits_only_in_free_space, matches_by_location, takes_out_o
 import ./boards { has_board, have_locations, is_same_board }
 import ./layout { Problem, Refusal }
 import ./plan { Plan }
+import ./rules { bring_steady_stacks }
 import ./shelf { Fixture, Shelf }
 
 // The staff go through these lists in turn. A board that stays has the same plan in the first and
@@ -19,6 +20,15 @@ pub data Schedule {
 
 pub fn Schedule.changes_boards(self) -> Bool {
   not @to_take_out.is_empty() or not @to_fit.is_empty()
+}
+
+// The staff are never told to build, slide or leave a stack that would topple.
+pub spec fn Schedule.topples_nothing(self) -> Bool {
+  every plan in @to_clear + @to_fill {
+    bring_steady_stacks(plan.clearing + plan.filling)
+      and plan.staying.all(block => block.stack.is_steady())
+      and plan.after.has_steady_stacks()
+  }
 }
 
 pub spec fn has_distinct_names(shelves: [Shelf]) -> Bool {

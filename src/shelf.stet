@@ -96,6 +96,14 @@ pub spec fn Shelf.holds_exactly(self, items: [Item]) -> Bool {
     }
 }
 
+pub spec fn Shelf.has_steady_stacks(self) -> Bool {
+  every placed in @stacks { placed.stack.is_steady() }
+}
+
+pub spec fn have_steady_stacks(shelves: [Shelf]) -> Bool {
+  every shelf in shelves { shelf.has_steady_stacks() }
+}
+
 fn Item.width(self) -> Int {
   claim if self is :gap(width) { result == width }
   claim if self is :stack(stack) { result == stack.width() }

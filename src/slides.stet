@@ -90,10 +90,11 @@ spec fn moving_blocks(remnants: [Remnant], count: Int) -> Int {
   moving_blocks(remnants, count - 1) + if last.shift == 0 or is_same_block { 0 } else { 1 }
 }
 
-// The steps are slides that stay within the shelf, and away from every remnant that's in its place.
+// The steps slide only remnants, within the shelf, and away from every one that's in its place.
 pub spec fn are_harmless(steps: [Step], remnants: [Remnant], fixture: Fixture) -> Bool {
   every step in steps {
-    step is :slide(_, _)
+    step is :slide(stretch, _)
+      and stretch.blocks.all(block => remnants.any(each => each.placed.stack == block.stack))
       and step.suits(fixture)
       and every each in remnants { each.shift != 0 or step.keeps_clear_of(each.placed) }
   }

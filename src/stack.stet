@@ -16,6 +16,13 @@ pub fn Stack.width(self) -> Millimeters {
 
 pub fn Stack.is_uneven(self) -> Bool { @packs.any(pack => pack.width != @packs[0].width) }
 
+// With left edges in line, each pack's middle is over every pack below it, short of its right edge.
+pub spec fn Stack.is_steady(self) -> Bool {
+  every upper in 0..@packs.size {
+    every lower in 0..upper { @packs[upper].width < 2 * @packs[lower].width }
+  }
+}
+
 pub inline fn Stack.height(self) -> Int { @packs.sum(pack => Int(pack.height)) }
 
 // Whether this is the lowest `levels` of another stack.

@@ -2,7 +2,7 @@
 part proofs/tops
 
 import ./block { Block, block_is_its_stacks, blocks_of, stacks_in }
-import ./rules { no_steps, one_step, produces, steps_join }
+import ./rules { bring_steady_stacks, no_steps, one_step, produces, steps_join }
 import ./runs { runs_are_slices, size_of }
 import ./shelf { Shelf }
 import ./stack { PlacedStack, Stack }
@@ -90,9 +90,11 @@ pub fn tops_above(shelf: Shelf, bases: [Int]) -> List<Top> {
   tops
 }
 
-// Its steps stay within the shelf, and away from every stack that remains whole.
+// It's the top of one of the shelf's stacks. Its steps stay within the shelf, and away from every
+// stack that remains whole.
 pub spec fn Top.is_harmless(self, shelf: Shelf, bases: [Int]) -> Bool {
-  @removal().suits(shelf.fixture)
+  (any at, placed in shelf.stacks { placed.stack == @block.stack and bases.get(at) == @base })
+    and @removal().suits(shelf.fixture)
     and @placement().suits(shelf.fixture)
     and every at, placed in shelf.stacks {
       if bases.get(at) == placed.stack.packs.size {

@@ -92,3 +92,17 @@ proof fn handles_everything(tops: [Top], shelf: Shelf, bases: [Int]) {
   spec bare = trimmed(shelf.stacks, bases, 0, shelf.stacks.size)
   claim produces(bare, tops.map(top => top.placement()), shelf.stacks)
 }
+
+pub proof fn removals_leave_bases(tops: [Top], shelf: Shelf, bases: [Int]) {
+  require are_bases(bases, shelf.stacks), every top in tops { top.is_harmless(shelf, bases) }
+  require every placed in trimmed(shelf.stacks, bases, 0, bases.size) { placed.stack.is_steady() }
+  claim bring_steady_stacks(tops.map(top => top.removal()))
+
+  prove every at, placed in shelf.stacks {
+    every stack: Stack {
+      if stack.is_base_of(placed.stack, bases[at]) {
+        trimmed(shelf.stacks, bases, 0, bases.size).has(PlacedStack { left: placed.left, stack })
+      }
+    }
+  }
+}
