@@ -20,6 +20,7 @@ None.
 10. No board is taken out with goods on it, or fitted where there's a board or goods.
 11. No list has more steps than it would with a slide for each block, and a list with nothing to
     join is just that list.
+12. No list builds, slides or leaves standing a stack that would topple.
 
 ## Other rules
 - A length is a whole number of millimeters from 1 to 1,000,000.
@@ -47,6 +48,8 @@ None.
 - Packs stack one on one, with their left edges in line. A list says so exactly when a shelf that
   has a step holds a stack of packs that differ in width, in the old drawing or the new.
 - A pack may overhang a smaller one below it, and the stack then takes the width of its widest pack.
+- Stacks that would topple are reported last, at their board's line. Each pack that's too wide is
+  named with the narrowest below it, or the lowest such. A pair is named once for each shelf.
 - A higher level of a stack holds packs only as far back as the level below reaches, but at least one.
 - Capacity is checked against `min_stock`. A product that isn't drawn needn't meet it, and nor need
   a reset's old drawing.

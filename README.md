@@ -44,7 +44,10 @@ OAT OAT OAT HON [65] JAM JAM JAM
 
 - A line that begins with `=` is a shelf's board, and the rows above it stand on it. Bays go one
   below the other, since a line has only one board.
-- A code sits on the code below it that starts in the same column.
+- A code sits on the code below it that starts in the same column. **A pack can't lie across two.**
+- A stack would topple if a pack is at least twice as wide as the narrowest pack anywhere below it, so
+  139 mm may stand on 70 mm, and 140 mm may not. That's refused with exit code 1, except in a reset's
+  old drawing, so that it can be taken down. **Nothing else about balance is checked.**
 - Packs stand side by side from the left end. `[40]` leaves a gap of 40 mm, and spaces take no room.
 - A line that begins with `#` is a comment, and may go anywhere.
 - A blank line between two rows of one shelf is refused with exit code 2, since a board may have
@@ -189,6 +192,8 @@ over to be printed. They treat a board as having no thickness.
 - A product's facings and capacity are the totals over all the shelves. The minimum stock check
   refuses exactly when a product that's drawn has too little capacity, and such a drawing never gets
   a report or becomes the goal of a reset.
+- The balance check complains exactly when some stack would topple, by the rule above. Such a drawing
+  never gets a report, or a list that leads to it.
 
 **Proved of every reset:**
 - Two accepted drawings get a list exactly when both have heights, or they have the same shelves, with
@@ -202,6 +207,7 @@ over to be printed. They treat a board as having no thickness.
 - Each step finds the goods that it names, and stays within the shelf's measurements. It never puts
   goods in occupied space, or slides them through other goods. No other goods stand in the stretch
   that a slide moves, even in its gaps.
+- No list builds, slides or leaves standing a stack that would topple, even if the old drawing has one.
 - When a shelf's slides are worked out, each run of neighbors that go the same distance in the same
   direction gets one. So there are never more slides than blocks that slide. That the list then has
   just those slides is only tested.

@@ -95,6 +95,21 @@ fn is_uneven(slot: Str) -> Bool {
   products_in(slot).any(product => product.width < width_of(slot))
 }
 
+// The stack up to the first pack whose middle is at or past the right edge of any pack below it.
+pub fn steady_part(slot: Str) -> Text {
+  products = products_in(slot)
+  for level, upper in products {
+    middle = upper.width / 2
+    if products[..level].any(lower => middle >= lower.width) { return slot[..level] }
+  }
+
+  slot
+}
+
+pub fn steadied(shelves: [List<Text>]) -> List<List<Text>> {
+  shelves.map(slots => slots.map(slot => steady_part(slot)))
+}
+
 // Fills a stack from front to back, and returns a code for each pack above its lowest `base`
 // levels.
 fn packs_above(slot: Str, base: Int) -> Text {
@@ -296,6 +311,7 @@ fn read_ends(place: Str) -> List<Int> {
 }
 
 fn Clerk.leave(edit self, instruction: Instruction) {
+  expect steady_part(instruction.slot) == instruction.slot
   var edge = instruction.ends[0]
   for _ in 0..instruction.count {
     expect @shelves[@current][edge].slot.starts_with(instruction.slot)
@@ -393,6 +409,7 @@ fn Clerk.slide(edit self, goods: [Cell], place: Str) {
 fn Clerk.exchange(edit self, left: Int, found: [Cell], put: [Cell]) {
   for at, cell in put {
     expect @shelves[@current][left + at] == found[at]
+    expect steady_part(cell.slot) == cell.slot
     @shelves[@current][left + at] = cell
     @touched.add((@current, left + at))
   }

@@ -64,6 +64,10 @@ pub fn shelves_of(sites: [Site], is_new: Bool) -> List<Shelf> {
   })
 }
 
+pub fn steadied(shelves: [Shelf]) -> List<Shelf> {
+  shelves.map(shelf => Shelf { ..shelf, slots: shelf.slots.map(slot => clerk.steady_part(slot)) })
+}
+
 // The shelves are named by their indexes, so a board's name often changes.
 pub fn draw(shelves: [Shelf]) -> Text {
   var text = ""

@@ -1,11 +1,12 @@
 // The command line. This is the only module that reads files or prints.
 import cli
 import io
+import ./balance
 import ./bays { are_spaced }
-import ./drawing
+import ./drawing { DrawnShelf }
 import ./fit_report
 import ./input { Mistake }
-import ./layout { Refusal, has_one_pack_per_code, holds_min_stock }
+import ./layout { Refusal, holds_min_stock }
 import ./packs { Catalog, is_keyed_by_code }
 import ./reset { Reset }
 import ./reset_list
@@ -56,7 +57,7 @@ fn run(command: Command) {
   }
 }
 
-// The old drawing may be short of stock, since that can be the reason for the reset.
+// The old drawing may be short of stock or unsteady, since that can be the reason for the reset.
 fn list_reset(catalog: Catalog, old_file: cli.File, new_file: cli.File) -> Text {
   proved require is_keyed_by_code(catalog)
 
@@ -66,12 +67,23 @@ fn list_reset(catalog: Catalog, old_file: cli.File, new_file: cli.File) -> Text 
   reset_list.render(reset)
 }
 
-// Reads a drawing that has to hold the minimum stock, as well as fit.
+// Reads a drawing that has to hold the minimum stock and be steady, as well as fit.
 fn read_proposal(file: cli.File, catalog: Catalog) -> List<Shelf> {
   proved require is_keyed_by_code(catalog)
+  claim if succeeds { has_distinct_names(result) and are_spaced(result) }
+  claim if succeeds { holds_min_stock(result) and have_steady_stacks(result) }
 
-  shelves = read_shelves(file, catalog)
-  layout.check_min_stock(shelves) catch e { fail refusal_of(file, e) }
+  drawn = read_drawing(file, catalog)
+  toppling = balance.problems_in(drawn)
+  shelves = {
+    arranged = layout.arrange(drawn)
+    layout.check_min_stock(arranged)
+    arranged
+  } catch e {
+    fail refusal_of(file, Refusal { problems: e.problems + toppling })
+  }
+
+  if not toppling.is_empty() { fail refusal_of(file, Refusal { problems: toppling }) }
   shelves
 }
 
@@ -84,11 +96,14 @@ fn read_catalog(file: cli.File) -> Catalog {
 
 fn read_shelves(file: cli.File, catalog: Catalog) -> List<Shelf> {
   claim if succeeds { has_distinct_names(result) and are_spaced(result) }
-  claim if succeeds and is_keyed_by_code(catalog) { has_one_pack_per_code(result) }
 
-  text = read_text(file)
-  drawn = drawing.parse(text, catalog) catch e { fail mistake_in(file, e) }
+  drawn = read_drawing(file, catalog)
   layout.arrange(drawn) catch e { fail refusal_of(file, e) }
+}
+
+fn read_drawing(file: cli.File, catalog: Catalog) -> List<DrawnShelf> {
+  text = read_text(file)
+  drawing.parse(text, catalog) catch e { fail mistake_in(file, e) }
 }
 
 fn read_text(file: cli.File) -> Text {

@@ -191,12 +191,26 @@ test "both drawings have to fit, but only the new one needs its minimum stock" w
   })
 }
 
-fn expect_clerk_can_reset(before: [List<Text>], after: [List<Text>]) {
+// Runs the command with `steadied` as the file "new". If that had to be cut down from `drawn`, it
+// first expects `drawn` to be refused.
+fn run_steadied(command: Str, drawn: Str, steadied: Str) -> CommandResult {
+  if drawn != steadied {
+    write_file("new", drawn)
+    refused = run_command(command)
+    expect refused.exit_code == 1 and refused.stdout == "" and refused.stderr != ""
+    expect refused.stderr.lines().all(line => line.ends_with("would topple"))
+  }
+
+  write_file("new", steadied)
+  run_command(command)
+}
+
+fn expect_clerk_can_reset(before: [List<Text>], drawn: [List<Text>]) {
+  after = clerk.steadied(drawn)
   scenarios.run(main, autostart: false, () => {
     write_file("packs", clerk.pack_list)
     write_file("old", clerk.draw(before))
-    write_file("new", clerk.draw(after))
-    outcome = run_command("reset packs old new")
+    outcome = run_steadied("reset packs old new", clerk.draw(drawn), clerk.draw(after))
     expect outcome.exit_code == 0
     clerk.expect_list_works(outcome.stdout, before, after)
   })
@@ -216,11 +230,12 @@ test "a clerk who measures and counts the shelves agrees with the report" (
   first: List<clerk.Edit>,
   others: List<List<clerk.Edit>>,
 ) with scenarios {
-  shelves = ([first] + others).map(edits => clerk.slots_of(edits, is_new: true))
+  drawn = ([first] + others).map(edits => clerk.slots_of(edits, is_new: true))
+  shelves = clerk.steadied(drawn)
   scenarios.run(main, autostart: false, () => {
     write_file("packs", clerk.pack_list)
-    write_file("in", clerk.draw(shelves))
-    clerk.expect_report_is_right(run_command("check packs in").stdout, shelves)
+    outcome = run_steadied("check packs new", clerk.draw(drawn), clerk.draw(shelves))
+    clerk.expect_report_is_right(outcome.stdout, shelves)
   })
 }
 
@@ -863,12 +878,12 @@ test "a fitter and a clerk who follow the list end with the new boards and goods
   sites: List<fitter.Site>,
 ) with scenarios {
   before = fitter.shelves_of(sites, is_new: false)
-  after = fitter.shelves_of(sites, is_new: true)
+  drawn = fitter.shelves_of(sites, is_new: true)
+  after = fitter.steadied(drawn)
   scenarios.run(main, autostart: false, () => {
     write_file("packs", clerk.pack_list)
     write_file("old", fitter.draw(before))
-    write_file("new", fitter.draw(after))
-    outcome = run_command("reset packs old new")
+    outcome = run_steadied("reset packs old new", fitter.draw(drawn), fitter.draw(after))
     expect outcome.exit_code == 0
     fitter.expect_list_works(outcome.stdout, before, after)
   })
@@ -1074,4 +1089,27 @@ test "a stack that would topple can be taken down, and 139 mm may stand on 70" w
       1 pack of TRAY
     """
   expect_grocery_list("TRAY\nTIN\n{top_board}", "PAN\nTIN\n{top_board}", list)
+}
+
+test "each pair that would topple is named once a shelf, after what doesn't fit" with scenarios {
+  problems = """
+    in:4: shelf Top: the row needs 940 mm of width and has 900, so it's 40 mm over
+    in:4: shelf Top: {lid_topples}
+    in:4: shelf Top: TRAY is 400 mm wide and TEA (Green tea) below it is only 70, so the stack would topple
+    in:7: shelf Bottom: {lid_topples}
+    """
+  with_groceries(() => {
+    top = "        TRAY\nLID LID TEA\nTIN TIN BOX [260]\n{top_board}"
+    write_file("in", "{top}LID\nTIN\n{bottom_board}")
+    expect run_command("check packs.csv in") == failed(1, problems)
+  })
+}
+
+test "a stack that would topple doesn't hide a shortage of stock" with scenarios {
+  shortage = "in: there's room for 5 packs of TIN, but its minimum stock is 6"
+  scenarios.run(main, autostart: false, () => {
+    write_file("packs", "code,width,height,depth,min_stock\nTIN,70,100,70,6\nLID,140,30,100,")
+    write_file("in", "LID\nTIN\n{top_board}")
+    expect run_command("check packs in") == failed(1, "{shortage}\nin:3: shelf Top: {lid_topples}")
+  })
 }
