@@ -1113,3 +1113,57 @@ test "a stack that would topple doesn't hide a shortage of stock" with scenarios
     expect run_command("check packs in") == failed(1, "{shortage}\nin:3: shelf Top: {lid_topples}")
   })
 }
+
+fn board_in(bay: Str, name: Str, height: Int) -> Text {
+  "=== {name}: width 900, headroom 300, depth 400, bay {bay}, height {height} ===\n"
+}
+
+test "bay a is bay A, and each board keeps its own spelling" with scenarios {
+  after = """
+    TEA TEA
+    === Top: width 900, headroom 300, depth 400, bay a, height 1200 ===
+    === Side: width 900, headroom 300, depth 400, bay B, height 100 ===
+    === Middle: width 900, headroom 300, depth 400, bay a, height 800 ===
+    === Low: width 900, headroom 300, depth 400, bay A, height 400 ===
+    """
+  list = """
+    Measure from the left end of each shelf. Pack counts are for full shelves.
+
+    FETCH FROM THE STOCKROOM
+      6 packs of TEA (Green tea)
+      3 boards of 900 x 400 mm
+
+    MAKE ROOM
+      Shelf Top (bay A, height 1200 mm)
+           Leave  TEA (Green tea), 1 wide, at 0-70 mm
+
+    CHANGE THE BOARDS
+        1. Fit shelf Low (bay A, height 400 mm), a board of 900 x 400 mm
+        2. Fit shelf Middle (bay a, height 800 mm), a board of 900 x 400 mm
+        3. Fit shelf Side (bay B, height 100 mm), a board of 900 x 400 mm
+
+    FILL
+      Shelf Top (bay a, height 1200 mm)
+        4. Place  TEA (Green tea), 1 wide, at 70-140 mm (6 packs)
+    """
+  expect_grocery_list("TEA\n{located_top_board}", after, list)
+}
+
+test "another spelling of a bay doesn't hide a clash" with scenarios {
+  problem = """
+    in:4: shelf Low: its headroom reaches 1100 mm and shelf Upper is at height 900 mm in bay Café, so it's 200 mm over
+    """
+  low = board_in("ca\u{200b}fe\u{301}", "Low", 800)
+  with_groceries(() => {
+    write_file("in", "{board_in("Café", "Upper", 900)}TEA\nTEA\n{low}")
+    expect run_command("check packs.csv in") == failed(1, problem)
+  })
+}
+
+test "an accent makes another bay, but how it's typed doesn't" with scenarios {
+  expect_grocery_list(
+    "TEA\n{board_in("Café", "Left", 800)}JAM\n{board_in("Cafe", "Right", 800)}",
+    "TEA\n{board_in("CAFE\u{301}", "Left", 800)}JAM\n{board_in("cafe", "Right", 800)}",
+    "Nothing to do. The shelves already match the new drawing.",
+  )
+}
