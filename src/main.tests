@@ -1167,3 +1167,68 @@ test "an accent makes another bay, but how it's typed doesn't" with scenarios {
     "Nothing to do. The shelves already match the new drawing.",
   )
 }
+
+// Each row has ways to spell one bay. Sorted by their bytes, the rows would be mixed together.
+const spellings: List<List<Text>> = [
+  ["A", "a", "\u{feff}A", "a\u{fe0f}", "A\u{2060}"],
+  ["Cafe", "CAFE", "cafe", "Ca\u{ad}fe", "\u{200b}cafE"],
+  ["Café", "CAFÉ", "Cafe\u{301}", "cafe\u{200b}\u{301}", "CAFE\u{34f}\u{301}"],
+  ["Süß", "SÜSS", "su\u{308}ẞ", "süss", "S\u{200d}üß"],
+  ["ậς", "ẬΣ", "a\u{323}\u{302}σ", "A\u{302}\u{323}Σ", "â\u{200c}\u{323}ς"],
+]
+
+type OneOfFive = Int where 0 <= it < 5
+
+// A board is left out of a drawing that has no spelling for it.
+data SpelledBoard { bay: OneOfFive, level: OneOfFive, in_old: OneOfFive?, in_new: OneOfFive? }
+
+// Boards in a bay clash if they share a level, or have the lowest two.
+fn SpelledBoard.height(self) -> Int { [100, 300, 600, 900, 1200][@level] }
+
+fn SpelledBoard.spelling_in(self, file: Str) -> Text? {
+  choice = if file == "old" { @in_old } else { @in_new }
+  spellings[@bay][try choice]
+}
+
+// The shelves are named for their file and their index. A bay's first spelling is its plain one.
+fn reset_spelled(boards: [SpelledBoard], is_plain: Bool) -> CommandResult {
+  for file in ["old", "new"] {
+    var text = board_in("Other", "Other", 1)  // A drawing needs a shelf.
+    for index, drawn in boards {
+      own = drawn.spelling_in(file) else continue
+      bay = if is_plain { spellings[drawn.bay][0] } else { own }
+      text.add("TEA\n{board_in(bay, "{file}{index}", drawn.height())}")
+    }
+
+    write_file(file, text)
+  }
+
+  run_command("reset packs.csv old new")
+}
+
+// Gives each board its own spelling, wherever a list or a complaint has the plain one.
+fn respell(printed: Str, boards: [SpelledBoard]) -> Text {
+  var text: Text = printed
+  for file in ["old", "new"] {
+    for index, drawn in boards {
+      own = drawn.spelling_in(file) else continue
+      place = "at height {drawn.height()} mm in bay"
+      for wording in ["(bay", "is {place}", "are both {place}"] {
+        mention = "{file}{index} {wording}"
+        text = text.replace("{mention} {spellings[drawn.bay][0]}", "{mention} {own}")
+      }
+    }
+  }
+
+  text
+}
+
+test "respelling bays changes nothing but their printed spellings" (boards: List<SpelledBoard>)
+    with scenarios {
+  with_groceries(() => {
+    plain = reset_spelled(boards, is_plain: true)
+    expect plain.exit_code is 0 | 1
+    (stdout, stderr) = (respell(plain.stdout, boards), respell(plain.stderr, boards))
+    expect reset_spelled(boards, is_plain: false) == CommandResult { ..plain, stdout, stderr }
+  })
+}
