@@ -21,6 +21,7 @@ None.
 11. No list has more steps than it would with a slide for each block, and a list with nothing to
     join is just that list.
 12. No list builds, slides or leaves standing a stack that would topple.
+13. Respelling a bay, in case, encoding or invisible characters, changes only its printed spelling.
 
 ## Other rules
 - A length is a whole number of millimeters from 1 to 1,000,000.
@@ -38,12 +39,16 @@ None.
 - A line with only spaces, of any kind, is blank. One between two rows of a shelf exits with 2, and
   names the last row above the first such blank. Rows below the last board are on no shelf, so
   they're only told that they need a board.
-- A board's line may end with a bay and then a height. A bay is one word without commas or colons,
-  in which case matters. A drawing gives them for every board or for none, or else exits with 2 at
-  the first board that's unlike its first.
+- A board's line may end with a bay and then a height. A bay is one word without commas or colons.
+  A drawing gives them for every board or for none, or else exits with 2 at the first board that's
+  unlike its first.
+- Bays go by Unicode's default rules for case and equivalent letters. So `ß` is `SS`, but Turkish `ı`
+  isn't `I`, and a full-width `Ａ` isn't `A`. The invisible characters are the control characters and
+  those that Unicode calls ignorable. Shelf names are compared exactly.
 - Boards that clash in a bay exit with 1, in any drawing. Each pair of neighbors that clash is named,
   after any goods that don't fit. Too much headroom is reported at the lower board's line, and a
-  shared height at the later one's.
+  shared height at the later one's. Clashes are sorted by bay, however it's spelled, and each spells
+  its bay as the second board that it names does.
 - A gap at the right end of a row counts toward the width that the row needs.
 - Packs stack one on one, with their left edges in line. A list says so exactly when a shelf that
   has a step holds a stack of packs that differ in width, in the old drawing or the new.

@@ -61,8 +61,10 @@ A board's line may end with its bay and its height from the floor, which lets a 
 ```
 
 - Give both for every board of a drawing, or for none. Anything else is refused with exit code 2.
-- A bay is one word without commas or colons, and case matters. Shelves need different names, even
-  in different bays.
+- A bay is one word without commas or colons. Bays that differ only in case, in how the same letters
+  are encoded, or by invisible characters are one bay, but `Cafe` and `Café` are two. Each board's bay
+  is printed as its own line spells it.
+- Shelves need different names, even in different bays.
 - A shelf's height plus its headroom may reach the next board up in its bay, but not pass it, and two
   boards in a bay can't share a height. Either mistake is refused with exit code 1.
 - **A board's thickness isn't counted,** so allow for it in the headroom that you give.
@@ -227,6 +229,8 @@ them. Every run also tries each shelf's steps on a copy, and those checks are pr
   comes from the pack list, and that no accepted shelf has a blank line between two of its rows.
 - That the command passes the right drawings on, and its messages and exit codes, including the
   warning that minimum stock isn't checked.
+- Which spellings mean the same bay, and that respelling one changes nothing else. The proofs take the
+  bays as they were read.
 - That a block's bottom product stays when only the products on top of it change.
 - That once unchanged blocks are left alone, the steps keep as much else as they can on the shelf, and
   slide it as little as they can. Their choice is compared with every other, on small shelves.

@@ -1,12 +1,20 @@
 // Finds the shelves that get in each other's way in a bay. A board's thickness isn't counted.
 part proofs/bays
 
+import ./bay { Bay }
 import ./drawing { DrawnShelf }
 import ./input { Millimeters }
-import ./shelf { Fixture, Location, Shelf }
+import ./shelf { Fixture, Shelf }
 
 // The part of a bay that a shelf takes up. `line` is where its board is drawn.
-pub data Space { line: Int, name: Text, bay: Text, height: Millimeters, headroom: Millimeters }
+pub data Space {
+  line: Int,
+  name: Text,
+  bay: Bay,
+  bay_spelling: Text,
+  height: Millimeters,
+  headroom: Millimeters,
+}
 
 pub fn Space.top(self) -> Int { @height + @headroom }
 
@@ -36,8 +44,8 @@ pub fn clashes(drawing: [DrawnShelf]) -> List<Clash> {
   claim result.is_empty() == has_no_clash(drawing)
 
   // Of shelves that share a height, the one with the most headroom is compared with the next up.
-  spaces =
-    drawing.filter_map(space_of).sorted_by(space => (space.bay[..], space.height, space.headroom))
+  spaces = drawing.filter_map(space_of)
+    .sorted_by(space => (space.bay.key[..], space.height, space.headroom))
   proof spaces_show_clashes(drawing)
   proof permutation_all_pairs(spaces, drawing.filter_map(space_of), are_apart)
   prove has_no_clash(drawing) == are_all_apart(spaces)
@@ -62,6 +70,13 @@ pub fn clashes(drawing: [DrawnShelf]) -> List<Clash> {
 
 fn space_of(drawn: DrawnShelf) -> Space? {
   fixture = drawn.fixture
-  Location { bay, height } = try fixture.location
-  Space { line: drawn.line, name: fixture.name, bay, height, headroom: fixture.headroom }
+  location = try fixture.location
+  Space {
+    line: drawn.line,
+    name: fixture.name,
+    bay: location.bay,
+    bay_spelling: fixture.bay_spelling,
+    height: location.height,
+    headroom: fixture.headroom,
+  }
 }

@@ -1,4 +1,5 @@
 // The boards that come out or go in, when both drawings say where their boards are.
+import ./bay { Bay }
 import ./shelf { BoardSize, Fixture, Location, Shelf }
 
 pub fn have_locations(shelves: [Shelf]) -> Bool {
@@ -37,7 +38,7 @@ pub fn missing_from(others: [Shelf], shelves: [Shelf], direction: Direction) -> 
   claim never panics
 
   staying = Set.of(others.map(other => other.fixture.board()))
-  var first_named = Map<Text, Int>(), turns = List<Turn>()
+  var first_named = Map<Bay, Int>(), turns = List<Turn>()
   for at, shelf in shelves {
     invariant lists_missing(turns.map(turn => turn.fixture), others, shelves[..at])
 

@@ -7,6 +7,7 @@
 //
 // A board's line may end with its location, as in "depth 400, bay A, height 1200".
 import unicode
+import ./bay { Bay }
 import ./input { Millimeters, Mistake, parse_millimeters }
 import ./packs { Catalog, Pack, is_keyed_by_code }
 import ./shelf { Fixture, Item, Location }
@@ -171,16 +172,17 @@ fn parse_board(text: Str, line: Int) -> Fixture {
       ["bay" | "height", ..] => parse_location(words[6..], line)
       else => fail malformed
     },
+    bay_spelling: if words[6..] is ["bay", spelling, ..] { spelling } else { "" },
   }
 }
 
 fn parse_location(words: [Str], line: Int) -> Location {
-  ["bay", bay, "height", height] = words else fail Mistake {
+  ["bay", spelling, "height", height] = words else fail Mistake {
     line,
     message: "give a one-word bay and a height, like this: bay A, height 1200",
   }
 
-  Location { bay, height: parse_millimeters(height, "the height", line) }
+  Location { bay: Bay(spelling), height: parse_millimeters(height, "the height", line) }
 }
 
 fn check_located_alike(first: Fixture, fixture: Fixture, line: Int) {

@@ -86,10 +86,11 @@ test "a board is read as it's written, or refused if its line has more measureme
 const sizes = "width 1, headroom 2, depth 3"
 
 test "a board may end with a bay and a height" {
-  bay = each("A", "a", "12", "Süd-2", "height", "=")
-  ending = each(", bay {bay}, height 1200 ===", " bay\u{a0}{bay},height 1200")
-  expect parse("= Top: {sizes}{ending}", catalog)[0].fixture.location
-    == Location { bay, height: 1200 }
+  spelling = each("A", "a", "12", "Süd-2", "height", "=")
+  ending = each(", bay {spelling}, height 1200 ===", " bay\u{a0}{spelling},height 1200")
+  fixture = parse("= Top: {sizes}{ending}", catalog)[0].fixture
+  expect fixture.location == Location { bay: Bay(spelling), height: 1200 }
+  expect fixture.bay_spelling == spelling
 }
 
 test "a bay or a height in a shelf's name is only part of the name" {

@@ -4,7 +4,7 @@ import ./clerk { Clerk, Edit }
 
 pub table Bay | label: Str {
   first       | "A"
-  second      | "a"
+  second      | "Á"
   third       | "10"
 }
 

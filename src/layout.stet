@@ -54,7 +54,7 @@ fn explain(misfit: Misfit, fixture: Fixture) -> Text {
 
 fn explain_clash(clash: Clash) -> Problem {
   Clash { lower, upper } = clash
-  place = "at height {upper.height} mm in bay {upper.bay}"
+  place = "at height {upper.height} mm in bay {upper.bay_spelling}"
   if lower.height == upper.height {
     return Problem {
       line: max(lower.line, upper.line),

@@ -643,7 +643,7 @@ test "boards in a bay can't share a height, which is reported with the other pro
     = Top: width 900, headroom 100, depth 400, bay A, height 350
     = Two: width 600, headroom 100, depth 300, bay A, height 100
     TEA
-    = Far: width 69, headroom 300, depth 400, bay a, height 100
+    = Far: width 69, headroom 300, depth 400, bay B, height 100
     """
   problems = """
     in:5: shelf Far: the row needs 70 mm of width and has 69, so it's 1 mm over
@@ -1166,6 +1166,15 @@ test "an accent makes another bay, but how it's typed doesn't" with scenarios {
     "TEA\n{board_in("CAFE\u{301}", "Left", 800)}JAM\n{board_in("cafe", "Right", 800)}",
     "Nothing to do. The shelves already match the new drawing.",
   )
+}
+
+test "a direction mark makes no new bay, and isn't sent to the terminal" with scenarios {
+  with_groceries(() => {
+    write_file("old", board_in("A", "Top", 800))
+    write_file("new", "TEA\n" + board_in("A\u{200e}", "Top", 800))
+    list = run_command("reset packs.csv old new").stdout
+    expect list.contains("Shelf Top (bay A\u{fffd}, height 800 mm)") and not list.contains("board")
+  })
 }
 
 // Each row has ways to spell one bay. Sorted by their bytes, the rows would be mixed together.

@@ -1,10 +1,11 @@
 // A shelf with goods on it. Only this module can make or change one, so every Shelf fits.
+import ./bay { Bay }
 import ./input { Millimeters, max_millimeters }
 import ./packs { Pack }
 import ./stack { PlacedStack, Stack }
 
 // Where a board is. Its height is measured from the floor.
-pub data Location { bay: Text, height: Millimeters }
+pub data Location { bay: Bay, height: Millimeters }
 
 // The shelf itself, without its goods.
 pub data Fixture {
@@ -13,6 +14,7 @@ pub data Fixture {
   headroom: Millimeters,
   depth: Millimeters,
   location: Location? = none,
+  bay_spelling: Text = "",  // As the board's line has it. It's only for printing.
 }
 
 pub data BoardSize { width: Millimeters, depth: Millimeters }

@@ -1,0 +1,26 @@
+// Which bay is meant, however it's spelled.
+import unicode
+
+// Only this module can make one, so bays are never compared or sorted by their spelling.
+pub type Bay { pub readonly key: Text }
+
+// Invisible characters go first, since one could keep a letter and its accent apart.
+pub fn Bay.new(spelling: Str) -> Bay {
+  var visible = ""
+  for c in spelling.chars {
+    if not is_invisible(c) { visible.push_char(c) }
+  }
+
+  Bay { key: unicode.name_key(visible) }
+}
+
+fn is_invisible(c: Char) -> Bool {
+  unicode.is_default_ignorable(c) or unicode.category(c) is :control
+}
+
+expect Bay("\u{200e}A\u{1}\u{7f}") == Bay("a")
+
+test "bays that look different are different" {
+  spellings: List<Text> = ["Cafe", "Café", "Cafè", "A2", "A²", "A-2", "A02", "Ａ2", "\u{200b}"]
+  expect Set.of(spellings.map(spelling => Bay(spelling))).size == spellings.size
+}
