@@ -579,6 +579,21 @@ test "shelves need different names, even in different bays" with scenarios {
   })
 }
 
+fn no_heights_warning(file: Str) -> Text {
+  "{file}: this drawing has no heights, so shelves are matched by name and no board is moved\n"
+}
+
+test "heights that only the new drawing has aren't ignored without a word" with scenarios {
+  with_groceries(() => {
+    write_file("old.txt", "TEA\n{top_board}")
+    write_file("new.txt", "TEA\n{located_top_board}")
+    expect run_command("reset packs.csv old.txt new.txt") == CommandResult {
+      stdout: "Nothing to do. The shelves already match the new drawing.\n",
+      stderr: no_heights_warning("old.txt"),
+    }
+  })
+}
+
 test "if only one drawing has heights, the list doesn't mention them" with scenarios {
   list = """
     Measure from the left end of each shelf. Pack counts are for full shelves.
