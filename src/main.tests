@@ -627,6 +627,45 @@ test "if only one drawing has heights, names and measurements have to match" wit
   })
 }
 
+// An outline has a row of goods, and then a letter to name each shelf.
+fn draw_shelves(outline: (Text, Text), has_heights: Bool) -> Text {
+  var text = "{outline.0}\n"
+  for at, letter in outline.1.bytes {
+    location = if has_heights { ", bay A, height {1000 - 300 * at}" } else { "" }
+    text.add("=== {Char(letter)}: width 200, headroom 300, depth 400{location} ===\n")
+  }
+
+  text
+}
+
+test "heights in one drawing only add a warning, once each drawing is accepted" with scenarios {
+  // Either drawing may be one of the first four, and the old one may be short of stock or topple.
+  outlines: List<(Text, Text)> = [
+    ("TIN", "AB"),
+    ("TIN TIN", "AB"),
+    ("TIN", "BA"),
+    ("TIN", "AC"),
+    ("JAM", "AB"),
+    ("LID\nTIN", "AB"),
+    ("LID LID", "AB"),
+    ("EGG", "AB"),
+  ]
+  sheet = "code,width,height,depth,min_stock\nTIN,70,100,70,\nLID,140,30,100,\nJAM,80,110,80,6"
+  (before, after) = (each(0..outlines.size), each(0..outlines.size))
+  scenarios.run(main, autostart: false, files: [("packs", sheet.bytes)], () => {
+    write_file("old", draw_shelves(outlines[before], has_heights: false))
+    write_file("new", draw_shelves(outlines[after], has_heights: false))
+    plain = run_command("reset packs old new")
+    for lacking in ["old", "new"] {
+      write_file("old", draw_shelves(outlines[before], has_heights: lacking != "old"))
+      write_file("new", draw_shelves(outlines[after], has_heights: lacking != "new"))
+      warning = if before < 6 and after < 4 { no_heights_warning(lacking) } else { "" }
+      expect run_command("reset packs old new")
+        == CommandResult { ..plain, stderr: warning + plain.stderr }
+    }
+  })
+}
+
 test "headroom may reach the next board up in its bay, but not pass it" with scenarios {
   bay = """
     JAM
