@@ -61,6 +61,8 @@ None.
 - If either drawing of a reset has no heights, shelves are matched by name, and must have the same
   width, headroom, depth and order. They're listed with no bay or height. Only the first place where
   the order differs is named, and only if no shelf is missing or resized.
+- The warning that one drawing has no heights comes once each has been accepted by itself, with the
+  new one's stock and balance, and before any complaint that their shelves differ.
 - If both have heights, a board stays when both have one with its bay, height, width and depth. Every
   other old board is emptied and taken out, and every other new one is fitted and filled.
 - The list visits the shelves twice: to make room, and then to fill. With heights, the first visit

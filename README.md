@@ -123,7 +123,13 @@ RETURN TO THE STOCKROOM
 ```
 
 Unless both drawings give heights, shelves are matched by name, and must have the same width, headroom
-and depth. They must also be drawn in the same order, or the reset is refused with exit code 1.
+and depth. They must also be drawn in the same order, or the reset is refused with exit code 1. If
+just one drawing has heights, a warning on standard error names the other. It changes neither the
+output nor the exit code.
+
+```
+old.txt: this drawing has no heights, so shelves are matched by name and no board is moved
+```
 
 A step handles one block: identical stacks that stand side by side. But neighboring blocks that slide
 the same distance in the same direction share a step:

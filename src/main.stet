@@ -3,6 +3,7 @@ import cli
 import io
 import ./balance
 import ./bays { are_spaced }
+import ./boards { have_locations }
 import ./drawing { DrawnShelf }
 import ./fit_report
 import ./input { Mistake }
@@ -63,6 +64,12 @@ fn list_reset(catalog: Catalog, old_file: cli.File, new_file: cli.File) -> Text 
 
   before = read_shelves(old_file, catalog)
   after = read_proposal(new_file, catalog)
+  if have_locations(before) != have_locations(after) {
+    lacking = if have_locations(before) { new_file } else { old_file }
+    warning = "this drawing has no heights, so shelves are matched by name and no board is moved"
+    io.print_error(located(lacking, none, warning))
+  }
+
   reset = Reset(before, after) catch e { fail refusal_of(new_file, e) }
   reset_list.render(reset)
 }

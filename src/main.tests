@@ -609,8 +609,13 @@ test "if only one drawing has heights, the list doesn't mention them" with scena
       Shelf Top
         1. Place  TEA (Green tea), 1 wide, at 70-140 mm (6 packs)
     """
-  expect_grocery_list("TEA\n{top_board}", "TEA TEA\n{located_top_board}", list)
-  expect_grocery_list("TEA\n{located_top_board}", "TEA TEA\n{top_board}", list)
+  with_groceries(() => {
+    lacking = each("old", "new")
+    write_file("old", "TEA\n{if lacking == "old" { top_board } else { located_top_board }}")
+    write_file("new", "TEA TEA\n{if lacking == "new" { top_board } else { located_top_board }}")
+    expect run_command("reset packs.csv old new")
+      == CommandResult { stdout: "{list}\n", stderr: no_heights_warning(lacking) }
+  })
 }
 
 test "if only one drawing has heights, names and measurements have to match" with scenarios {
@@ -623,7 +628,8 @@ test "if only one drawing has heights, names and measurements have to match" wit
     (file, text) =
       each(("old", "{located_top_board}"), ("new", located_top_board.replace(from, to)))
     write_file(file, text)
-    expect run_command("reset packs.csv old new") == refused
+    stderr = no_heights_warning(if file == "old" { "new" } else { "old" }) + refused.stderr
+    expect run_command("reset packs.csv old new") == CommandResult { ..refused, stderr }
   })
 }
 
