@@ -63,7 +63,7 @@ pub fn draw(shelves: [List<Text>]) -> Text {
   var text = ""
   for index, slots in shelves {
     text.add(draw_rows(slots))
-    text.add("= {index}: width {shelf_width}, headroom {headroom}, depth {shelf_depth}\n")
+    text.add("= {index}: width {shelf_width}, headroom {headroom}, depth {shelf_depth} =\n")
   }
 
   text

@@ -15,7 +15,8 @@ fn mistake_in(text: Str) -> Text {
 }
 
 test "each board carries the rows above it" {
-  text = "# Spring\r\n\r\nTEA [40] OAT\r\n{board}\r\n= Bay 2:  low: width 3 headroom 2 depth 1\r\n"
+  text =
+    "# Spring\r\n\r\nTEA [40] OAT\r\n{board}\r\n= Bay 2:  low: width 3 headroom 2 depth 1 =\r\n"
   expect parse(text, catalog) == [
     DrawnShelf {
       line: 4,
@@ -68,18 +69,18 @@ test "a mistake in the boards is reported with its line" {
   expect mistake_in("# Nothing") == "1: there are no shelves. Draw one like this: {board}"
   expect mistake_in("{board}\nTEA") == "2: these goods need a board below them: {board}"
   expect mistake_in("{board}\n{board}") == "2: there's already a shelf named Top"
-  malformed = each("=====", "= : width 1 headroom 1 depth 1", "= A: width 1 depth 1")
+  malformed = each("=====", "= : width 1 headroom 1 depth 1 =", "= A: width 1 depth 1 =")
   expect mistake_in(malformed) == "1: a board is drawn like this: {board}"
 }
 
 test "a board is read as it's written, or refused if its line has more measurements" {
   name = each("Top", "Bay 2: 3", "Half width 2", "Bay 2: depth trial", "Eye level = buy level")
-  expect parse("= {name}: width 1, headroom 2, depth 3", catalog)[0].fixture
+  expect parse("= {name}: width 1, headroom 2, depth 3 =", catalog)[0].fixture
     == Fixture { name, width: 1, headroom: 2, depth: 3 }
 
   first = each(" width 1, headroom 2, depth 3", "depth,3 width,1", " Headroom\u{a0}20cm")
   between = each(" === === Right", " | Right", " === # was", "")
-  line = "= {name}:{first}{between}: width 4, headroom 5, depth 6"
+  line = "= {name}:{first}{between}: width 4, headroom 5, depth 6 ="
   expect mistake_in(line) == "1: a line has one board, with one set of measurements"
 }
 
@@ -87,7 +88,7 @@ const sizes = "width 1, headroom 2, depth 3"
 
 test "a board may end with a bay and a height" {
   spelling = each("A", "a", "12", "Süd-2", "height", "=")
-  ending = each(", bay {spelling}, height 1200 ===", " bay\u{a0}{spelling},height 1200")
+  ending = each(", bay {spelling}, height 1200 ===", " bay\u{a0}{spelling},height 1200=")
   fixture = parse("= Top: {sizes}{ending}", catalog)[0].fixture
   expect fixture.location == Location { bay: Bay(spelling), height: 1200 }
   expect fixture.bay_spelling == spelling
@@ -95,7 +96,7 @@ test "a board may end with a bay and a height" {
 
 test "a bay or a height in a shelf's name is only part of the name" {
   name = each("Aisle 3: bay 2", "Top: height 1200", "Top: bay A, height 1200")
-  expect parse("= {name}: {sizes}", catalog)[0].fixture
+  expect parse("= {name}: {sizes} =", catalog)[0].fixture
     == Fixture { name, width: 1, headroom: 2, depth: 3 }
 }
 
@@ -109,25 +110,25 @@ test "a location is one word for the bay, and then a height" {
     "bay A,B, height 5",
     "bay A, height 5 mm",
   )
-  expect mistake_in("= Top: {sizes}, {ending}")
+  expect mistake_in("= Top: {sizes}, {ending} =")
     == "1: give a one-word bay and a height, like this: bay A, height 1200"
 }
 
 test "a bay has no colon, a height is a length, and nothing else may end a board" {
-  expect mistake_in("= Top: {sizes}, bay A:1, height 5")
+  expect mistake_in("= Top: {sizes}, bay A:1, height 5 =")
     == "1: a line has one board, with one set of measurements"
-  expect mistake_in("= Top: {sizes} mm") == "1: a board is drawn like this: {board}"
+  expect mistake_in("= Top: {sizes} mm =") == "1: a board is drawn like this: {board}"
   height = each("0", "-5", "1.5", "1000001")
-  expect mistake_in("= Top: {sizes}, bay A, height {height}")
+  expect mistake_in("= Top: {sizes}, bay A, height {height} =")
     == "1: the height must be whole millimeters from 1 to 1000000, not '{height}'"
 }
 
 test "the first board that's unlike the drawing's first is reported" {
   located = "{sizes}, bay A, height 5"
   advice = "Give them for every board or for none"
-  expect mistake_in("= A: {located}\n= B: {located}\nJAM\n= C: {sizes}\n= D: {sizes}")
+  expect mistake_in("= A: {located} =\n= B: {located} =\nJAM\n= C: {sizes} =\n= D: {sizes} =")
     == "4: shelf A has a bay and a height, but shelf C doesn't. {advice}"
-  expect mistake_in("= A: {sizes}\n= B: {located}\n= C: {located}")
+  expect mistake_in("= A: {sizes} =\n= B: {located} =\n= C: {located} =")
     == "2: shelf B has a bay and a height, but shelf A doesn't. {advice}"
 }
 
@@ -155,7 +156,7 @@ fn draw_outline(outline: Str, blank: Str) -> Text {
   for at, symbol in outline.bytes {
     text.add(match symbol {
       'r' => "JAM\n"
-      '=' => "= {at}: width 1, headroom 1, depth 1\n"
+      '=' => "= {at}: width 1, headroom 1, depth 1 =\n"
       '#' => " # A note\n"
       else => "{blank}\n"
     })

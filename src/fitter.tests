@@ -74,7 +74,8 @@ pub fn draw(shelves: [Shelf]) -> Text {
   for index, shelf in shelves {
     Board { bay, height, plank } = shelf.board
     sizes = "width {plank.width}, headroom {shelf.headroom}, depth {plank.depth}"
-    text.add("{clerk.draw_rows(shelf.slots)}= {index}: {sizes}, bay {bay.label}, height {height}\n")
+    text.add(clerk.draw_rows(shelf.slots))
+    text.add("= {index}: {sizes}, bay {bay.label}, height {height} =\n")
   }
 
   text

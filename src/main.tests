@@ -59,10 +59,10 @@ test "check lists each thing that doesn't fit, once" with scenarios {
 
 test "a product that's drawn needs room for its minimum stock" with scenarios {
   with_examples(() => {
-    write_file("in", "COF\n= A: width 100, headroom 200, depth 799")
+    write_file("in", "COF\n= A: width 100, headroom 200, depth 799 =")
     expect run_command("check packs in")
       == failed(1, "in: there's room for 9 packs of COF (Coffee), but its minimum stock is 10")
-    write_file("in", "COF\n= A: width 100, headroom 200, depth 800")
+    write_file("in", "COF\n= A: width 100, headroom 200, depth 800 =")
     expect run_command("check packs in").exit_code == 0
   })
 }
@@ -70,7 +70,7 @@ test "a product that's drawn needs room for its minimum stock" with scenarios {
 test "input that can't be read exits with 2" with scenarios {
   with_examples(() => {
     expect run_command("check packs x") == failed(2, "x: no such file or folder")
-    write_file("in", "\nEGG\n= A: width 100, headroom 200, depth 800")
+    write_file("in", "\nEGG\n= A: width 100, headroom 200, depth 800 =")
     expect run_command("check packs in") == failed(2, "in:2: EGG isn't in the pack list")
     expect run_command("check winter packs")
       == failed(2, "winter:1: there's no column named 'code'")
@@ -114,7 +114,7 @@ test "reset prints the instructions, shelf by shelf" with scenarios {
   })
 }
 
-fn board(name: Str) -> Text { "= {name}: width 200, headroom 200, depth 80\n" }
+fn board(name: Str) -> Text { "= {name}: width 200, headroom 200, depth 80 =\n" }
 
 fn out_of_order(new_name: Str, old_name: Str) -> Text {
   advice = "Keep the shelves in the same order, or give heights in both drawings"
@@ -144,7 +144,7 @@ test "order isn't mentioned if a shelf is missing or resized" with scenarios {
 }
 
 test "goods are left alone when only the product on top of them changes" with scenarios {
-  shelf = "= A: width 900, headroom 300, depth 90"
+  shelf = "= A: width 900, headroom 300, depth 90 ="
   steps = """
     MAKE ROOM
       Shelf A
@@ -172,7 +172,7 @@ test "both drawings have to show the same shelves" with scenarios {
     """
   with_examples(() => {
     write_file("old", board("A") + board("B"))
-    write_file("new", "= A: width 200, headroom 201, depth 80\n{board("C")}")
+    write_file("new", "= A: width 200, headroom 201, depth 80 =\n{board("C")}")
     expect run_command("reset packs old new") == failed(1, problems)
   })
 }
@@ -261,7 +261,7 @@ test "packs that a lone CR shows on top of each other aren't taken as side by si
 
 test "goods are left alone when others go into the room that was under their overhang"
     with scenarios {
-  shelf = "= A: width 900, headroom 400, depth 90"
+  shelf = "= A: width 900, headroom 400, depth 90 ="
   steps = """
     MAKE ROOM
       Shelf A
@@ -699,11 +699,11 @@ test "headroom may reach the next board up in its bay, but not pass it" with sce
 test "boards in a bay can't share a height, which is reported with the other problems"
     with scenarios {
   bay = """
-    = One: width 900, headroom 300, depth 400, bay A, height 100
-    = Top: width 900, headroom 100, depth 400, bay A, height 350
-    = Two: width 600, headroom 100, depth 300, bay A, height 100
+    = One: width 900, headroom 300, depth 400, bay A, height 100 =
+    = Top: width 900, headroom 100, depth 400, bay A, height 350 =
+    = Two: width 600, headroom 100, depth 300, bay A, height 100 =
     TEA
-    = Far: width 69, headroom 300, depth 400, bay B, height 100
+    = Far: width 69, headroom 300, depth 400, bay B, height 100 =
     """
   problems = """
     in:5: shelf Far: the row needs 70 mm of width and has 69, so it's 1 mm over
@@ -952,8 +952,8 @@ test "a fitter and a clerk who follow the list end with the new boards and goods
 test "a board that's fitted needs its minimum stock, and one that comes out doesn't"
     with scenarios {
   with_examples(() => {
-    write_file("good", "COF\n= A: width 100, headroom 200, depth 800, bay A, height 100")
-    write_file("short", "COF\n= B: width 100, headroom 200, depth 799, bay A, height 200")
+    write_file("good", "COF\n= A: width 100, headroom 200, depth 800, bay A, height 100 =")
+    write_file("short", "COF\n= B: width 100, headroom 200, depth 799, bay A, height 200 =")
     expect run_command("reset packs good short")
       == failed(1, "short: there's room for 9 packs of COF (Coffee), but its minimum stock is 10")
     expect run_command("reset packs short good").exit_code == 0

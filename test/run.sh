@@ -13,7 +13,7 @@ draw() {
   awk -v shelves="$1" -v packs="$2" -v first="$3" 'BEGIN {
     for (shelf = 0; shelf < shelves; shelf++) {
       for (at = 0; at < packs; at++) printf "P%02d ", (first + at) % 100
-      printf "\n= S%d: width %d, headroom 100, depth 400\n", shelf, packs * 50
+      printf "\n= S%d: width %d, headroom 100, depth 400 =\n", shelf, packs * 50
     }
   }'
 }
@@ -55,7 +55,7 @@ awk 'BEGIN {
   printf "code,width,height,depth"
   for (at = 0; at < 100000; at++) printf ",H%d", at
 }' > wide
-echo "= Top: width 900, headroom 100, depth 400" > bare
+echo "= Top: width 900, headroom 100, depth 400 =" > bare
 "$PROGRAM" check wide bare > /dev/null 2> out
 expect_count "^wide: minimum stock isn't checked.*columns: H0, H1, .*, H99999$" 1
 
@@ -65,7 +65,7 @@ draw_bays() {
     for (at = 0; at < 50000; at++) {
       level = int(at / 2)
       printf "THIN\n= S%d: width %d, headroom 10, depth 400, ", at + shift, 50 + at
-      printf "bay %d, height %d\n", at % 2, 1 + level * 20 + level % 2 * shift
+      printf "bay %d, height %d =\n", at % 2, 1 + level * 20 + level % 2 * shift
     }
   }'
 }
