@@ -1301,3 +1301,13 @@ test "respelling bays changes nothing but their printed spellings" (boards: List
     expect reset_spelled(boards, is_plain: false) == CommandResult { ..plain, stdout, stderr }
   })
 }
+
+test "a board's line that's cut short doesn't move the board" with scenarios {
+  example = "=== Top: width 900, headroom 320, depth 400 ==="
+  with_groceries(() => {
+    write_file("old.txt", "TEA\n{located_top_board}")
+    write_file("new.txt", "TEA\n=== Top: width 900, headroom 300, depth 400, bay A, height 120")
+    expect run_command("reset packs.csv old.txt new.txt")
+      == failed(2, "new.txt:2: a board is drawn like this: {example}")
+  })
+}
