@@ -132,6 +132,24 @@ test "the first board that's unlike the drawing's first is reported" {
     == "2: shelf B has a bay and a height, but shelf A doesn't. {advice}"
 }
 
+test "a drawing that's cut anywhere is refused, or gives its first shelves unchanged" {
+  location = each("", ", bay A, height 1200", ", bay =, height 1200")
+  ending = each("=", " ===", " === \t\u{a0}\r")
+  rest = "width 900, headroom 320, depth 400{location}{ending}"
+  text = "JAM\nTEA [40] OAT\n=== Top: {rest}\n\n# Low\nKÄSE\n= Bay 2: eye = buy: {rest}\n"
+  whole = parse(text, catalog)
+  for end, _ in unicode.char_indices(text) {
+    shelves = parse(text[..end], catalog) catch _ { continue }
+    expect whole.starts_with(shelves)
+  }
+}
+
+test "a board's line that doesn't end with = is shown how a board is drawn" {
+  whole = "=== Top: {sizes}, bay A, height 1200 "
+  line = whole[..each(5..=whole.size)]
+  expect mistake_in("TEA\n{line}\n{board}") == "2: a board is drawn like this: {board}"
+}
+
 // All of Unicode's line breaks but LF.
 const unusual_breaks: List<Text> = ["\r", "\u{b}", "\u{c}", "\u{85}", "\u{2028}", "\u{2029}"]
 const sample_lines: List<Text> = ["# Spring", "    ", "JAM", "TEA OAT", board, "# The end"]
