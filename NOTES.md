@@ -39,7 +39,8 @@ None.
 - A line with only spaces, of any kind, is blank. One between two rows of a shelf exits with 2, and
   names the last row above the first such blank. Rows below the last board are on no shelf, so
   they're only told that they need a board.
-- A board's line may end with a bay and then a height. A bay is one word without commas or colons.
+- A board's line that doesn't end with `=` is only shown how a board is drawn, whatever else is wrong.
+- A board's depth may be followed by a bay and a height. A bay is one word without commas or colons.
   A drawing gives them for every board or for none, or else exits with 2 at the first board that's
   unlike its first.
 - Bays go by Unicode's default rules for case and equivalent letters. So `ß` is `SS`, but Turkish `ı`

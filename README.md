@@ -44,6 +44,9 @@ OAT OAT OAT HON [65] JAM JAM JAM
 
 - A line that begins with `=` is a shelf's board, and the rows above it stand on it. Bays go one
   below the other, since a line has only one board.
+- A board's line must also end with `=`, apart from trailing spaces, or it's refused with exit code 2.
+  That catches a line that's cut short. But **a drawing that's cut just after a board, or a pack list
+  that's cut short, may go unnoticed.**
 - A code sits on the code below it that starts in the same column. **A pack can't lie across two.**
 - A stack would topple if a pack is at least twice as wide as the narrowest pack anywhere below it, so
   139 mm may stand on 70 mm, and 140 mm may not. That's refused with exit code 1, except in a reset's
@@ -53,7 +56,7 @@ OAT OAT OAT HON [65] JAM JAM JAM
 - A blank line between two rows of one shelf is refused with exit code 2, since a board may have
   been left out. Blank lines are harmless anywhere else.
 
-A board's line may end with its bay and its height from the floor, which lets a reset
+A board's line may also give its bay and its height from the floor, which lets a reset
 [change the boards](#changing-the-boards).
 
 ```
@@ -233,8 +236,9 @@ them. Every run also tries each shelf's steps on a copy, and those checks are pr
   comments, rows and boards are told apart, and that a damaged file causes no crash. All that's proved
   there is that shelves have distinct names, that all boards have heights or none has, that every pack
   comes from the pack list, and that no accepted shelf has a blank line between two of its rows.
+- That a drawing that's cut short is refused, or gives just its first shelves, unchanged.
 - That the command passes the right drawings on, and its messages and exit codes, including the
-  warning that minimum stock isn't checked.
+  warnings about minimum stock and heights.
 - Which spellings mean the same bay, and that respelling one changes nothing else. The proofs take the
   bays as they were read.
 - That a block's bottom product stays when only the products on top of it change.

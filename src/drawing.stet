@@ -5,7 +5,7 @@
 //     TEA TEA [40] OAT
 //     === Top: width 900, headroom 320, depth 400 ===
 //
-// A board's line may end with its location, as in "depth 400, bay A, height 1200".
+// A board's line may also give its location, as in "depth 400, bay A, height 1200 ===".
 import unicode
 import ./bay { Bay }
 import ./input { Millimeters, Mistake, parse_millimeters }
@@ -151,6 +151,7 @@ fn single_line(raw: Str, line: Int) -> Str {
 
 fn parse_board(text: Str, line: Int) -> Fixture {
   malformed = Mistake { line, message: "a board is drawn like this: {board_example}" }
+  if not text.ends_with("=") { fail malformed }  // Its last number may have been cut short.
   (label, some(measurements)) = text.trim_chars("=").cut_last(':') else fail malformed
   name = unicode.words(label).join(" ")
   if name.is_empty() { fail malformed }

@@ -138,7 +138,7 @@ test "a drawing that's cut anywhere is refused, or gives its first shelves uncha
   rest = "width 900, headroom 320, depth 400{location}{ending}"
   text = "JAM\nTEA [40] OAT\n=== Top: {rest}\n\n# Low\nKÄSE\n= Bay 2: eye = buy: {rest}\n"
   whole = parse(text, catalog)
-  for end, _ in unicode.char_indices(text) {
+  for (end, _) in unicode.char_indices(text) {
     shelves = parse(text[..end], catalog) catch _ { continue }
     expect whole.starts_with(shelves)
   }
