@@ -1,6 +1,6 @@
 #!/bin/sh
-# Runs the built program on a whole store, a very long shelf, very tall bays and a very wide pack
-# list, and with output that can't be saved.
+# Runs the built program on a whole store, a very long shelf, very tall bays and stacks and a very
+# wide pack list, and with output that can't be saved.
 set -e
 
 awk 'BEGIN {
@@ -76,3 +76,15 @@ draw_bays 10 > new
 "$PROGRAM" reset thin old new > out
 for wording in 'no changes' Remove 'Take out' Fit Place; do expect_count "$wording" 25000; done
 expect_count STOCKROOM 0
+
+# The tallest stack that a shelf can hold, whose top pack is too wide for just its bottom one.
+printf 'code,width,height,depth\nS,2,1,1\nM,3,1,1\nL,4,1,1\n' > flat
+awk 'BEGIN {
+  print "L"
+  for (at = 2; at < 1000000; at++) print "M"
+  print "S\n= Top: width 4, headroom 1000000, depth 1 ="
+}' > tower
+code=0
+"$PROGRAM" check flat tower 2> out || code=$?
+[ "$code" = 1 ] || { echo "expected exit code 1 for a stack that topples, but got $code"; exit 1; }
+expect_count 'L is 4 mm wide and S below it is only 2, so the stack would topple$' 1
