@@ -7,7 +7,7 @@ import ./boards { have_locations }
 import ./drawing { DrawnShelf }
 import ./fit_report
 import ./input { Mistake }
-import ./layout { Refusal, holds_min_stock }
+import ./layout { Refusal, has_one_pack_per_code, holds_min_stock }
 import ./packs { Catalog, is_keyed_by_code }
 import ./reset { Reset }
 import ./reset_list
@@ -78,6 +78,7 @@ fn list_reset(catalog: Catalog, old_file: cli.File, new_file: cli.File) -> Text 
 fn read_proposal(file: cli.File, catalog: Catalog) -> List<Shelf> {
   proved require is_keyed_by_code(catalog)
   claim if succeeds { has_distinct_names(result) and are_spaced(result) }
+  claim if succeeds { has_one_pack_per_code(result) }
   claim if succeeds { holds_min_stock(result) and have_steady_stacks(result) }
 
   drawn = read_drawing(file, catalog)
@@ -103,6 +104,7 @@ fn read_catalog(file: cli.File) -> Catalog {
 
 fn read_shelves(file: cli.File, catalog: Catalog) -> List<Shelf> {
   claim if succeeds { has_distinct_names(result) and are_spaced(result) }
+  claim if succeeds and is_keyed_by_code(catalog) { has_one_pack_per_code(result) }
 
   drawn = read_drawing(file, catalog)
   layout.arrange(drawn) catch e { fail refusal_of(file, e) }
