@@ -12,6 +12,18 @@ fn with_examples(scene: fn()) {
   scenarios.run(main, autostart: false, files: files, scene)
 }
 
+// A board's line. `at` is its bay and its height.
+fn board(
+  name: Str = "Top",
+  width: Int = 900,
+  headroom: Int = 300,
+  depth: Int = 400,
+  at: (Str, Int)? = none,
+) -> Text {
+  location = if at is some((bay, height)) { ", bay {bay}, height {height}" } else { "" }
+  "=== {name}: width {width}, headroom {headroom}, depth {depth}{location} ===\n"
+}
+
 fn failed(exit_code: Int, lines: Str) -> CommandResult {
   CommandResult { exit_code, stderr: "{lines}\n" }
 }
@@ -59,10 +71,10 @@ test "check lists each thing that doesn't fit, once" with scenarios {
 
 test "a product that's drawn needs room for its minimum stock" with scenarios {
   with_examples(() => {
-    write_file("in", "COF\n= A: width 100, headroom 200, depth 799 =")
+    write_file("in", "COF\n{board("A", width: 100, depth: 799)}")
     expect run_command("check packs in")
       == failed(1, "in: there's room for 9 packs of COF (Coffee), but its minimum stock is 10")
-    write_file("in", "COF\n= A: width 100, headroom 200, depth 800 =")
+    write_file("in", "COF\n{board("A", width: 100, depth: 800)}")
     expect run_command("check packs in").exit_code == 0
   })
 }
@@ -70,7 +82,7 @@ test "a product that's drawn needs room for its minimum stock" with scenarios {
 test "input that can't be read exits with 2" with scenarios {
   with_examples(() => {
     expect run_command("check packs x") == failed(2, "x: no such file or folder")
-    write_file("in", "\nEGG\n= A: width 100, headroom 200, depth 800 =")
+    write_file("in", "\nEGG\n{board("A", width: 100, depth: 800)}")
     expect run_command("check packs in") == failed(2, "in:2: EGG isn't in the pack list")
     expect run_command("check winter packs")
       == failed(2, "winter:1: there's no column named 'code'")
@@ -114,8 +126,6 @@ test "reset prints the instructions, shelf by shelf" with scenarios {
   })
 }
 
-fn board(name: Str) -> Text { "= {name}: width 200, headroom 200, depth 80 =\n" }
-
 fn out_of_order(new_name: Str, old_name: Str) -> Text {
   advice = "Keep the shelves in the same order, or give heights in both drawings"
   "new: shelf {new_name} is drawn where the old drawing has shelf {old_name}. {advice}"
@@ -130,11 +140,11 @@ test "shelves that are matched by name can't change places" with scenarios {
 }
 
 test "order isn't mentioned if a shelf is missing or resized" with scenarios {
-  resized = "shelf C has width 200, headroom 200, depth 81, but the old drawing says"
+  resized = "shelf C has width 900, headroom 300, depth 401, but the old drawing says"
   (last, problem): (Text, Text) = each(
     ("", "shelf C is only in the old drawing"),
     (board("C") + board("D"), "shelf D is only in the new drawing"),
-    (board("C").replace("80", "81"), "{resized} width 200, headroom 200, depth 80"),
+    (board("C", depth: 401), "{resized} width 900, headroom 300, depth 400"),
   )
   with_examples(() => {
     write_file("old", board("A") + board("B") + board("C"))
@@ -144,7 +154,7 @@ test "order isn't mentioned if a shelf is missing or resized" with scenarios {
 }
 
 test "goods are left alone when only the product on top of them changes" with scenarios {
-  shelf = "= A: width 900, headroom 300, depth 90 ="
+  shelf = board("A", depth: 90)
   steps = """
     MAKE ROOM
       Shelf A
@@ -166,22 +176,23 @@ test "goods are left alone when only the product on top of them changes" with sc
 
 test "both drawings have to show the same shelves" with scenarios {
   problems = """
-    new: shelf A has width 200, headroom 201, depth 80, but the old drawing says width 200, headroom 200, depth 80
+    new: shelf A has width 900, headroom 301, depth 400, but the old drawing says width 900, headroom 300, depth 400
     new: shelf C is only in the new drawing
     new: shelf B is only in the old drawing
     """
   with_examples(() => {
     write_file("old", board("A") + board("B"))
-    write_file("new", "= A: width 200, headroom 201, depth 80 =\n{board("C")}")
+    write_file("new", board("A", headroom: 301) + board("C"))
     expect run_command("reset packs old new") == failed(1, problems)
   })
 }
 
 test "both drawings have to fit, but only the new one needs its minimum stock" with scenarios {
+  shelf = board("A", width: 200, depth: 80)
   with_examples(() => {
-    write_file("good", "JAM\n{board("A")}")
-    write_file("wide", "JAM JAM JAM\n{board("A")}")
-    write_file("short", "COF\n{board("A")}")
+    write_file("good", "JAM\n{shelf}")
+    write_file("wide", "JAM JAM JAM\n{shelf}")
+    write_file("short", "COF\n{shelf}")
     too_wide = "wide:2: shelf A: the row needs 240 mm of width and has 200, so it's 40 mm over"
     expect run_command("reset packs good wide") == failed(1, too_wide)
     expect run_command("reset packs wide good") == failed(1, too_wide)
@@ -261,7 +272,7 @@ test "packs that a lone CR shows on top of each other aren't taken as side by si
 
 test "goods are left alone when others go into the room that was under their overhang"
     with scenarios {
-  shelf = "= A: width 900, headroom 400, depth 90 ="
+  shelf = board("A", headroom: 400, depth: 90)
   steps = """
     MAKE ROOM
       Shelf A
@@ -292,9 +303,6 @@ fn unchecked_stock_warning(file: Str, ignored: Str) -> Text {
   "{file}: {reason}. Ignored columns: {ignored}\n"
 }
 
-const top_board = "=== Top: width 900, headroom 300, depth 400 ===\n"
-const bottom_board = "=== Bottom: width 900, headroom 300, depth 400 ===\n"
-
 test "check warns that a minimum under another heading isn't checked" with scenarios {
   heading = each("Minimum", "MinStock", "Minimum stock")
   sheet = "code,name,width,height,depth,{heading},Price\nTEA,Green tea,70,140,60,24,2.10\n"
@@ -310,7 +318,7 @@ test "check warns that a minimum under another heading isn't checked" with scena
   warning = unchecked_stock_warning("packs.csv", "{heading}, Price")
   scenarios.run(main, autostart: false, () => {
     write_file("packs.csv", sheet)
-    write_file("bay.txt", "TEA TEA\n{top_board}")
+    write_file("bay.txt", "TEA TEA\n{board()}")
     expect run_command("check packs.csv bay.txt")
       == CommandResult { stdout: "{report}\n", stderr: warning }
   })
@@ -334,8 +342,8 @@ test "reset warns once that a minimum under another heading isn't checked" with 
   warning = unchecked_stock_warning("packs.csv", "MinStock")
   scenarios.run(main, autostart: false, () => {
     write_file("packs.csv", "code,name,width,height,depth,MinStock\nTEA,Green tea,70,140,60,24\n")
-    write_file("old.txt", "TEA\n{top_board}")
-    write_file("new.txt", "TEA TEA\n{top_board}")
+    write_file("old.txt", "TEA\n{board()}")
+    write_file("new.txt", "TEA TEA\n{board()}")
     expect run_command("reset packs.csv old.txt new.txt")
       == CommandResult { stdout: "{list}\n", stderr: warning }
   })
@@ -373,7 +381,7 @@ test "whatever the headings, a minimum is checked or every ignored column is nam
 
   scenarios.run(main, autostart: false, () => {
     write_file("packs", "{names.join(",")}\n{cells}")
-    write_file("in", "TEA TEA\n{top_board}")
+    write_file("in", "TEA TEA\n{board()}")
     for command in ["check packs in", "reset packs in in"] {
       outcome = run_command(command)
       if extra.count(heading => heading.is_min_stock) > 1
@@ -398,9 +406,10 @@ test "whatever the headings, a minimum is checked or every ignored column is nam
 test "the warning comes before any complaint about a drawing, and changes nothing else"
     with scenarios {
   command = each("check ./packs in", "reset ./packs in good", "reset ./packs good in")
-  picture: Text? = each(none, "EGG\n{board("A")}", "JAM JAM JAM\n{board("A")}", board("B"))
+  shelf = board("A", width: 200)
+  picture: Text? = each(none, "EGG\n{shelf}", "JAM JAM JAM\n{shelf}", board("B"))
   scenarios.run(main, autostart: false, () => {
-    write_file("good", board("A"))
+    write_file("good", shelf)
     if picture is some(text) { write_file("in", text) }
     write_file("packs", "code,width,height,depth\nJAM,80,110,80")
     plain = run_command(command)
@@ -412,7 +421,7 @@ test "the warning comes before any complaint about a drawing, and changes nothin
 
 test "a pack list gets the warning if it's accepted, even with no products" with scenarios {
   scenarios.run(main, autostart: false, () => {
-    write_file("in", top_board)
+    write_file("in", board())
     write_file("packs", "code,width,height,depth,Price")
     expect run_command("check packs in").stderr == unchecked_stock_warning("packs", "Price")
     write_file("packs", "code,width,height,depth,Price\nA,1,2,3,4\nA,1,2,3,4")
@@ -422,7 +431,7 @@ test "a pack list gets the warning if it's accepted, even with no products" with
 
 test "a min_stock column stops the warning, even if its cells are empty" with scenarios {
   scenarios.run(main, autostart: false, () => {
-    write_file("in", top_board)
+    write_file("in", board())
     write_file("packs", "code,width,height,depth,Price,min-stock\nA,1,2,3,4,")
     expect run_command("check packs in").stderr == ""
   })
@@ -447,15 +456,15 @@ const blank_line_mistake =
 
 test "a forgotten board doesn't stack two shelves' goods" with scenarios {
   with_groceries(() => {
-    write_file("bay.txt", "TEA TEA TEA\n\nJAM JAM JAM JAM\n{bottom_board}")
+    write_file("bay.txt", "TEA TEA TEA\n\nJAM JAM JAM JAM\n{board("Bottom")}")
     expect run_command("check packs.csv bay.txt") == failed(2, "bay.txt:1: {blank_line_mistake}")
   })
 }
 
 test "a blank line between rows is refused in either drawing of a reset" with scenarios {
   with_groceries(() => {
-    write_file("split.txt", "BOX\nBOX\n# the lower shelf\n   \nJAM JAM\n{bottom_board}")
-    write_file("good.txt", "JAM JAM\n{bottom_board}")
+    write_file("split.txt", "BOX\nBOX\n# the lower shelf\n   \nJAM JAM\n{board("Bottom")}")
+    write_file("good.txt", "JAM JAM\n{board("Bottom")}")
     refused = failed(2, "split.txt:2: {blank_line_mistake}")
     expect run_command("reset packs.csv split.txt good.txt") == refused
     expect run_command("reset packs.csv good.txt split.txt") == refused
@@ -473,7 +482,7 @@ test "comments, and blank lines that aren't between rows, are harmless" with sce
     Everything fits. Lengths are in millimeters.
     """
   with_groceries(() => {
-    write_file("bay.txt", "\nTEA TEA\n# two high\nTEA TEA\n\n{top_board}\n")
+    write_file("bay.txt", "\nTEA TEA\n# two high\nTEA TEA\n\n{board()}\n")
     expect run_command("check packs.csv bay.txt") == CommandResult { stdout: "{report}\n" }
   })
 }
@@ -502,7 +511,7 @@ test "the staff are told how to line up an uneven stack in the new drawing" with
       Shelf Top
         1. Place  BOX on TIN, 2 wide, at 0-240 mm (16 packs)
     """
-  expect_grocery_list(top_board, "BOX BOX\nTIN TIN\n{top_board}", list)
+  expect_grocery_list(board(), "BOX BOX\nTIN TIN\n{board()}", list)
 }
 
 test "the staff are told how an uneven stack in the old drawing lines up" with scenarios {
@@ -518,7 +527,7 @@ test "the staff are told how an uneven stack in the old drawing lines up" with s
     RETURN TO THE STOCKROOM
       5 packs of TIN
     """
-  expect_grocery_list("TIN\nBOX\n{top_board}", "BOX\n{top_board}", list)
+  expect_grocery_list("TIN\nBOX\n{board()}", "BOX\n{board()}", list)
 }
 
 test "left edges aren't mentioned for a shelf with no step, or packs of one width" with scenarios {
@@ -537,8 +546,8 @@ test "left edges aren't mentioned for a shelf with no step, or packs of one widt
       Shelf Bottom
         1. Place  TIN on TEA (Green tea), 1 wide, at 0-70 mm (11 packs)
     """
-  top = "BOX\nTIN\n{top_board}"
-  expect_grocery_list(top + bottom_board, "{top}TIN\nTEA\n{bottom_board}", list)
+  top = "BOX\nTIN\n{board()}"
+  expect_grocery_list(top + board("Bottom"), "{top}TIN\nTEA\n{board("Bottom")}", list)
 }
 
 test "a stack that stays counts for left edges if it's uneven and its shelf has a step"
@@ -551,29 +560,25 @@ test "a stack that stays counts for left edges if it's uneven and its shelf has 
 }
 
 test "a drawing gives heights for every board or for none" with scenarios {
-  top = "=== Top: width 900, headroom 300, depth 400, bay A, height 500 ==="
   difference = "shelf Top has a bay and a height, but shelf Bottom doesn't"
   with_groceries(() => {
-    write_file("bay.txt", "TEA\n{top}\nJAM\n{bottom_board}")
+    write_file("bay.txt", "TEA\n{board(at: ("A", 500))}JAM\n{board("Bottom")}")
     expect run_command("check packs.csv bay.txt")
       == failed(2, "bay.txt:4: {difference}. Give them for every board or for none")
   })
 }
 
-const located_top_board = "=== Top: width 900, headroom 300, depth 400, bay A, height 1200 ===\n"
-
 test "heights don't change check's report" with scenarios {
   with_groceries(() => {
-    write_file("plain.txt", "TEA\n{top_board}")
-    write_file("bay.txt", "TEA\n{located_top_board}")
+    write_file("plain.txt", "TEA\n{board()}")
+    write_file("bay.txt", "TEA\n{board(at: ("A", 1200))}")
     expect run_command("check packs.csv bay.txt") == run_command("check packs.csv plain.txt")
   })
 }
 
 test "shelves need different names, even in different bays" with scenarios {
-  other_bay = "=== Top: width 900, headroom 300, depth 400, bay B, height 1200 ===\n"
   with_groceries(() => {
-    write_file("new.txt", "TEA\n{located_top_board}JAM\n{other_bay}")
+    write_file("new.txt", "TEA\n{board(at: ("A", 1200))}JAM\n{board(at: ("B", 1200))}")
     expect run_command("check packs.csv new.txt")
       == failed(2, "new.txt:4: there's already a shelf named Top")
   })
@@ -585,8 +590,8 @@ fn no_heights_warning(file: Str) -> Text {
 
 test "heights that only the new drawing has aren't ignored without a word" with scenarios {
   with_groceries(() => {
-    write_file("old.txt", "TEA\n{top_board}")
-    write_file("new.txt", "TEA\n{located_top_board}")
+    write_file("old.txt", "TEA\n{board()}")
+    write_file("new.txt", "TEA\n{board(at: ("A", 1200))}")
     expect run_command("reset packs.csv old.txt new.txt") == CommandResult {
       stdout: "Nothing to do. The shelves already match the new drawing.\n",
       stderr: no_heights_warning("old.txt"),
@@ -611,8 +616,8 @@ test "if only one drawing has heights, the list doesn't mention them" with scena
     """
   with_groceries(() => {
     lacking = each("old", "new")
-    write_file("old", "TEA\n{if lacking == "old" { top_board } else { located_top_board }}")
-    write_file("new", "TEA TEA\n{if lacking == "new" { top_board } else { located_top_board }}")
+    write_file("old", "TEA\n{if lacking == "old" { board() } else { board(at: ("A", 1200)) }}")
+    write_file("new", "TEA TEA\n{if lacking == "new" { board() } else { board(at: ("A", 1200)) }}")
     expect run_command("reset packs.csv old new")
       == CommandResult { stdout: "{list}\n", stderr: no_heights_warning(lacking) }
   })
@@ -621,51 +626,52 @@ test "if only one drawing has heights, the list doesn't mention them" with scena
 test "if only one drawing has heights, names and measurements have to match" with scenarios {
   (from, to) = each(("Top", "Tea"), ("900", "901"), ("300", "301"), ("400", "401"))
   with_groceries(() => {
-    write_file("old", top_board)
-    write_file("new", top_board.replace(from, to))
+    write_file("old", board())
+    write_file("new", board().replace(from, to))
     refused = run_command("reset packs.csv old new")
     expect refused.exit_code == 1
     (file, text) =
-      each(("old", "{located_top_board}"), ("new", located_top_board.replace(from, to)))
+      each(("old", board(at: ("A", 1200))), ("new", board(at: ("A", 1200)).replace(from, to)))
     write_file(file, text)
     stderr = no_heights_warning(if file == "old" { "new" } else { "old" }) + refused.stderr
     expect run_command("reset packs.csv old new") == CommandResult { ..refused, stderr }
   })
 }
 
-// An outline has a row of goods, and then a letter to name each shelf.
-fn draw_shelves(outline: (Text, Text), has_heights: Bool) -> Text {
-  var text = "{outline.0}\n"
-  for at, letter in outline.1.bytes {
-    location = if has_heights { ", bay A, height {1000 - 300 * at}" } else { "" }
-    text.add("=== {Char(letter)}: width 200, headroom 300, depth 400{location} ===\n")
+// Drawings of two shelves, with goods on the upper one.
+table Sample | goods: Str | names: Str | is_accepted_as_old: Bool | is_accepted_as_new: Bool {
+  plain      | "TIN"      | "AB"       | true                     | true
+  fuller     | "TIN TIN"  | "AB"       | true                     | true
+  reordered  | "TIN"      | "BA"       | true                     | true
+  renamed    | "TIN"      | "AC"       | true                     | true
+  short      | "JAM"      | "AB"       | true                     | false
+  toppling   | "LID\nTIN" | "AB"       | true                     | false
+  too_wide   | "LID LID"  | "AB"       | false                    | false
+  unreadable | "EGG"      | "AB"       | false                    | false
+}
+
+fn Sample.draw(self, has_heights: Bool) -> Text {
+  var text = "{@goods}\n"
+  for index, letter in @names.bytes {
+    at: (Str, Int)? = if has_heights { ("A", 1000 - 300 * index) } else { none }
+    text.add(board("{Char(letter)}", width: 200, at: at))
   }
 
   text
 }
 
 test "heights in one drawing only add a warning, once each drawing is accepted" with scenarios {
-  // Either drawing may be one of the first four, and the old one may be short of stock or topple.
-  outlines: List<(Text, Text)> = [
-    ("TIN", "AB"),
-    ("TIN TIN", "AB"),
-    ("TIN", "BA"),
-    ("TIN", "AC"),
-    ("JAM", "AB"),
-    ("LID\nTIN", "AB"),
-    ("LID LID", "AB"),
-    ("EGG", "AB"),
-  ]
   sheet = "code,width,height,depth,min_stock\nTIN,70,100,70,\nLID,140,30,100,\nJAM,80,110,80,6"
-  (before, after) = (each(0..outlines.size), each(0..outlines.size))
+  (before, after) = (each(Sample.all), each(Sample.all))
+  are_accepted = before.is_accepted_as_old and after.is_accepted_as_new
   scenarios.run(main, autostart: false, files: [("packs", sheet.bytes)], () => {
-    write_file("old", draw_shelves(outlines[before], has_heights: false))
-    write_file("new", draw_shelves(outlines[after], has_heights: false))
+    write_file("old", before.draw(has_heights: false))
+    write_file("new", after.draw(has_heights: false))
     plain = run_command("reset packs old new")
     for lacking in ["old", "new"] {
-      write_file("old", draw_shelves(outlines[before], has_heights: lacking != "old"))
-      write_file("new", draw_shelves(outlines[after], has_heights: lacking != "new"))
-      warning = if before < 6 and after < 4 { no_heights_warning(lacking) } else { "" }
+      write_file("old", before.draw(has_heights: lacking != "old"))
+      write_file("new", after.draw(has_heights: lacking != "new"))
+      warning = if are_accepted { no_heights_warning(lacking) } else { "" }
       expect run_command("reset packs old new")
         == CommandResult { ..plain, stderr: warning + plain.stderr }
     }
@@ -686,7 +692,7 @@ test "headroom may reach the next board up in its bay, but not pass it" with sce
   with_groceries(() => {
     write_file("bay.txt", bay)
     write_file("good.txt", bay.replace("301", "300"))
-    write_file("plain.txt", top_board)
+    write_file("plain.txt", board())
     expect run_command("check packs.csv good.txt").exit_code == 0
     expect run_command("check packs.csv bay.txt") == failed(1, problem)
     for other in ["good.txt", "plain.txt"] {
@@ -952,8 +958,8 @@ test "a fitter and a clerk who follow the list end with the new boards and goods
 test "a board that's fitted needs its minimum stock, and one that comes out doesn't"
     with scenarios {
   with_examples(() => {
-    write_file("good", "COF\n= A: width 100, headroom 200, depth 800, bay A, height 100 =")
-    write_file("short", "COF\n= B: width 100, headroom 200, depth 799, bay A, height 200 =")
+    write_file("good", "COF\n{board("A", width: 100, depth: 800, at: ("A", 100))}")
+    write_file("short", "COF\n{board("B", width: 100, depth: 799, at: ("A", 200))}")
     expect run_command("reset packs good short")
       == failed(1, "short: there's room for 9 packs of COF (Coffee), but its minimum stock is 10")
     expect run_command("reset packs short good").exit_code == 0
@@ -972,7 +978,7 @@ test "blocks that shuffle along slide in one step" with scenarios {
     RETURN TO THE STOCKROOM
       8 packs of BOX
     """
-  expect_grocery_list("BOX BOX JAM TEA TIN TIN\n{top_board}", "JAM TEA TIN TIN\n{top_board}", list)
+  expect_grocery_list("BOX BOX JAM TEA TIN TIN\n{board()}", "JAM TEA TIN TIN\n{board()}", list)
 }
 
 test "a joined slide to the right names its leftmost block first, and takes one number"
@@ -992,8 +998,8 @@ test "a joined slide to the right names its leftmost block first, and takes one 
         2. Place  BOX, 1 wide, at 0-120 mm (4 packs)
     """
   expect_grocery_list(
-    "TEA TEA\nTEA TEA JAM\n{top_board}",
-    "    TEA TEA\nBOX TEA TEA JAM\n{top_board}",
+    "TEA TEA\nTEA TEA JAM\n{board()}",
+    "    TEA TEA\nBOX TEA TEA JAM\n{board()}",
     list,
   )
 }
@@ -1006,7 +1012,7 @@ test "a joined slide keeps its gaps, and names both ends even if they're alike" 
       Shelf Top
         1. Slide  2 blocks, TIN to TIN, from 50-460 mm to 0-410 mm (50 mm left), keeping the gaps
     """
-  expect_grocery_list("[50] TIN TIN [200] TIN\n{top_board}", "TIN TIN [200] TIN\n{top_board}", list)
+  expect_grocery_list("[50] TIN TIN [200] TIN\n{board()}", "TIN TIN [200] TIN\n{board()}", list)
 }
 
 test "only slides that go just as far, the same way, are joined" with scenarios {
@@ -1020,8 +1026,8 @@ test "only slides that go just as far, the same way, are joined" with scenarios 
         3. Slide  2 blocks, BOX to TEA (Green tea), from 250-440 mm to 280-470 mm (30 mm right)
     """
   expect_grocery_list(
-    "[10] TEA [20] JAM TIN BOX TEA\n{top_board}",
-    "TEA JAM TIN [60] BOX TEA\n{top_board}",
+    "[10] TEA [20] JAM TIN BOX TEA\n{board()}",
+    "TEA JAM TIN [60] BOX TEA\n{board()}",
     list,
   )
 }
@@ -1102,11 +1108,7 @@ test "slides aren't joined across a block that has to be left alone" with scenar
         1. Slide  TIN, 1 wide, from 50-120 mm to 0-70 mm (50 mm left)
         2. Slide  JAM (Plum jam), 1 wide, from 300-380 mm to 250-330 mm (50 mm left)
     """
-  expect_grocery_list(
-    "[50] TIN [10] BOX [50] JAM\n{top_board}",
-    "TIN [60] BOX JAM\n{top_board}",
-    list,
-  )
+  expect_grocery_list("[50] TIN [10] BOX [50] JAM\n{board()}", "TIN [60] BOX JAM\n{board()}", list)
 }
 
 test "a clerk can slide the goods on both sides of a stack, whatever becomes of it" with scenarios {
@@ -1121,8 +1123,8 @@ const lid_topples = "LID is 140 mm wide and TIN below it is only 70, so the stac
 
 test "a pack can't be twice as wide as any pack below it" with scenarios {
   with_groceries(() => {
-    write_file("old", top_board)
-    write_file("new", "LID\nBOX\nTIN TIN\n{top_board}")
+    write_file("old", board())
+    write_file("new", "LID\nBOX\nTIN TIN\n{board()}")
     command = each("check packs.csv new", "reset packs.csv old new", "reset packs.csv new new")
     expect run_command(command) == failed(1, "new:4: shelf Top: {lid_topples}")
   })
@@ -1148,7 +1150,7 @@ test "a stack that would topple can be taken down, and 139 mm may stand on 70" w
     RETURN TO THE STOCKROOM
       1 pack of TRAY
     """
-  expect_grocery_list("TRAY\nTIN\n{top_board}", "PAN\nTIN\n{top_board}", list)
+  expect_grocery_list("TRAY\nTIN\n{board()}", "PAN\nTIN\n{board()}", list)
 }
 
 test "each pair that would topple is named once a shelf, after what doesn't fit" with scenarios {
@@ -1159,8 +1161,8 @@ test "each pair that would topple is named once a shelf, after what doesn't fit"
     in:7: shelf Bottom: {lid_topples}
     """
   with_groceries(() => {
-    top = "        TRAY\nLID LID TEA\nTIN TIN BOX [260]\n{top_board}"
-    write_file("in", "{top}LID\nTIN\n{bottom_board}")
+    top = "        TRAY\nLID LID TEA\nTIN TIN BOX [260]\n{board()}"
+    write_file("in", "{top}LID\nTIN\n{board("Bottom")}")
     expect run_command("check packs.csv in") == failed(1, problems)
   })
 }
@@ -1169,13 +1171,9 @@ test "a stack that would topple doesn't hide a shortage of stock" with scenarios
   shortage = "in: there's room for 5 packs of TIN, but its minimum stock is 6"
   scenarios.run(main, autostart: false, () => {
     write_file("packs", "code,width,height,depth,min_stock\nTIN,70,100,70,6\nLID,140,30,100,")
-    write_file("in", "LID\nTIN\n{top_board}")
+    write_file("in", "LID\nTIN\n{board()}")
     expect run_command("check packs in") == failed(1, "{shortage}\nin:3: shelf Top: {lid_topples}")
   })
-}
-
-fn board_in(bay: Str, name: Str, height: Int) -> Text {
-  "=== {name}: width 900, headroom 300, depth 400, bay {bay}, height {height} ===\n"
 }
 
 test "bay a is bay A, and each board keeps its own spelling" with scenarios {
@@ -1206,32 +1204,32 @@ test "bay a is bay A, and each board keeps its own spelling" with scenarios {
       Shelf Top (bay a, height 1200 mm)
         4. Place  TEA (Green tea), 1 wide, at 70-140 mm (6 packs)
     """
-  expect_grocery_list("TEA\n{located_top_board}", after, list)
+  expect_grocery_list("TEA\n{board(at: ("A", 1200))}", after, list)
 }
 
 test "another spelling of a bay doesn't hide a clash" with scenarios {
   problem = """
     in:4: shelf Low: its headroom reaches 1100 mm and shelf Upper is at height 900 mm in bay Café, so it's 200 mm over
     """
-  low = board_in("ca\u{200b}fe\u{301}", "Low", 800)
+  low = board("Low", at: ("ca\u{200b}fe\u{301}", 800))
   with_groceries(() => {
-    write_file("in", "{board_in("Café", "Upper", 900)}TEA\nTEA\n{low}")
+    write_file("in", "{board("Upper", at: ("Café", 900))}TEA\nTEA\n{low}")
     expect run_command("check packs.csv in") == failed(1, problem)
   })
 }
 
 test "an accent makes another bay, but how it's typed doesn't" with scenarios {
   expect_grocery_list(
-    "TEA\n{board_in("Café", "Left", 800)}JAM\n{board_in("Cafe", "Right", 800)}",
-    "TEA\n{board_in("CAFE\u{301}", "Left", 800)}JAM\n{board_in("cafe", "Right", 800)}",
+    "TEA\n{board("Left", at: ("Café", 800))}JAM\n{board("Right", at: ("Cafe", 800))}",
+    "TEA\n{board("Left", at: ("CAFE\u{301}", 800))}JAM\n{board("Right", at: ("cafe", 800))}",
     "Nothing to do. The shelves already match the new drawing.",
   )
 }
 
 test "a direction mark makes no new bay, and isn't sent to the terminal" with scenarios {
   with_groceries(() => {
-    write_file("old", board_in("A", "Top", 800))
-    write_file("new", "TEA\n" + board_in("A\u{200e}", "Top", 800))
+    write_file("old", board("Top", at: ("A", 800)))
+    write_file("new", "TEA\n" + board("Top", at: ("A\u{200e}", 800)))
     list = run_command("reset packs.csv old new").stdout
     expect list.contains("Shelf Top (bay A\u{fffd}, height 800 mm)") and not list.contains("board")
   })
@@ -1262,11 +1260,11 @@ fn SpelledBoard.spelling_in(self, file: Str) -> Text? {
 // The shelves are named for their file and their index. A bay's first spelling is its plain one.
 fn reset_spelled(boards: [SpelledBoard], is_plain: Bool) -> CommandResult {
   for file in ["old", "new"] {
-    var text = board_in("Other", "Other", 1)  // A drawing needs a shelf.
+    var text = board("Other", at: ("Other", 1))  // A drawing needs a shelf.
     for index, drawn in boards {
       own = drawn.spelling_in(file) else continue
       bay = if is_plain { spellings[drawn.bay][0] } else { own }
-      text.add("TEA\n{board_in(bay, "{file}{index}", drawn.height())}")
+      text.add("TEA\n{board("{file}{index}", at: (bay, drawn.height()))}")
     }
 
     write_file(file, text)
@@ -1305,7 +1303,7 @@ test "respelling bays changes nothing but their printed spellings" (boards: List
 test "a board's line that's cut short doesn't move the board" with scenarios {
   example = "=== Top: width 900, headroom 320, depth 400 ==="
   with_groceries(() => {
-    write_file("old.txt", "TEA\n{located_top_board}")
+    write_file("old.txt", "TEA\n{board(at: ("A", 1200))}")
     write_file("new.txt", "TEA\n=== Top: width 900, headroom 300, depth 400, bay A, height 120")
     expect run_command("reset packs.csv old.txt new.txt")
       == failed(2, "new.txt:2: a board is drawn like this: {example}")
