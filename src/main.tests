@@ -1,15 +1,39 @@
 // These tests run the real main on a simulated machine.
-import server/scenarios { CommandResult, run_command, write_file }
+import server/scenarios { CommandResult, run_command }
 import ./clerk
 import ./fitter
 
-const pack_list: [u8] = embed "../examples/packs.csv"
-const winter: [u8] = embed "../examples/winter.txt"
-const spring: [u8] = embed "../examples/spring.txt"
+const groceries = """
+  code,name,width,height,depth,min_stock
+  TEA,Green tea,70,140,60,
+  JAM,Plum jam,80,110,80,
+  COF,Coffee,100,180,80,10
+  COCO,Cocoa,90,150,90,
+  HON,Honey,75,130,75,
+  OAT,Oats,140,250,90,
+  BOX,,120,60,100,
+  TIN,,70,100,70,
+  PAN,,139,30,100,
+  LID,,140,30,100,
+  TRAY,,400,30,300,
+  """
 
-fn with_examples(scene: fn()) {
-  files = [("packs", pack_list), ("winter", winter), ("spring", spring)]
-  scenarios.run(main, autostart: false, files: files, scene)
+const examples = embed "../examples/"
+
+// Runs the command on a new machine that has just these files.
+fn run_with(files: [(Str, [u8])], command: Str) -> CommandResult {
+  var outcome: CommandResult? = none
+  scenarios.run(main, autostart: false, files: files, () => { outcome = run_command(command) })
+  outcome else panic("the scene has run")
+}
+
+fn run_check(drawn: Str, pack_list: Str = groceries) -> CommandResult {
+  run_with([("packs.csv", pack_list.bytes), ("bay.txt", drawn.bytes)], "check packs.csv bay.txt")
+}
+
+fn run_reset(before: Str, after: Str, pack_list: Str = groceries) -> CommandResult {
+  files = [("packs.csv", pack_list.bytes), ("old.txt", before.bytes), ("new.txt", after.bytes)]
+  run_with(files, "reset packs.csv old.txt new.txt")
 }
 
 // A board's line. `at` is its bay and its height.
@@ -22,6 +46,10 @@ fn board(
 ) -> Text {
   location = if at is some((bay, height)) { ", bay {bay}, height {height}" } else { "" }
   "=== {name}: width {width}, headroom {headroom}, depth {depth}{location} ===\n"
+}
+
+fn printed(lines: Str, warnings: Str = "") -> CommandResult {
+  CommandResult { stdout: "{lines}\n", stderr: warnings }
 }
 
 fn failed(exit_code: Int, lines: Str) -> CommandResult {
@@ -44,9 +72,7 @@ test "check reports the room and the stock" with scenarios {
 
     Everything fits. Lengths are in millimeters.
     """
-  with_examples(() => {
-    expect run_command("check packs spring") == CommandResult { stdout: "{report}\n" }
-  })
+  expect run_with(examples, "check packs.csv spring.txt") == printed(report)
 }
 
 test "check lists each thing that doesn't fit, once" with scenarios {
@@ -59,35 +85,25 @@ test "check lists each thing that doesn't fit, once" with scenarios {
     === Bottom: width 900, headroom 300, depth 80 ===
     """
   problems = """
-    in:4: shelf Top: JAM (Plum jam) on TEA (Green tea) 2 high needs 390 mm of headroom and has 389, so it's 1 mm over
-    in:4: shelf Top: the row needs 160 mm of width and has 159, so it's 1 mm over
-    in:6: shelf Bottom: OAT (Oats) needs 90 mm of depth and has 80, so it's 10 mm over
+    bay.txt:4: shelf Top: JAM (Plum jam) on TEA (Green tea) 2 high needs 390 mm of headroom and has 389, so it's 1 mm over
+    bay.txt:4: shelf Top: the row needs 160 mm of width and has 159, so it's 1 mm over
+    bay.txt:6: shelf Bottom: OAT (Oats) needs 90 mm of depth and has 80, so it's 10 mm over
     """
-  with_examples(() => {
-    write_file("in", crowded)
-    expect run_command("check packs in") == failed(1, problems)
-  })
+  expect run_check(crowded) == failed(1, problems)
 }
 
 test "a product that's drawn needs room for its minimum stock" with scenarios {
-  with_examples(() => {
-    write_file("in", "COF\n{board("A", width: 100, depth: 799)}")
-    expect run_command("check packs in")
-      == failed(1, "in: there's room for 9 packs of COF (Coffee), but its minimum stock is 10")
-    write_file("in", "COF\n{board("A", width: 100, depth: 800)}")
-    expect run_command("check packs in").exit_code == 0
-  })
+  expect run_check("COF\n{board(width: 100, depth: 799)}")
+    == failed(1, "bay.txt: there's room for 9 packs of COF (Coffee), but its minimum stock is 10")
+  expect run_check("COF\n{board(width: 100, depth: 800)}").exit_code == 0
 }
 
 test "input that can't be read exits with 2" with scenarios {
-  with_examples(() => {
-    expect run_command("check packs x") == failed(2, "x: no such file or folder")
-    write_file("in", "\nEGG\n{board("A", width: 100, depth: 800)}")
-    expect run_command("check packs in") == failed(2, "in:2: EGG isn't in the pack list")
-    expect run_command("check winter packs")
-      == failed(2, "winter:1: there's no column named 'code'")
-    expect run_command("check packs").exit_code == 2
-  })
+  expect run_with(examples, "check packs.csv x") == failed(2, "x: no such file or folder")
+  expect run_check("\nEGG\n{board()}") == failed(2, "bay.txt:2: EGG isn't in the pack list")
+  expect run_with(examples, "check winter.txt packs.csv")
+    == failed(2, "winter.txt:1: there's no column named 'code'")
+  expect run_with(examples, "check packs.csv").exit_code == 2
 }
 
 test "reset prints the instructions, shelf by shelf" with scenarios {
@@ -121,22 +137,15 @@ test "reset prints the instructions, shelf by shelf" with scenarios {
       8 packs of COCO (Cocoa)
       5 packs of OAT (Oats)
     """
-  with_examples(() => {
-    expect run_command("reset packs winter spring") == CommandResult { stdout: "{list}\n" }
-  })
-}
-
-fn out_of_order(new_name: Str, old_name: Str) -> Text {
-  advice = "Keep the shelves in the same order, or give heights in both drawings"
-  "new: shelf {new_name} is drawn where the old drawing has shelf {old_name}. {advice}"
+  expect run_with(examples, "reset packs.csv winter.txt spring.txt") == printed(list)
 }
 
 test "shelves that are matched by name can't change places" with scenarios {
-  with_groceries(() => {
-    write_file("old", "TIN\n{board("Top")}TEA\n{board("Tea")}JAM\n{board("Jam")}")
-    write_file("new", "TIN\n{board("Top")}JAM\n{board("Jam")}TEA\n{board("Tea")}")
-    expect run_command("reset packs.csv old new") == failed(1, out_of_order("Jam", "Tea"))
-  })
+  before = "TIN\n{board("Top")}TEA\n{board("Tea")}JAM\n{board("Jam")}"
+  after = "TIN\n{board("Top")}JAM\n{board("Jam")}TEA\n{board("Tea")}"
+  problem = "shelf Jam is drawn where the old drawing has shelf Tea"
+  advice = "Keep the shelves in the same order, or give heights in both drawings"
+  expect run_reset(before, after) == failed(1, "new.txt: {problem}. {advice}")
 }
 
 test "order isn't mentioned if a shelf is missing or resized" with scenarios {
@@ -146,11 +155,8 @@ test "order isn't mentioned if a shelf is missing or resized" with scenarios {
     (board("C") + board("D"), "shelf D is only in the new drawing"),
     (board("C", depth: 401), "{resized} width 900, headroom 300, depth 400"),
   )
-  with_examples(() => {
-    write_file("old", board("A") + board("B") + board("C"))
-    write_file("new", board("B") + board("A") + last)
-    expect run_command("reset packs old new") == failed(1, "new: {problem}")
-  })
+  expect run_reset(board("A") + board("B") + board("C"), board("B") + board("A") + last)
+    == failed(1, "new.txt: {problem}")
 }
 
 test "goods are left alone when only the product on top of them changes" with scenarios {
@@ -167,64 +173,52 @@ test "goods are left alone when only the product on top of them changes" with sc
         3. Place  HON (Honey), 1 wide, on top at 160-250 mm (1 pack)
         4. Place  JAM (Plum jam), 2 wide, at 250-410 mm (2 packs)
     """
-  with_examples(() => {
-    write_file("old", "        JAM\nJAM JAM COCO\n{shelf}")
-    write_file("new", "      HON\n[160] COCO JAM JAM\n{shelf}")
-    expect run_command("reset packs old new").stdout.contains(steps)
-  })
+  before = "        JAM\nJAM JAM COCO\n{shelf}"
+  after = "      HON\n[160] COCO JAM JAM\n{shelf}"
+  expect run_reset(before, after).stdout.contains(steps)
 }
 
 test "both drawings have to show the same shelves" with scenarios {
   problems = """
-    new: shelf A has width 900, headroom 301, depth 400, but the old drawing says width 900, headroom 300, depth 400
-    new: shelf C is only in the new drawing
-    new: shelf B is only in the old drawing
+    new.txt: shelf A has width 900, headroom 301, depth 400, but the old drawing says width 900, headroom 300, depth 400
+    new.txt: shelf C is only in the new drawing
+    new.txt: shelf B is only in the old drawing
     """
-  with_examples(() => {
-    write_file("old", board("A") + board("B"))
-    write_file("new", board("A", headroom: 301) + board("C"))
-    expect run_command("reset packs old new") == failed(1, problems)
-  })
+  expect run_reset(board("A") + board("B"), board("A", headroom: 301) + board("C"))
+    == failed(1, problems)
 }
 
 test "both drawings have to fit, but only the new one needs its minimum stock" with scenarios {
   shelf = board("A", width: 200, depth: 80)
-  with_examples(() => {
-    write_file("good", "JAM\n{shelf}")
-    write_file("wide", "JAM JAM JAM\n{shelf}")
-    write_file("short", "COF\n{shelf}")
-    too_wide = "wide:2: shelf A: the row needs 240 mm of width and has 200, so it's 40 mm over"
-    expect run_command("reset packs good wide") == failed(1, too_wide)
-    expect run_command("reset packs wide good") == failed(1, too_wide)
-    expect run_command("reset packs good short")
-      == failed(1, "short: there's room for 1 pack of COF (Coffee), but its minimum stock is 10")
-    expect run_command("reset packs short good").exit_code == 0
-  })
+  (good, wide, short) = ("JAM\n{shelf}", "JAM JAM JAM\n{shelf}", "COF\n{shelf}")
+  too_wide = "shelf A: the row needs 240 mm of width and has 200, so it's 40 mm over"
+  expect run_reset(good, wide) == failed(1, "new.txt:2: {too_wide}")
+  expect run_reset(wide, good) == failed(1, "old.txt:2: {too_wide}")
+  expect run_reset(good, short)
+    == failed(1, "new.txt: there's room for 1 pack of COF (Coffee), but its minimum stock is 10")
+  expect run_reset(short, good).exit_code == 0
 }
 
-// Runs the command with `steadied` as the file "new". If that had to be cut down from `drawn`, it
-// first expects `drawn` to be refused.
-fn run_steadied(command: Str, drawn: Str, steadied: Str) -> CommandResult {
+// Runs a command on the drawing `steadied`. If that had to be cut down from `drawn`, it first
+// expects `drawn` to be refused.
+fn run_steadied(drawn: Str, steadied: Str, command: fn(Str) -> CommandResult) -> CommandResult {
   if drawn != steadied {
-    write_file("new", drawn)
-    refused = run_command(command)
+    refused = command(drawn)
     expect refused.exit_code == 1 and refused.stdout == "" and refused.stderr != ""
     expect refused.stderr.lines().all(line => line.ends_with("would topple"))
   }
 
-  write_file("new", steadied)
-  run_command(command)
+  command(steadied)
 }
 
 fn expect_clerk_can_reset(before: [List<Text>], drawn: [List<Text>]) {
   after = clerk.steadied(drawn)
-  scenarios.run(main, autostart: false, () => {
-    write_file("packs", clerk.pack_list)
-    write_file("old", clerk.draw(before))
-    outcome = run_steadied("reset packs old new", clerk.draw(drawn), clerk.draw(after))
-    expect outcome.exit_code == 0
-    clerk.expect_list_works(outcome.stdout, before, after)
+  outcome = run_steadied(clerk.draw(drawn), clerk.draw(after), text => {
+    run_reset(clerk.draw(before), text, clerk.pack_list)
   })
+
+  expect outcome.exit_code == 0
+  clerk.expect_list_works(outcome.stdout, before, after)
 }
 
 test "a clerk who follows the list ends with the new layout and an empty trolley" (
@@ -243,11 +237,11 @@ test "a clerk who measures and counts the shelves agrees with the report" (
 ) with scenarios {
   drawn = ([first] + others).map(edits => clerk.slots_of(edits, is_new: true))
   shelves = clerk.steadied(drawn)
-  scenarios.run(main, autostart: false, () => {
-    write_file("packs", clerk.pack_list)
-    outcome = run_steadied("check packs new", clerk.draw(drawn), clerk.draw(shelves))
-    clerk.expect_report_is_right(outcome.stdout, shelves)
+  outcome = run_steadied(clerk.draw(drawn), clerk.draw(shelves), text => {
+    run_check(text, clerk.pack_list)
   })
+
+  clerk.expect_report_is_right(outcome.stdout, shelves)
 }
 
 test "a row isn't measured against a second board on the same line" with scenarios {
@@ -255,19 +249,13 @@ test "a row isn't measured against a second board on the same line" with scenari
     JAM JAM JAM
     === Left: width 200, headroom 200, depth 80 ===   === Right: width 900, headroom 200, depth 80 ===
     """
-  with_examples(() => {
-    write_file("in", bays)
-    expect run_command("check packs in")
-      == failed(2, "in:2: a line has one board, with one set of measurements")
-  })
+  expect run_check(bays)
+    == failed(2, "bay.txt:2: a line has one board, with one set of measurements")
 }
 
 test "packs that a lone CR shows on top of each other aren't taken as side by side" with scenarios {
-  with_examples(() => {
-    write_file("in", "JAM\rJAM\n{board("A")}")
-    expect run_command("check packs in")
-      == failed(2, "in:1: this line has an unusual line break. End each line with LF or CR LF")
-  })
+  expect run_check("JAM\rJAM\n{board()}")
+    == failed(2, "bay.txt:1: this line has an unusual line break. End each line with LF or CR LF")
 }
 
 test "goods are left alone when others go into the room that was under their overhang"
@@ -279,12 +267,10 @@ test "goods are left alone when others go into the room that was under their ove
            Leave  TIN, 1 wide, at 300-400 mm
            Leave  TIN, 1 wide, at 500-600 mm
     """
-  scenarios.run(main, autostart: false, () => {
-    write_file("packs", "code,width,height,depth\nJAM,100,90,90\nTIN,100,90,90\nBOX,200,90,90")
-    write_file("old", "            BOX BOX\nJAM JAM JAM TIN TIN\n{shelf}")
-    write_file("new", "[300] TIN JAM TIN JAM JAM JAM\n{shelf}")
-    expect run_command("reset packs old new").stdout.contains(steps)
-  })
+  sheet = "code,width,height,depth\nJAM,100,90,90\nTIN,100,90,90\nBOX,200,90,90"
+  before = "            BOX BOX\nJAM JAM JAM TIN TIN\n{shelf}"
+  after = "[300] TIN JAM TIN JAM JAM JAM\n{shelf}"
+  expect run_reset(before, after, sheet).stdout.contains(steps)
 }
 
 // A larger block crosses to the other side, so the search alone would keep that one instead.
@@ -316,12 +302,7 @@ test "check warns that a minimum under another heading isn't checked" with scena
     Everything fits. Lengths are in millimeters.
     """
   warning = unchecked_stock_warning("packs.csv", "{heading}, Price")
-  scenarios.run(main, autostart: false, () => {
-    write_file("packs.csv", sheet)
-    write_file("bay.txt", "TEA TEA\n{board()}")
-    expect run_command("check packs.csv bay.txt")
-      == CommandResult { stdout: "{report}\n", stderr: warning }
-  })
+  expect run_check("TEA TEA\n{board()}", sheet) == printed(report, warning)
 }
 
 test "reset warns once that a minimum under another heading isn't checked" with scenarios {
@@ -340,13 +321,8 @@ test "reset warns once that a minimum under another heading isn't checked" with 
         1. Place  TEA (Green tea), 1 wide, at 70-140 mm (6 packs)
     """
   warning = unchecked_stock_warning("packs.csv", "MinStock")
-  scenarios.run(main, autostart: false, () => {
-    write_file("packs.csv", "code,name,width,height,depth,MinStock\nTEA,Green tea,70,140,60,24\n")
-    write_file("old.txt", "TEA\n{board()}")
-    write_file("new.txt", "TEA TEA\n{board()}")
-    expect run_command("reset packs.csv old.txt new.txt")
-      == CommandResult { stdout: "{list}\n", stderr: warning }
-  })
+  sheet = "code,name,width,height,depth,MinStock\nTEA,Green tea,70,140,60,24\n"
+  expect run_reset("TEA\n{board()}", "TEA TEA\n{board()}", sheet) == printed(list, warning)
 }
 
 // `listed` is how the warning names a heading, or "" if it doesn't.
@@ -379,96 +355,68 @@ test "whatever the headings, a minimum is checked or every ignored column is nam
     if heading.listed != "" { listed.push_unique(heading.listed) }
   }
 
-  scenarios.run(main, autostart: false, () => {
-    write_file("packs", "{names.join(",")}\n{cells}")
-    write_file("in", "TEA TEA\n{board()}")
-    for command in ["check packs in", "reset packs in in"] {
-      outcome = run_command(command)
-      if extra.count(heading => heading.is_min_stock) > 1
-          or extra.count(heading => heading is :product_name) > 1 {
-        expect outcome.exit_code == 2
-        expect outcome.stderr.lines() is [line]
-          and line.starts_with("packs:1: there are two columns")
-      } else if extra.any(heading => heading.is_min_stock) {
-        label = if extra.has(:product_name) { "TEA (24)" } else { "TEA" }
-        expect outcome
-          == failed(1, "in: there's room for 12 packs of {label}, but its minimum stock is 24")
-      } else if listed.is_empty() {
-        expect outcome.exit_code == 0 and outcome.stderr == ""
-      } else {
-        expect outcome.exit_code == 0
-        expect outcome.stderr == unchecked_stock_warning("packs", listed.join(", "))
-      }
+  (sheet, drawn) = ("{names.join(",")}\n{cells}", "TEA TEA\n{board()}")
+  outcomes = [("bay.txt", run_check(drawn, sheet)), ("new.txt", run_reset(drawn, drawn, sheet))]
+  for (file, outcome) in outcomes {
+    if extra.count(heading => heading.is_min_stock) > 1
+        or extra.count(heading => heading is :product_name) > 1 {
+      expect outcome.exit_code == 2
+      expect outcome.stderr.lines() is [line]
+        and line.starts_with("packs.csv:1: there are two columns")
+    } else if extra.any(heading => heading.is_min_stock) {
+      label = if extra.has(:product_name) { "TEA (24)" } else { "TEA" }
+      expect outcome
+        == failed(1, "{file}: there's room for 12 packs of {label}, but its minimum stock is 24")
+    } else if listed.is_empty() {
+      expect outcome.exit_code == 0 and outcome.stderr == ""
+    } else {
+      expect outcome.exit_code == 0
+      expect outcome.stderr == unchecked_stock_warning("packs.csv", listed.join(", "))
     }
-  })
+  }
 }
 
-test "the warning comes before any complaint about a drawing, and changes nothing else"
+test "the warning about minimum stock comes before any complaint, and changes nothing else"
     with scenarios {
   command = each("check ./packs in", "reset ./packs in good", "reset ./packs good in")
   shelf = board("A", width: 200)
   picture: Text? = each(none, "EGG\n{shelf}", "JAM JAM JAM\n{shelf}", board("B"))
-  scenarios.run(main, autostart: false, () => {
-    write_file("good", shelf)
-    if picture is some(text) { write_file("in", text) }
-    write_file("packs", "code,width,height,depth\nJAM,80,110,80")
-    plain = run_command(command)
-    write_file("packs", "code,width,height,depth,Price\nJAM,80,110,80,2.10")
-    stderr = unchecked_stock_warning("./packs", "Price") + plain.stderr
-    expect run_command(command) == CommandResult { ..plain, stderr }
-  })
+  var drawings: List<(Str, [u8])> = [("good", shelf.bytes)]
+  if picture is some(text) { drawings.push(("in", text.bytes)) }
+  sheet = "code,width,height,depth\nJAM,80,110,80"
+  priced = "code,width,height,depth,Price\nJAM,80,110,80,2.10"
+  plain = run_with(drawings + [("packs", sheet.bytes)], command)
+  stderr = unchecked_stock_warning("./packs", "Price") + plain.stderr
+  expect run_with(drawings + [("packs", priced.bytes)], command)
+    == CommandResult { ..plain, stderr }
 }
 
-test "a pack list gets the warning if it's accepted, even with no products" with scenarios {
-  scenarios.run(main, autostart: false, () => {
-    write_file("in", board())
-    write_file("packs", "code,width,height,depth,Price")
-    expect run_command("check packs in").stderr == unchecked_stock_warning("packs", "Price")
-    write_file("packs", "code,width,height,depth,Price\nA,1,2,3,4\nA,1,2,3,4")
-    expect run_command("check packs in") == failed(2, "packs:3: A is listed twice")
-  })
+test "an accepted pack list gets the warning about minimum stock, even with no products"
+    with scenarios {
+  expect run_check(board(), "code,width,height,depth,Price").stderr
+    == unchecked_stock_warning("packs.csv", "Price")
+  expect run_check(board(), "code,width,height,depth,Price\nA,1,2,3,4\nA,1,2,3,4")
+    == failed(2, "packs.csv:3: A is listed twice")
 }
 
-test "a min_stock column stops the warning, even if its cells are empty" with scenarios {
-  scenarios.run(main, autostart: false, () => {
-    write_file("in", board())
-    write_file("packs", "code,width,height,depth,Price,min-stock\nA,1,2,3,4,")
-    expect run_command("check packs in").stderr == ""
-  })
-}
-
-fn with_groceries(scene: fn()) {
-  sheet = """
-    code,name,width,height,depth
-    TEA,Green tea,70,140,60
-    JAM,Plum jam,80,110,80
-    BOX,,120,60,100
-    TIN,,70,100,70
-    PAN,,139,30,100
-    LID,,140,30,100
-    TRAY,,400,30,300
-    """
-  scenarios.run(main, autostart: false, files: [("packs.csv", sheet.bytes)], scene)
+test "a min_stock column stops the warning about minimum stock, even if its cells are empty"
+    with scenarios {
+  expect run_check(board(), "code,width,height,depth,Price,min-stock\nA,1,2,3,4,").stderr == ""
 }
 
 const blank_line_mistake =
   "there's a blank line between this row and the next. Add a board or take out the blank line"
 
 test "a forgotten board doesn't stack two shelves' goods" with scenarios {
-  with_groceries(() => {
-    write_file("bay.txt", "TEA TEA TEA\n\nJAM JAM JAM JAM\n{board("Bottom")}")
-    expect run_command("check packs.csv bay.txt") == failed(2, "bay.txt:1: {blank_line_mistake}")
-  })
+  expect run_check("TEA TEA TEA\n\nJAM JAM JAM JAM\n{board("Bottom")}")
+    == failed(2, "bay.txt:1: {blank_line_mistake}")
 }
 
 test "a blank line between rows is refused in either drawing of a reset" with scenarios {
-  with_groceries(() => {
-    write_file("split.txt", "BOX\nBOX\n# the lower shelf\n   \nJAM JAM\n{board("Bottom")}")
-    write_file("good.txt", "JAM JAM\n{board("Bottom")}")
-    refused = failed(2, "split.txt:2: {blank_line_mistake}")
-    expect run_command("reset packs.csv split.txt good.txt") == refused
-    expect run_command("reset packs.csv good.txt split.txt") == refused
-  })
+  split = "BOX\nBOX\n# the lower shelf\n   \nJAM JAM\n{board("Bottom")}"
+  good = "JAM JAM\n{board("Bottom")}"
+  expect run_reset(split, good) == failed(2, "old.txt:2: {blank_line_mistake}")
+  expect run_reset(good, split) == failed(2, "new.txt:2: {blank_line_mistake}")
 }
 
 test "comments, and blank lines that aren't between rows, are harmless" with scenarios {
@@ -481,18 +429,7 @@ test "comments, and blank lines that aren't between rows, are harmless" with sce
 
     Everything fits. Lengths are in millimeters.
     """
-  with_groceries(() => {
-    write_file("bay.txt", "\nTEA TEA\n# two high\nTEA TEA\n\n{board()}\n")
-    expect run_command("check packs.csv bay.txt") == CommandResult { stdout: "{report}\n" }
-  })
-}
-
-fn expect_grocery_list(before: Str, after: Str, list: Str) {
-  with_groceries(() => {
-    write_file("old.txt", before)
-    write_file("new.txt", after)
-    expect run_command("reset packs.csv old.txt new.txt") == CommandResult { stdout: "{list}\n" }
-  })
+  expect run_check("\nTEA TEA\n# two high\nTEA TEA\n\n{board()}\n") == printed(report)
 }
 
 test "the staff are told how to line up an uneven stack in the new drawing" with scenarios {
@@ -511,7 +448,7 @@ test "the staff are told how to line up an uneven stack in the new drawing" with
       Shelf Top
         1. Place  BOX on TIN, 2 wide, at 0-240 mm (16 packs)
     """
-  expect_grocery_list(board(), "BOX BOX\nTIN TIN\n{board()}", list)
+  expect run_reset(board(), "BOX BOX\nTIN TIN\n{board()}") == printed(list)
 }
 
 test "the staff are told how an uneven stack in the old drawing lines up" with scenarios {
@@ -527,7 +464,7 @@ test "the staff are told how an uneven stack in the old drawing lines up" with s
     RETURN TO THE STOCKROOM
       5 packs of TIN
     """
-  expect_grocery_list("TIN\nBOX\n{board()}", "BOX\n{board()}", list)
+  expect run_reset("TIN\nBOX\n{board()}", "BOX\n{board()}") == printed(list)
 }
 
 test "left edges aren't mentioned for a shelf with no step, or packs of one width" with scenarios {
@@ -547,7 +484,7 @@ test "left edges aren't mentioned for a shelf with no step, or packs of one widt
         1. Place  TIN on TEA (Green tea), 1 wide, at 0-70 mm (11 packs)
     """
   top = "BOX\nTIN\n{board()}"
-  expect_grocery_list(top + board("Bottom"), "{top}TIN\nTEA\n{board("Bottom")}", list)
+  expect run_reset(top + board("Bottom"), "{top}TIN\nTEA\n{board("Bottom")}") == printed(list)
 }
 
 test "a stack that stays counts for left edges if it's uneven and its shelf has a step"
@@ -561,27 +498,17 @@ test "a stack that stays counts for left edges if it's uneven and its shelf has 
 
 test "a drawing gives heights for every board or for none" with scenarios {
   difference = "shelf Top has a bay and a height, but shelf Bottom doesn't"
-  with_groceries(() => {
-    write_file("bay.txt", "TEA\n{board(at: ("A", 500))}JAM\n{board("Bottom")}")
-    expect run_command("check packs.csv bay.txt")
-      == failed(2, "bay.txt:4: {difference}. Give them for every board or for none")
-  })
+  expect run_check("TEA\n{board(at: ("A", 500))}JAM\n{board("Bottom")}")
+    == failed(2, "bay.txt:4: {difference}. Give them for every board or for none")
 }
 
 test "heights don't change check's report" with scenarios {
-  with_groceries(() => {
-    write_file("plain.txt", "TEA\n{board()}")
-    write_file("bay.txt", "TEA\n{board(at: ("A", 1200))}")
-    expect run_command("check packs.csv bay.txt") == run_command("check packs.csv plain.txt")
-  })
+  expect run_check("TEA\n{board(at: ("A", 1200))}") == run_check("TEA\n{board()}")
 }
 
 test "shelves need different names, even in different bays" with scenarios {
-  with_groceries(() => {
-    write_file("new.txt", "TEA\n{board(at: ("A", 1200))}JAM\n{board(at: ("B", 1200))}")
-    expect run_command("check packs.csv new.txt")
-      == failed(2, "new.txt:4: there's already a shelf named Top")
-  })
+  expect run_check("TEA\n{board(at: ("A", 1200))}JAM\n{board(at: ("B", 1200))}")
+    == failed(2, "bay.txt:4: there's already a shelf named Top")
 }
 
 fn no_heights_warning(file: Str) -> Text {
@@ -589,14 +516,9 @@ fn no_heights_warning(file: Str) -> Text {
 }
 
 test "heights that only the new drawing has aren't ignored without a word" with scenarios {
-  with_groceries(() => {
-    write_file("old.txt", "TEA\n{board()}")
-    write_file("new.txt", "TEA\n{board(at: ("A", 1200))}")
-    expect run_command("reset packs.csv old.txt new.txt") == CommandResult {
-      stdout: "Nothing to do. The shelves already match the new drawing.\n",
-      stderr: no_heights_warning("old.txt"),
-    }
-  })
+  list = "Nothing to do. The shelves already match the new drawing."
+  expect run_reset("TEA\n{board()}", "TEA\n{board(at: ("A", 1200))}")
+    == printed(list, no_heights_warning("old.txt"))
 }
 
 test "if only one drawing has heights, the list doesn't mention them" with scenarios {
@@ -614,28 +536,22 @@ test "if only one drawing has heights, the list doesn't mention them" with scena
       Shelf Top
         1. Place  TEA (Green tea), 1 wide, at 70-140 mm (6 packs)
     """
-  with_groceries(() => {
-    lacking = each("old", "new")
-    write_file("old", "TEA\n{if lacking == "old" { board() } else { board(at: ("A", 1200)) }}")
-    write_file("new", "TEA TEA\n{if lacking == "new" { board() } else { board(at: ("A", 1200)) }}")
-    expect run_command("reset packs.csv old new")
-      == CommandResult { stdout: "{list}\n", stderr: no_heights_warning(lacking) }
-  })
+  (plain, with_height) = (board(), board(at: ("A", 1200)))
+  expect run_reset("TEA\n{plain}", "TEA TEA\n{with_height}")
+    == printed(list, no_heights_warning("old.txt"))
+  expect run_reset("TEA\n{with_height}", "TEA TEA\n{plain}")
+    == printed(list, no_heights_warning("new.txt"))
 }
 
 test "if only one drawing has heights, names and measurements have to match" with scenarios {
   (from, to) = each(("Top", "Tea"), ("900", "901"), ("300", "301"), ("400", "401"))
-  with_groceries(() => {
-    write_file("old", board())
-    write_file("new", board().replace(from, to))
-    refused = run_command("reset packs.csv old new")
-    expect refused.exit_code == 1
-    (file, text) =
-      each(("old", board(at: ("A", 1200))), ("new", board(at: ("A", 1200)).replace(from, to)))
-    write_file(file, text)
-    stderr = no_heights_warning(if file == "old" { "new" } else { "old" }) + refused.stderr
-    expect run_command("reset packs.csv old new") == CommandResult { ..refused, stderr }
-  })
+  (plain, with_height) = (board(), board(at: ("A", 1200)))
+  refused = run_reset(plain, plain.replace(from, to))
+  expect refused.exit_code == 1
+  expect run_reset(with_height, plain.replace(from, to))
+    == CommandResult { ..refused, stderr: no_heights_warning("new.txt") + refused.stderr }
+  expect run_reset(plain, with_height.replace(from, to))
+    == CommandResult { ..refused, stderr: no_heights_warning("old.txt") + refused.stderr }
 }
 
 // Drawings of two shelves, with goods on the upper one.
@@ -664,18 +580,14 @@ test "heights in one drawing only add a warning, once each drawing is accepted" 
   sheet = "code,width,height,depth,min_stock\nTIN,70,100,70,\nLID,140,30,100,\nJAM,80,110,80,6"
   (before, after) = (each(Sample.all), each(Sample.all))
   are_accepted = before.is_accepted_as_old and after.is_accepted_as_new
-  scenarios.run(main, autostart: false, files: [("packs", sheet.bytes)], () => {
-    write_file("old", before.draw(has_heights: false))
-    write_file("new", after.draw(has_heights: false))
-    plain = run_command("reset packs old new")
-    for lacking in ["old", "new"] {
-      write_file("old", before.draw(has_heights: lacking != "old"))
-      write_file("new", after.draw(has_heights: lacking != "new"))
-      warning = if are_accepted { no_heights_warning(lacking) } else { "" }
-      expect run_command("reset packs old new")
-        == CommandResult { ..plain, stderr: warning + plain.stderr }
-    }
-  })
+  plain = run_reset(before.draw(has_heights: false), after.draw(has_heights: false), sheet)
+  for lacking in ["old.txt", "new.txt"] {
+    old_text = before.draw(has_heights: lacking != "old.txt")
+    new_text = after.draw(has_heights: lacking != "new.txt")
+    warning = if are_accepted { no_heights_warning(lacking) } else { "" }
+    expect run_reset(old_text, new_text, sheet)
+      == CommandResult { ..plain, stderr: warning + plain.stderr }
+  }
 }
 
 test "headroom may reach the next board up in its bay, but not pass it" with scenarios {
@@ -687,19 +599,15 @@ test "headroom may reach the next board up in its bay, but not pass it" with sce
     === Upper: width 900, headroom 300, depth 400, bay A, height 400 ===
     """
   problem = """
-    bay.txt:2: shelf Bottom: its headroom reaches 401 mm and shelf Upper is at height 400 mm in bay A, so it's 1 mm over
+    shelf Bottom: its headroom reaches 401 mm and shelf Upper is at height 400 mm in bay A, so it's 1 mm over
     """
-  with_groceries(() => {
-    write_file("bay.txt", bay)
-    write_file("good.txt", bay.replace("301", "300"))
-    write_file("plain.txt", board())
-    expect run_command("check packs.csv good.txt").exit_code == 0
-    expect run_command("check packs.csv bay.txt") == failed(1, problem)
-    for other in ["good.txt", "plain.txt"] {
-      expect run_command("reset packs.csv bay.txt {other}") == failed(1, problem)
-      expect run_command("reset packs.csv {other} bay.txt") == failed(1, problem)
-    }
-  })
+  good = bay.replace("301", "300")
+  expect run_check(good).exit_code == 0
+  expect run_check(bay) == failed(1, "bay.txt:2: {problem}")
+  for other in [good, board()] {
+    expect run_reset(bay, other) == failed(1, "old.txt:2: {problem}")
+    expect run_reset(other, bay) == failed(1, "new.txt:2: {problem}")
+  }
 }
 
 test "boards in a bay can't share a height, which is reported with the other problems"
@@ -712,14 +620,11 @@ test "boards in a bay can't share a height, which is reported with the other pro
     = Far: width 69, headroom 300, depth 400, bay B, height 100 =
     """
   problems = """
-    in:5: shelf Far: the row needs 70 mm of width and has 69, so it's 1 mm over
-    in:3: shelves Two and One are both at height 100 mm in bay A
-    in:1: shelf One: its headroom reaches 400 mm and shelf Top is at height 350 mm in bay A, so it's 50 mm over
+    bay.txt:5: shelf Far: the row needs 70 mm of width and has 69, so it's 1 mm over
+    bay.txt:3: shelves Two and One are both at height 100 mm in bay A
+    bay.txt:1: shelf One: its headroom reaches 400 mm and shelf Top is at height 350 mm in bay A, so it's 50 mm over
     """
-  with_groceries(() => {
-    write_file("in", bay)
-    expect run_command("check packs.csv in") == failed(1, problems)
-  })
+  expect run_check(bay) == failed(1, problems)
 }
 
 test "with heights, new names, order and headroom are nothing to do" with scenarios {
@@ -738,7 +643,7 @@ test "with heights, new names, order and headroom are nothing to do" with scenar
   list = """
     Nothing to do. The shelves already match the new drawing.
     """
-  expect_grocery_list(before, after, list)
+  expect run_reset(before, after) == printed(list)
 }
 
 test "a raised board is emptied, taken out, fitted and filled" with scenarios {
@@ -768,7 +673,7 @@ test "a raised board is emptied, taken out, fitted and filled" with scenarios {
       Shelf Top (bay A, height 1250 mm)
         4. Place  TEA (Green tea), 1 wide, at 0-70 mm (6 packs)
     """
-  expect_grocery_list(before, after, list)
+  expect run_reset(before, after) == printed(list)
 }
 
 test "a shelf is squeezed in, above goods that are lowered for it" with scenarios {
@@ -813,7 +718,7 @@ test "a shelf is squeezed in, above goods that are lowered for it" with scenario
       Shelf Middle (bay A, height 320 mm)
         7. Place  JAM (Plum jam), 3 wide, at 0-240 mm (15 packs)
     """
-  expect_grocery_list(before, after, list)
+  expect run_reset(before, after) == printed(list)
 }
 
 test "a board that stays keeps its goods when the shelves are renumbered" with scenarios {
@@ -857,7 +762,7 @@ test "a board that stays keeps its goods when the shelves are renumbered" with s
       8 packs of BOX
       1 board of 900 x 400 mm
     """
-  expect_grocery_list(before, after, list)
+  expect run_reset(before, after) == printed(list)
 }
 
 test "boards go bay by bay, and the stockroom lists may have boards alone" with scenarios {
@@ -899,7 +804,7 @@ test "boards go bay by bay, and the stockroom lists may have boards alone" with 
     RETURN TO THE STOCKROOM
       2 boards of 900 x 450 mm
     """
-  expect_grocery_list(before, after, list)
+  expect run_reset(before, after) == printed(list)
 }
 
 test "a deeper board in the same place is a new board" with scenarios {
@@ -937,7 +842,7 @@ test "a deeper board in the same place is a new board" with scenarios {
     RETURN TO THE STOCKROOM
       1 board of 900 x 300 mm
     """
-  expect_grocery_list(before, after, list)
+  expect run_reset(before, after) == printed(list)
 }
 
 test "a fitter and a clerk who follow the list end with the new boards and goods" (
@@ -946,24 +851,21 @@ test "a fitter and a clerk who follow the list end with the new boards and goods
   before = fitter.shelves_of(sites, is_new: false)
   drawn = fitter.shelves_of(sites, is_new: true)
   after = fitter.steadied(drawn)
-  scenarios.run(main, autostart: false, () => {
-    write_file("packs", clerk.pack_list)
-    write_file("old", fitter.draw(before))
-    outcome = run_steadied("reset packs old new", fitter.draw(drawn), fitter.draw(after))
-    expect outcome.exit_code == 0
-    fitter.expect_list_works(outcome.stdout, before, after)
+  outcome = run_steadied(fitter.draw(drawn), fitter.draw(after), text => {
+    run_reset(fitter.draw(before), text, clerk.pack_list)
   })
+
+  expect outcome.exit_code == 0
+  fitter.expect_list_works(outcome.stdout, before, after)
 }
 
 test "a board that's fitted needs its minimum stock, and one that comes out doesn't"
     with scenarios {
-  with_examples(() => {
-    write_file("good", "COF\n{board("A", width: 100, depth: 800, at: ("A", 100))}")
-    write_file("short", "COF\n{board("B", width: 100, depth: 799, at: ("A", 200))}")
-    expect run_command("reset packs good short")
-      == failed(1, "short: there's room for 9 packs of COF (Coffee), but its minimum stock is 10")
-    expect run_command("reset packs short good").exit_code == 0
-  })
+  good = "COF\n{board("A", width: 100, depth: 800, at: ("A", 100))}"
+  short = "COF\n{board("B", width: 100, depth: 799, at: ("A", 200))}"
+  expect run_reset(good, short)
+    == failed(1, "new.txt: there's room for 9 packs of COF (Coffee), but its minimum stock is 10")
+  expect run_reset(short, good).exit_code == 0
 }
 
 test "blocks that shuffle along slide in one step" with scenarios {
@@ -978,7 +880,8 @@ test "blocks that shuffle along slide in one step" with scenarios {
     RETURN TO THE STOCKROOM
       8 packs of BOX
     """
-  expect_grocery_list("BOX BOX JAM TEA TIN TIN\n{board()}", "JAM TEA TIN TIN\n{board()}", list)
+  expect run_reset("BOX BOX JAM TEA TIN TIN\n{board()}", "JAM TEA TIN TIN\n{board()}")
+    == printed(list)
 }
 
 test "a joined slide to the right names its leftmost block first, and takes one number"
@@ -997,11 +900,9 @@ test "a joined slide to the right names its leftmost block first, and takes one 
       Shelf Top
         2. Place  BOX, 1 wide, at 0-120 mm (4 packs)
     """
-  expect_grocery_list(
-    "TEA TEA\nTEA TEA JAM\n{board()}",
-    "    TEA TEA\nBOX TEA TEA JAM\n{board()}",
-    list,
-  )
+  before = "TEA TEA\nTEA TEA JAM\n{board()}"
+  after = "    TEA TEA\nBOX TEA TEA JAM\n{board()}"
+  expect run_reset(before, after) == printed(list)
 }
 
 test "a joined slide keeps its gaps, and names both ends even if they're alike" with scenarios {
@@ -1012,7 +913,8 @@ test "a joined slide keeps its gaps, and names both ends even if they're alike" 
       Shelf Top
         1. Slide  2 blocks, TIN to TIN, from 50-460 mm to 0-410 mm (50 mm left), keeping the gaps
     """
-  expect_grocery_list("[50] TIN TIN [200] TIN\n{board()}", "TIN TIN [200] TIN\n{board()}", list)
+  expect run_reset("[50] TIN TIN [200] TIN\n{board()}", "TIN TIN [200] TIN\n{board()}")
+    == printed(list)
 }
 
 test "only slides that go just as far, the same way, are joined" with scenarios {
@@ -1025,11 +927,9 @@ test "only slides that go just as far, the same way, are joined" with scenarios 
         2. Slide  2 blocks, JAM (Plum jam) to TIN, from 100-250 mm to 70-220 mm (30 mm left)
         3. Slide  2 blocks, BOX to TEA (Green tea), from 250-440 mm to 280-470 mm (30 mm right)
     """
-  expect_grocery_list(
-    "[10] TEA [20] JAM TIN BOX TEA\n{board()}",
-    "TEA JAM TIN [60] BOX TEA\n{board()}",
-    list,
-  )
+  before = "[10] TEA [20] JAM TIN BOX TEA\n{board()}"
+  after = "TEA JAM TIN [60] BOX TEA\n{board()}"
+  expect run_reset(before, after) == printed(list)
 }
 
 test "slides on different shelves aren't joined" with scenarios {
@@ -1054,7 +954,7 @@ test "slides on different shelves aren't joined" with scenarios {
       Shelf Low
         2. Slide  JAM (Plum jam), 1 wide, from 180-260 mm to 140-220 mm (40 mm left)
     """
-  expect_grocery_list(before, after, list)
+  expect run_reset(before, after) == printed(list)
 }
 
 test "slides are joined with heights, and name what's left after the removals" with scenarios {
@@ -1095,7 +995,7 @@ test "slides are joined with heights, and name what's left after the removals" w
     RETURN TO THE STOCKROOM
       6 packs of TEA (Green tea)
     """
-  expect_grocery_list(before, after, list)
+  expect run_reset(before, after) == printed(list)
 }
 
 test "slides aren't joined across a block that has to be left alone" with scenarios {
@@ -1108,7 +1008,8 @@ test "slides aren't joined across a block that has to be left alone" with scenar
         1. Slide  TIN, 1 wide, from 50-120 mm to 0-70 mm (50 mm left)
         2. Slide  JAM (Plum jam), 1 wide, from 300-380 mm to 250-330 mm (50 mm left)
     """
-  expect_grocery_list("[50] TIN [10] BOX [50] JAM\n{board()}", "TIN [60] BOX JAM\n{board()}", list)
+  expect run_reset("[50] TIN [10] BOX [50] JAM\n{board()}", "TIN [60] BOX JAM\n{board()}")
+    == printed(list)
 }
 
 test "a clerk can slide the goods on both sides of a stack, whatever becomes of it" with scenarios {
@@ -1122,12 +1023,11 @@ test "a clerk can slide the goods on both sides of a stack, whatever becomes of 
 const lid_topples = "LID is 140 mm wide and TIN below it is only 70, so the stack would topple"
 
 test "a pack can't be twice as wide as any pack below it" with scenarios {
-  with_groceries(() => {
-    write_file("old", board())
-    write_file("new", "LID\nBOX\nTIN TIN\n{board()}")
-    command = each("check packs.csv new", "reset packs.csv old new", "reset packs.csv new new")
-    expect run_command(command) == failed(1, "new:4: shelf Top: {lid_topples}")
-  })
+  toppling = "LID\nBOX\nTIN TIN\n{board()}"
+  expect run_check(toppling) == failed(1, "bay.txt:4: shelf Top: {lid_topples}")
+  for before in [board(), toppling] {
+    expect run_reset(before, toppling) == failed(1, "new.txt:4: shelf Top: {lid_topples}")
+  }
 }
 
 test "a stack that would topple can be taken down, and 139 mm may stand on 70" with scenarios {
@@ -1150,30 +1050,25 @@ test "a stack that would topple can be taken down, and 139 mm may stand on 70" w
     RETURN TO THE STOCKROOM
       1 pack of TRAY
     """
-  expect_grocery_list("TRAY\nTIN\n{board()}", "PAN\nTIN\n{board()}", list)
+  expect run_reset("TRAY\nTIN\n{board()}", "PAN\nTIN\n{board()}") == printed(list)
 }
 
 test "each pair that would topple is named once a shelf, after what doesn't fit" with scenarios {
   problems = """
-    in:4: shelf Top: the row needs 940 mm of width and has 900, so it's 40 mm over
-    in:4: shelf Top: {lid_topples}
-    in:4: shelf Top: TRAY is 400 mm wide and TEA (Green tea) below it is only 70, so the stack would topple
-    in:7: shelf Bottom: {lid_topples}
+    bay.txt:4: shelf Top: the row needs 940 mm of width and has 900, so it's 40 mm over
+    bay.txt:4: shelf Top: {lid_topples}
+    bay.txt:4: shelf Top: TRAY is 400 mm wide and TEA (Green tea) below it is only 70, so the stack would topple
+    bay.txt:7: shelf Bottom: {lid_topples}
     """
-  with_groceries(() => {
-    top = "        TRAY\nLID LID TEA\nTIN TIN BOX [260]\n{board()}"
-    write_file("in", "{top}LID\nTIN\n{board("Bottom")}")
-    expect run_command("check packs.csv in") == failed(1, problems)
-  })
+  top = "        TRAY\nLID LID TEA\nTIN TIN BOX [260]\n{board()}"
+  expect run_check("{top}LID\nTIN\n{board("Bottom")}") == failed(1, problems)
 }
 
 test "a stack that would topple doesn't hide a shortage of stock" with scenarios {
-  shortage = "in: there's room for 5 packs of TIN, but its minimum stock is 6"
-  scenarios.run(main, autostart: false, () => {
-    write_file("packs", "code,width,height,depth,min_stock\nTIN,70,100,70,6\nLID,140,30,100,")
-    write_file("in", "LID\nTIN\n{board()}")
-    expect run_command("check packs in") == failed(1, "{shortage}\nin:3: shelf Top: {lid_topples}")
-  })
+  shortage = "bay.txt: there's room for 5 packs of TIN, but its minimum stock is 6"
+  sheet = "code,width,height,depth,min_stock\nTIN,70,100,70,6\nLID,140,30,100,"
+  expect run_check("LID\nTIN\n{board()}", sheet)
+    == failed(1, "{shortage}\nbay.txt:3: shelf Top: {lid_topples}")
 }
 
 test "bay a is bay A, and each board keeps its own spelling" with scenarios {
@@ -1204,35 +1099,27 @@ test "bay a is bay A, and each board keeps its own spelling" with scenarios {
       Shelf Top (bay a, height 1200 mm)
         4. Place  TEA (Green tea), 1 wide, at 70-140 mm (6 packs)
     """
-  expect_grocery_list("TEA\n{board(at: ("A", 1200))}", after, list)
+  expect run_reset("TEA\n{board(at: ("A", 1200))}", after) == printed(list)
 }
 
 test "another spelling of a bay doesn't hide a clash" with scenarios {
   problem = """
-    in:4: shelf Low: its headroom reaches 1100 mm and shelf Upper is at height 900 mm in bay Café, so it's 200 mm over
+    bay.txt:4: shelf Low: its headroom reaches 1100 mm and shelf Upper is at height 900 mm in bay Café, so it's 200 mm over
     """
   low = board("Low", at: ("ca\u{200b}fe\u{301}", 800))
-  with_groceries(() => {
-    write_file("in", "{board("Upper", at: ("Café", 900))}TEA\nTEA\n{low}")
-    expect run_command("check packs.csv in") == failed(1, problem)
-  })
+  expect run_check("{board("Upper", at: ("Café", 900))}TEA\nTEA\n{low}") == failed(1, problem)
 }
 
 test "an accent makes another bay, but how it's typed doesn't" with scenarios {
-  expect_grocery_list(
-    "TEA\n{board("Left", at: ("Café", 800))}JAM\n{board("Right", at: ("Cafe", 800))}",
-    "TEA\n{board("Left", at: ("CAFE\u{301}", 800))}JAM\n{board("Right", at: ("cafe", 800))}",
-    "Nothing to do. The shelves already match the new drawing.",
-  )
+  before = "TEA\n{board("Left", at: ("Café", 800))}JAM\n{board("Right", at: ("Cafe", 800))}"
+  after = "TEA\n{board("Left", at: ("CAFE\u{301}", 800))}JAM\n{board("Right", at: ("cafe", 800))}"
+  expect run_reset(before, after)
+    == printed("Nothing to do. The shelves already match the new drawing.")
 }
 
 test "a direction mark makes no new bay, and isn't sent to the terminal" with scenarios {
-  with_groceries(() => {
-    write_file("old", board("Top", at: ("A", 800)))
-    write_file("new", "TEA\n" + board("Top", at: ("A\u{200e}", 800)))
-    list = run_command("reset packs.csv old new").stdout
-    expect list.contains("Shelf Top (bay A\u{fffd}, height 800 mm)") and not list.contains("board")
-  })
+  list = run_reset(board(at: ("A", 800)), "TEA\n" + board(at: ("A\u{200e}", 800))).stdout
+  expect list.contains("Shelf Top (bay A\u{fffd}, height 800 mm)") and not list.contains("board")
 }
 
 // Each row has ways to spell one bay. Sorted by their bytes, the rows would be mixed together.
@@ -1258,24 +1145,24 @@ fn SpelledBoard.spelling_in(self, file: Str) -> Text? {
 }
 
 // The shelves are named for their file and their index. A bay's first spelling is its plain one.
-fn reset_spelled(boards: [SpelledBoard], is_plain: Bool) -> CommandResult {
-  for file in ["old", "new"] {
-    var text = board("Other", at: ("Other", 1))  // A drawing needs a shelf.
-    for index, drawn in boards {
-      own = drawn.spelling_in(file) else continue
-      bay = if is_plain { spellings[drawn.bay][0] } else { own }
-      text.add("TEA\n{board("{file}{index}", at: (bay, drawn.height()))}")
-    }
-
-    write_file(file, text)
+fn draw_spelled(boards: [SpelledBoard], file: Str, is_plain: Bool) -> Text {
+  var text = board("Other", at: ("Other", 1))  // A drawing needs a shelf.
+  for index, drawn in boards {
+    own = drawn.spelling_in(file) else continue
+    bay = if is_plain { spellings[drawn.bay][0] } else { own }
+    text.add("TEA\n{board("{file}{index}", at: (bay, drawn.height()))}")
   }
 
-  run_command("reset packs.csv old new")
+  text
+}
+
+fn reset_spelled(boards: [SpelledBoard], is_plain: Bool) -> CommandResult {
+  run_reset(draw_spelled(boards, "old", is_plain), draw_spelled(boards, "new", is_plain))
 }
 
 // Gives each board its own spelling, wherever a list or a complaint has the plain one.
-fn respell(printed: Str, boards: [SpelledBoard]) -> Text {
-  var text: Text = printed
+fn respell(output: Str, boards: [SpelledBoard]) -> Text {
+  var text: Text = output
   for file in ["old", "new"] {
     for index, drawn in boards {
       own = drawn.spelling_in(file) else continue
@@ -1292,20 +1179,15 @@ fn respell(printed: Str, boards: [SpelledBoard]) -> Text {
 
 test "respelling bays changes nothing but their printed spellings" (boards: List<SpelledBoard>)
     with scenarios {
-  with_groceries(() => {
-    plain = reset_spelled(boards, is_plain: true)
-    expect plain.exit_code is 0 | 1
-    (stdout, stderr) = (respell(plain.stdout, boards), respell(plain.stderr, boards))
-    expect reset_spelled(boards, is_plain: false) == CommandResult { ..plain, stdout, stderr }
-  })
+  plain = reset_spelled(boards, is_plain: true)
+  expect plain.exit_code is 0 | 1
+  (stdout, stderr) = (respell(plain.stdout, boards), respell(plain.stderr, boards))
+  expect reset_spelled(boards, is_plain: false) == CommandResult { ..plain, stdout, stderr }
 }
 
 test "a board's line that's cut short doesn't move the board" with scenarios {
   example = "=== Top: width 900, headroom 320, depth 400 ==="
-  with_groceries(() => {
-    write_file("old.txt", "TEA\n{board(at: ("A", 1200))}")
-    write_file("new.txt", "TEA\n=== Top: width 900, headroom 300, depth 400, bay A, height 120")
-    expect run_command("reset packs.csv old.txt new.txt")
-      == failed(2, "new.txt:2: a board is drawn like this: {example}")
-  })
+  cut_short = "TEA\n=== Top: width 900, headroom 300, depth 400, bay A, height 120"
+  expect run_reset("TEA\n{board(at: ("A", 1200))}", cut_short)
+    == failed(2, "new.txt:2: a board is drawn like this: {example}")
 }
