@@ -18,26 +18,26 @@ const groceries = """
   TRAY,,400,30,300,
   """
 
-const examples = embed "../examples/"
+pub const examples = embed "../examples/"
 
 // Runs the command on a new machine that has just these files.
-fn run_with(files: [(Str, [u8])], command: Str) -> CommandResult {
+pub fn run_with(files: [(Str, [u8])], command: Str) -> CommandResult {
   var outcome: CommandResult? = none
   scenarios.run(main, autostart: false, files: files, () => { outcome = run_command(command) })
   outcome else panic("the scene has run")
 }
 
-fn run_check(drawn: Str, pack_list: Str = groceries) -> CommandResult {
+pub fn run_check(drawn: Str, pack_list: Str = groceries) -> CommandResult {
   run_with([("packs.csv", pack_list.bytes), ("bay.txt", drawn.bytes)], "check packs.csv bay.txt")
 }
 
-fn run_reset(before: Str, after: Str, pack_list: Str = groceries) -> CommandResult {
+pub fn run_reset(before: Str, after: Str, pack_list: Str = groceries) -> CommandResult {
   files = [("packs.csv", pack_list.bytes), ("old.txt", before.bytes), ("new.txt", after.bytes)]
   run_with(files, "reset packs.csv old.txt new.txt")
 }
 
 // A board's line. `at` is its bay and its height.
-fn board(
+pub fn board(
   name: Str = "Top",
   width: Int = 900,
   headroom: Int = 300,
@@ -48,48 +48,12 @@ fn board(
   "=== {name}: width {width}, headroom {headroom}, depth {depth}{location} ===\n"
 }
 
-fn printed(lines: Str, warnings: Str = "") -> CommandResult {
+pub fn printed(lines: Str, warnings: Str = "") -> CommandResult {
   CommandResult { stdout: "{lines}\n", stderr: warnings }
 }
 
-fn failed(exit_code: Int, lines: Str) -> CommandResult {
+pub fn failed(exit_code: Int, lines: Str) -> CommandResult {
   CommandResult { exit_code, stderr: "{lines}\n" }
-}
-
-test "check reports the room and the stock" with scenarios {
-  report = """
-    Shelf   Width  Filled  Free  Headroom  Tallest  Packs
-    Top       900     830    70       300      280     61
-    Bottom    900     735   165       280      260     57
-
-    Product          Facings  Capacity  Minimum
-    TEA (Green tea)        6        36       24
-    COF (Coffee)           3        15       10
-    MUS (Muesli)           2        10        -
-    OAT (Oats)             3        15       12
-    HON (Honey)            2        12        -
-    JAM (Plum jam)         6        30        -
-
-    Everything fits. Lengths are in millimeters.
-    """
-  expect run_with(examples, "check packs.csv spring.txt") == printed(report)
-}
-
-test "check lists each thing that doesn't fit, once" with scenarios {
-  crowded = """
-    JAM JAM
-    TEA TEA
-    TEA TEA
-    === Top: width 159, headroom 389, depth 400 ===
-    OAT OAT
-    === Bottom: width 900, headroom 300, depth 80 ===
-    """
-  problems = """
-    bay.txt:4: shelf Top: JAM (Plum jam) on TEA (Green tea) 2 high needs 390 mm of headroom and has 389, so it's 1 mm over
-    bay.txt:4: shelf Top: the row needs 160 mm of width and has 159, so it's 1 mm over
-    bay.txt:6: shelf Bottom: OAT (Oats) needs 90 mm of depth and has 80, so it's 10 mm over
-    """
-  expect run_check(crowded) == failed(1, problems)
 }
 
 test "a product that's drawn needs room for its minimum stock" with scenarios {
@@ -188,20 +152,9 @@ test "both drawings have to show the same shelves" with scenarios {
     == failed(1, problems)
 }
 
-test "both drawings have to fit, but only the new one needs its minimum stock" with scenarios {
-  shelf = board("A", width: 200, depth: 80)
-  (good, wide, short) = ("JAM\n{shelf}", "JAM JAM JAM\n{shelf}", "COF\n{shelf}")
-  too_wide = "shelf A: the row needs 240 mm of width and has 200, so it's 40 mm over"
-  expect run_reset(good, wide) == failed(1, "new.txt:2: {too_wide}")
-  expect run_reset(wide, good) == failed(1, "old.txt:2: {too_wide}")
-  expect run_reset(good, short)
-    == failed(1, "new.txt: there's room for 1 pack of COF (Coffee), but its minimum stock is 10")
-  expect run_reset(short, good).exit_code == 0
-}
-
 // Runs a command on the drawing `steadied`. If that had to be cut down from `drawn`, it first
 // expects `drawn` to be refused.
-fn run_steadied(drawn: Str, steadied: Str, command: fn(Str) -> CommandResult) -> CommandResult {
+pub fn run_steadied(drawn: Str, steadied: Str, command: fn(Str) -> CommandResult) -> CommandResult {
   if drawn != steadied {
     refused = command(drawn)
     expect refused.exit_code == 1 and refused.stdout == "" and refused.stderr != ""
@@ -229,33 +182,6 @@ test "a clerk who follows the list ends with the new layout and an empty trolley
   before = shelves.map(edits => clerk.slots_of(edits, is_new: false))
   after = shelves.map(edits => clerk.slots_of(edits, is_new: true))
   expect_clerk_can_reset(before, after)
-}
-
-test "a clerk who measures and counts the shelves agrees with the report" (
-  first: List<clerk.Edit>,
-  others: List<List<clerk.Edit>>,
-) with scenarios {
-  drawn = ([first] + others).map(edits => clerk.slots_of(edits, is_new: true))
-  shelves = clerk.steadied(drawn)
-  outcome = run_steadied(clerk.draw(drawn), clerk.draw(shelves), text => {
-    run_check(text, clerk.pack_list)
-  })
-
-  clerk.expect_report_is_right(outcome.stdout, shelves)
-}
-
-test "a row isn't measured against a second board on the same line" with scenarios {
-  bays = """
-    JAM JAM JAM
-    === Left: width 200, headroom 200, depth 80 ===   === Right: width 900, headroom 200, depth 80 ===
-    """
-  expect run_check(bays)
-    == failed(2, "bay.txt:2: a line has one board, with one set of measurements")
-}
-
-test "packs that a lone CR shows on top of each other aren't taken as side by side" with scenarios {
-  expect run_check("JAM\rJAM\n{board()}")
-    == failed(2, "bay.txt:1: this line has an unusual line break. End each line with LF or CR LF")
 }
 
 test "goods are left alone when others go into the room that was under their overhang"
@@ -404,34 +330,6 @@ test "a min_stock column stops the warning about minimum stock, even if its cell
   expect run_check(board(), "code,width,height,depth,Price,min-stock\nA,1,2,3,4,").stderr == ""
 }
 
-const blank_line_mistake =
-  "there's a blank line between this row and the next. Add a board or take out the blank line"
-
-test "a forgotten board doesn't stack two shelves' goods" with scenarios {
-  expect run_check("TEA TEA TEA\n\nJAM JAM JAM JAM\n{board("Bottom")}")
-    == failed(2, "bay.txt:1: {blank_line_mistake}")
-}
-
-test "a blank line between rows is refused in either drawing of a reset" with scenarios {
-  split = "BOX\nBOX\n# the lower shelf\n   \nJAM JAM\n{board("Bottom")}"
-  good = "JAM JAM\n{board("Bottom")}"
-  expect run_reset(split, good) == failed(2, "old.txt:2: {blank_line_mistake}")
-  expect run_reset(good, split) == failed(2, "new.txt:2: {blank_line_mistake}")
-}
-
-test "comments, and blank lines that aren't between rows, are harmless" with scenarios {
-  report = """
-    Shelf  Width  Filled  Free  Headroom  Tallest  Packs
-    Top      900     140   760       300      280     24
-
-    Product          Facings  Capacity  Minimum
-    TEA (Green tea)        4        24        -
-
-    Everything fits. Lengths are in millimeters.
-    """
-  expect run_check("\nTEA TEA\n# two high\nTEA TEA\n\n{board()}\n") == printed(report)
-}
-
 test "the staff are told how to line up an uneven stack in the new drawing" with scenarios {
   list = """
     Measure from the left end of each shelf. Pack counts are for full shelves.
@@ -494,21 +392,6 @@ test "a stack that stays counts for left edges if it's uneven and its shelf has 
     each((["D"], ["D"]), (["D"], []), ([], ["D"]), (["D"], ["", "D"]))
   expect_clerk_can_reset([[], [kept] + before], [[], [kept] + after])
   expect_clerk_can_reset([[kept], before], [[kept], after])
-}
-
-test "a drawing gives heights for every board or for none" with scenarios {
-  difference = "shelf Top has a bay and a height, but shelf Bottom doesn't"
-  expect run_check("TEA\n{board(at: ("A", 500))}JAM\n{board("Bottom")}")
-    == failed(2, "bay.txt:4: {difference}. Give them for every board or for none")
-}
-
-test "heights don't change check's report" with scenarios {
-  expect run_check("TEA\n{board(at: ("A", 1200))}") == run_check("TEA\n{board()}")
-}
-
-test "shelves need different names, even in different bays" with scenarios {
-  expect run_check("TEA\n{board(at: ("A", 1200))}JAM\n{board(at: ("B", 1200))}")
-    == failed(2, "bay.txt:4: there's already a shelf named Top")
 }
 
 fn no_heights_warning(file: Str) -> Text {
@@ -1183,11 +1066,4 @@ test "respelling bays changes nothing but their printed spellings" (boards: List
   expect plain.exit_code is 0 | 1
   (stdout, stderr) = (respell(plain.stdout, boards), respell(plain.stderr, boards))
   expect reset_spelled(boards, is_plain: false) == CommandResult { ..plain, stdout, stderr }
-}
-
-test "a board's line that's cut short doesn't move the board" with scenarios {
-  example = "=== Top: width 900, headroom 320, depth 400 ==="
-  cut_short = "TEA\n=== Top: width 900, headroom 300, depth 400, bay A, height 120"
-  expect run_reset("TEA\n{board(at: ("A", 1200))}", cut_short)
-    == failed(2, "new.txt:2: a board is drawn like this: {example}")
 }
