@@ -213,6 +213,20 @@ test "a forgotten board is reported even if the rows don't line up" {
   expect mistake_in("[5] TEA TEA\n\nJAM\n{board}").starts_with("1: there's a blank line")
 }
 
+test "of several mistakes, the first shelf's are reported first, and its goods last of those" {
+  (first, located) = ("= A: {sizes} =", "= A: {sizes}, bay A, height 5 =")
+  mistakes: List<(Text, Text)> = [
+    ("EGG\n{first}\nTEA\rTEA\n=", "1: EGG isn't"),
+    ("{first}\nEGG\n\nEGG\n=\r=", "5: this line has an unusual"),
+    ("{first}\nEGG\n\nEGG\n=", "2: there's a blank line"),
+    ("{first}\nEGG\n=", "3: a board is drawn"),
+    ("{first}\nEGG\n{located}", "3: shelf A has a bay"),
+    ("{first}\nEGG\n{first}", "3: there's already"),
+    ("{first}\nEGG\n# a\rb", "3: this line has an unusual"),
+  ]
+  for (text, start) in mistakes { expect mistake_in(text).starts_with(start) }
+}
+
 test "rows that are on no shelf are told that they need a board, blank line or not" {
   expect mistake_in("{board}\nTEA\n\nJAM") == "4: these goods need a board below them: {board}"
 }

@@ -52,3 +52,31 @@ test "a stack that would topple doesn't hide a shortage of stock" with scenarios
   expect run_check("LID\nTIN\n{board()}", sheet)
     == failed(1, "{shortage}\nbay.txt:3: shelf Top: {lid_topples}")
 }
+
+test "a drawing that topples and is short of stock can start a reset, but not end one"
+    with scenarios {
+  (faulty, sound) = ("LID\nTIN COF\n{board()}", "TIN COF COF\n{board()}")
+  shortage = "new.txt: there's room for 5 packs of COF (Coffee), but its minimum stock is 10"
+  list = """
+    Measure from the left end of each shelf. Pack counts are for full shelves.
+    Where stacked packs differ in width, line up their left edges.
+
+    FETCH FROM THE STOCKROOM
+      5 packs of COF (Coffee)
+
+    MAKE ROOM
+      Shelf Top
+           Leave  TIN, 1 wide, at 0-70 mm
+        1. Remove LID, 1 wide, off the top at 0-140 mm (3 packs)
+        2. Slide  COF (Coffee), 1 wide, from 140-240 mm to 170-270 mm (30 mm right)
+
+    FILL
+      Shelf Top
+        3. Place  COF (Coffee), 1 wide, at 70-170 mm (5 packs)
+
+    RETURN TO THE STOCKROOM
+      3 packs of LID
+    """
+  expect run_reset(faulty, sound) == printed(list)
+  expect run_reset(sound, faulty) == failed(1, "{shortage}\nnew.txt:3: shelf Top: {lid_topples}")
+}

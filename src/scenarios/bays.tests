@@ -47,6 +47,11 @@ test "another spelling of a bay doesn't hide a clash" with scenarios {
   expect run_check("{board("Upper", at: ("Café", 900))}TEA\nTEA\n{low}") == failed(1, problem)
 }
 
+test "boards that share a height are said to be in the bay as the second spells it" with scenarios {
+  expect run_check(board("One", at: ("Süß", 100)) + board("Two", at: ("SÜSS", 100)))
+    == failed(1, "bay.txt:2: shelves One and Two are both at height 100 mm in bay SÜSS")
+}
+
 test "bay a is bay A, and each board keeps its own spelling" with scenarios {
   after = """
     TEA TEA

@@ -22,6 +22,26 @@ test "check reports the room and the stock" with scenarios {
   expect run_with(examples, "check packs.csv spring.txt") == printed(report)
 }
 
+test "a row may fill its shelf exactly, with sizes as a spreadsheet saves them" with scenarios {
+  sheet = "\u{feff}Depth;Code;Height;Width;Min stock\r\n90;OAT;100;140;4\r\n60;TEA;140;70;\r\n"
+  goods = "TEA\nOAT [40] TEA\n"
+  report = """
+    Shelf  Width  Filled  Free  Headroom  Tallest  Packs
+    Top      250     210    40       240      240     17
+
+    Product  Facings  Capacity  Minimum
+    OAT            1         4        4
+    TEA            2        13        -
+
+    Everything fits. Lengths are in millimeters.
+    """
+  expect run_check(goods + board(width: 250, headroom: 240, depth: 430), sheet) == printed(report)
+  expect run_check(goods + board(width: 249, headroom: 240, depth: 430), sheet) == failed(
+    1,
+    "bay.txt:3: shelf Top: the row needs 250 mm of width and has 249, so it's 1 mm over",
+  )
+}
+
 test "heights don't change check's report" with scenarios {
   expect run_check("TEA\n{board(at: ("A", 1200))}") == run_check("TEA\n{board()}")
 }

@@ -146,6 +146,21 @@ test "slides aren't joined across a block that has to be left alone" with scenar
     == printed(list)
 }
 
+test "slides to the right go from right to left, and aren't joined across a block" with scenarios {
+  list = """
+    Measure from the left end of each shelf. Pack counts are for full shelves.
+
+    MAKE ROOM
+      Shelf Top
+           Leave  BOX, 1 wide, at 110-230 mm
+        1. Slide  JAM (Plum jam), 1 wide, from 230-310 mm to 270-350 mm (40 mm right)
+        2. Slide  TEA (Green tea), 1 wide, from 0-70 mm to 40-110 mm (40 mm right)
+    """
+  before = "TEA [40] BOX JAM\n{board()}"
+  after = "[40] TEA BOX [40] JAM\n{board()}"
+  expect run_reset(before, after) == printed(list)
+}
+
 test "a clerk can slide the goods on both sides of a stack, whatever becomes of it" with scenarios {
   gap: List<Text> = List.filled(each(0, 2), "")
   middle: List<Text> = each(["AC"], ["A", ""], ["", "A"], ["", "", ""], ["C"], ["B"])

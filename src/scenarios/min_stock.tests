@@ -17,6 +17,14 @@ test "a board that's fitted needs its minimum stock, and one that comes out does
   expect run_reset(short, good).exit_code == 0
 }
 
+test "a shortage isn't mentioned while goods don't fit or boards clash" with scenarios {
+  too_wide = "shelf Low: the row needs 70 mm of width and has 69, so it's 1 mm over"
+  expect run_check("COF\n{board()}TEA\n{board("Low", width: 69)}")
+    == failed(1, "bay.txt:4: {too_wide}")
+  expect run_check("COF\n{board(at: ("A", 100))}{board("Low", at: ("A", 100))}")
+    == failed(1, "bay.txt:3: shelves Top and Low are both at height 100 mm in bay A")
+}
+
 fn unchecked_stock_warning(file: Str, ignored: Str) -> Text {
   reason = "minimum stock isn't checked, since there's no min_stock column"
   "{file}: {reason}. Ignored columns: {ignored}\n"

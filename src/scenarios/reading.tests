@@ -30,6 +30,12 @@ test "comments, and blank lines that aren't between rows, are harmless" with sce
   expect run_check("\nTEA TEA\n# two high\nTEA TEA\n\n{board()}\n") == printed(report)
 }
 
+test "a code that's a column out of line sits on nothing" with scenarios {
+  advice = "Line its first letter up with a code below"
+  expect run_check("     JAM\nTEA TEA\n{board()}")
+    == failed(2, "bay.txt:1: JAM in column 6 sits on nothing. {advice}")
+}
+
 test "packs that a lone CR shows on top of each other aren't taken as side by side" with scenarios {
   expect run_check("JAM\rJAM\n{board()}")
     == failed(2, "bay.txt:1: this line has an unusual line break. End each line with LF or CR LF")
