@@ -1,14 +1,14 @@
 // Finds the stacks that would topple. Only the packs' widths count.
 import ./drawing { DrawnShelf }
-import ./layout { Problem }
 import ./packs { Pack }
+import ./refusal { Problem }
 import ./shelf { Item }
 import ./stack { Stack }
 
 // A pack that's too wide for `lower`, the narrowest one below it.
 type Overhang { upper: Pack, lower: Pack }
 
-spec fn are_steady(items: [Item]) -> Bool {
+pub spec fn are_steady(items: [Item]) -> Bool {
   every item in items {
     if item is :stack(stack) { stack.is_steady() }
   }

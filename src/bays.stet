@@ -4,10 +4,11 @@ part proofs/bays
 import ./bay { Bay }
 import ./drawing { DrawnShelf }
 import ./input { Millimeters }
+import ./refusal { Problem }
 import ./shelf { Fixture, Shelf }
 
 // The part of a bay that a shelf takes up. `line` is where its board is drawn.
-pub data Space {
+type Space {
   line: Int,
   name: Text,
   bay: Bay,
@@ -16,10 +17,10 @@ pub data Space {
   headroom: Millimeters,
 }
 
-pub fn Space.top(self) -> Int { @height + @headroom }
+fn Space.top(self) -> Int { @height + @headroom }
 
 // `upper` is the next board up from `lower`, or at the same height.
-pub data Clash { lower: Space, upper: Space }
+type Clash { lower: Space, upper: Space }
 
 pub spec fn are_clear(a: Fixture, b: Fixture) -> Bool {
   if a.location is some(here) and b.location is some(there) and here.bay == there.bay {
@@ -40,7 +41,13 @@ pub spec fn are_spaced(shelves: [Shelf]) -> Bool {
   }
 }
 
-pub fn clashes(drawing: [DrawnShelf]) -> List<Clash> {
+pub fn problems_in(drawing: [DrawnShelf]) -> List<Problem> {
+  claim result.is_empty() == has_no_clash(drawing)
+
+  clashes(drawing).map(explain)
+}
+
+fn clashes(drawing: [DrawnShelf]) -> List<Clash> {
   claim result.is_empty() == has_no_clash(drawing)
 
   // Of shelves that share a height, the one with the most headroom is compared with the next up.
@@ -78,5 +85,23 @@ fn space_of(drawn: DrawnShelf) -> Space? {
     bay_spelling: fixture.bay_spelling,
     height: location.height,
     headroom: fixture.headroom,
+  }
+}
+
+fn explain(clash: Clash) -> Problem {
+  Clash { lower, upper } = clash
+  place = "at height {upper.height} mm in bay {upper.bay_spelling}"
+  if lower.height == upper.height {
+    return Problem {
+      line: max(lower.line, upper.line),
+      message: "shelves {lower.name} and {upper.name} are both {place}",
+    }
+  }
+
+  reach = "shelf {lower.name}: its headroom reaches {lower.top()} mm"
+  excess = lower.top() - upper.height
+  Problem {
+    line: lower.line,
+    message: "{reach} and shelf {upper.name} is {place}, so it's {excess} mm over",
   }
 }

@@ -1,24 +1,61 @@
 // Decides whether a whole drawing is accepted, and says why if it isn't.
-import ./bays { Clash, has_no_clash }
+import ./balance { are_steady }
+import ./bays { has_no_clash }
 import ./drawing { DrawnShelf }
-import ./packs { Pack }
+import ./min_stock { has_one_pack_per_code, holds_min_stock }
+import ./refusal { Problem, Refusal }
 import ./shelf { Fixture, Misfit, Shelf, fits }
-import ./stock { capacity_of, is_shown }
 
-// `line` is none for a problem with the drawing as a whole.
-pub data Problem { line: Int? = none, message: Text }
-pub data Refusal { problems: List<Problem> }
+// A reset's old drawing is `current`. Its new one is `proposed`, and so is one that's only checked.
+pub type Role = current | proposed
 
-// Fails with every misfit and every clash, so that the buyer can mend them all at once.
-pub fn arrange(drawing: [DrawnShelf]) -> List<Shelf> {
-  claim succeeds
-    == (has_no_clash(drawing) and every drawn in drawing { fits(drawn.fixture, drawn.items) })
-  claim if succeeds { result.size == drawing.size }
-  claim if succeeds {
-    every at, drawn in drawing {
-      result[at].fixture == drawn.fixture and result[at].holds_exactly(drawn.items)
+spec fn has_no_misfit(drawing: [DrawnShelf]) -> Bool {
+  every drawn in drawing { fits(drawn.fixture, drawn.items) }
+}
+
+spec fn are_as_drawn(shelves: [Shelf], drawing: [DrawnShelf]) -> Bool {
+  shelves.size == drawing.size and every at, drawn in drawing {
+    shelves[at].fixture == drawn.fixture and shelves[at].holds_exactly(drawn.items)
+  }
+}
+
+// Fails with all that's wrong, in the order below, so that the buyer can mend it at once. A current
+// drawing may be short of stock or unsteady, since that can be the reason for the reset.
+pub fn accept(drawing: [DrawnShelf], role: Role) -> List<Shelf> {
+  // This holds of a drawing that was read with one pack list.
+  proved require every shelves: List<Shelf> {
+    if are_as_drawn(shelves, drawing) { has_one_pack_per_code(shelves) }
+  }
+
+  spec is_possible = has_no_misfit(drawing) and has_no_clash(drawing)
+  spec is_steady = every drawn in drawing { are_steady(drawn.items) }
+  claim if succeeds { is_possible and are_as_drawn(result, drawing) }
+  claim if succeeds and role is :proposed { is_steady and holds_min_stock(result) }
+
+  // Nothing else gets a drawing refused.
+  claim if is_possible and role is :current { succeeds }
+  claim if is_possible and is_steady and fails {
+    any shelves: List<Shelf> {
+      are_as_drawn(shelves, drawing) and not holds_min_stock(shelves)
     }
   }
+
+  (shelves, misfits) = arrange(drawing)
+  var problems = misfits + bays.problems_in(drawing)
+  if role is :proposed {
+    // Stock is only counted once the shelves can be set up as they're drawn.
+    if problems.is_empty() { problems.append(min_stock.problems_in(shelves)) }
+    problems.append(balance.problems_in(drawing))
+  }
+
+  if not problems.is_empty() { fail Refusal { problems } }
+  shelves
+}
+
+// Returns the shelves whose goods fit, and what doesn't fit on the others.
+fn arrange(drawing: [DrawnShelf]) -> (List<Shelf>, List<Problem>) {
+  claim result.1.is_empty() == has_no_misfit(drawing)
+  claim if result.1.is_empty() { are_as_drawn(result.0, drawing) }
 
   var shelves = List<Shelf>(), problems = List<Problem>()
   for drawn in drawing {
@@ -36,10 +73,7 @@ pub fn arrange(drawing: [DrawnShelf]) -> List<Shelf> {
     shelves.push(shelf)
   }
 
-  clashes = bays.clashes(drawing)
-  problems.append(clashes.map(explain_clash))
-  if shelves.size < drawing.size or not clashes.is_empty() { fail Refusal { problems } }
-  shelves
+  (shelves, problems)
 }
 
 fn explain(misfit: Misfit, fixture: Fixture) -> Text {
@@ -50,52 +84,4 @@ fn explain(misfit: Misfit, fixture: Fixture) -> Text {
   }
 
   "{what} needs {needed} mm of {measure} and has {available}, so it's {needed - available} mm over"
-}
-
-fn explain_clash(clash: Clash) -> Problem {
-  Clash { lower, upper } = clash
-  place = "at height {upper.height} mm in bay {upper.bay_spelling}"
-  if lower.height == upper.height {
-    return Problem {
-      line: max(lower.line, upper.line),
-      message: "shelves {lower.name} and {upper.name} are both {place}",
-    }
-  }
-
-  reach = "shelf {lower.name}: its headroom reaches {lower.top()} mm"
-  excess = lower.top() - upper.height
-  Problem {
-    line: lower.line,
-    message: "{reach} and shelf {upper.name} is {place}, so it's {excess} mm over",
-  }
-}
-
-pub spec fn holds_min_stock(shelves: [Shelf]) -> Bool {
-  every pack: Pack {
-    if is_shown(shelves, pack) { capacity_of(shelves, pack.code) >= pack.min_stock }
-  }
-}
-
-// This is true of shelves that were read with one pack list.
-pub spec fn has_one_pack_per_code(shelves: [Shelf]) -> Bool {
-  every pack: Pack {
-    every other: Pack {
-      if is_shown(shelves, pack) and is_shown(shelves, other) and pack.code == other.code {
-        pack == other
-      }
-    }
-  }
-}
-
-pub fn check_min_stock(shelves: [Shelf]) {
-  proved require has_one_pack_per_code(shelves)
-  claim succeeds == holds_min_stock(shelves)
-
-  short = stock.count(shelves).values().filter(holding => holding.is_short())
-  problems = short.map(holding => {
-    room = "there's room for {holding.capacity.with_noun("pack")} of {holding.pack.label()}"
-    Problem { message: "{room}, but its minimum stock is {holding.pack.min_stock.with_commas()}" }
-  })
-
-  if not problems.is_empty() { fail Refusal { problems } }
 }

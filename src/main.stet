@@ -1,14 +1,15 @@
 // The command line. This is the only module that reads files or prints.
 import cli
 import io
-import ./balance
 import ./bays { are_spaced }
 import ./boards { have_locations }
-import ./drawing { DrawnShelf }
+import ./drawing
 import ./fit_report
 import ./input { Mistake }
-import ./layout { Refusal, has_one_pack_per_code, holds_min_stock }
+import ./layout { Role }
+import ./min_stock { has_one_pack_per_code, holds_min_stock }
 import ./packs { Catalog, is_keyed_by_code }
+import ./refusal { Refusal }
 import ./reset { Reset }
 import ./reset_list
 import ./schedule { has_distinct_names }
@@ -49,7 +50,9 @@ fn main() -> u8 {
 
 fn run(command: Command) {
   output = match command {
-    :check(pack_list, file) => fit_report.render(read_proposal(file, read_catalog(pack_list)))
+    :check(pack_list, file) => {
+      fit_report.render(read_shelves(file, read_catalog(pack_list), :proposed))
+    }
     :reset(pack_list, before, after) => list_reset(read_catalog(pack_list), before, after)
   }
 
@@ -58,12 +61,11 @@ fn run(command: Command) {
   }
 }
 
-// The old drawing may be short of stock or unsteady, since that can be the reason for the reset.
 fn list_reset(catalog: Catalog, old_file: cli.File, new_file: cli.File) -> Text {
   proved require is_keyed_by_code(catalog)
 
-  before = read_shelves(old_file, catalog)
-  after = read_proposal(new_file, catalog)
+  before = read_shelves(old_file, catalog, :current)
+  after = read_shelves(new_file, catalog, :proposed)
   if have_locations(before) != have_locations(after) {
     lacking = if have_locations(before) { new_file } else { old_file }
     warning = "this drawing has no heights, so shelves are matched by name and no board is moved"
@@ -74,27 +76,6 @@ fn list_reset(catalog: Catalog, old_file: cli.File, new_file: cli.File) -> Text 
   reset_list.render(reset)
 }
 
-// Reads a drawing that has to hold the minimum stock and be steady, as well as fit.
-fn read_proposal(file: cli.File, catalog: Catalog) -> List<Shelf> {
-  proved require is_keyed_by_code(catalog)
-  claim if succeeds { has_distinct_names(result) and are_spaced(result) }
-  claim if succeeds { has_one_pack_per_code(result) }
-  claim if succeeds { holds_min_stock(result) and have_steady_stacks(result) }
-
-  drawn = read_drawing(file, catalog)
-  toppling = balance.problems_in(drawn)
-  shelves = {
-    arranged = layout.arrange(drawn)
-    layout.check_min_stock(arranged)
-    arranged
-  } catch e {
-    fail refusal_of(file, Refusal { problems: e.problems + toppling })
-  }
-
-  if not toppling.is_empty() { fail refusal_of(file, Refusal { problems: toppling }) }
-  shelves
-}
-
 fn read_catalog(file: cli.File) -> Catalog {
   text = read_text(file)
   pack_list = packs.parse(text) catch e { fail mistake_in(file, e) }
@@ -102,17 +83,15 @@ fn read_catalog(file: cli.File) -> Catalog {
   pack_list.catalog
 }
 
-fn read_shelves(file: cli.File, catalog: Catalog) -> List<Shelf> {
+fn read_shelves(file: cli.File, catalog: Catalog, role: Role) -> List<Shelf> {
+  proved require is_keyed_by_code(catalog)
   claim if succeeds { has_distinct_names(result) and are_spaced(result) }
-  claim if succeeds and is_keyed_by_code(catalog) { has_one_pack_per_code(result) }
+  claim if succeeds { has_one_pack_per_code(result) }
+  claim if succeeds and role is :proposed { holds_min_stock(result) and have_steady_stacks(result) }
 
-  drawn = read_drawing(file, catalog)
-  layout.arrange(drawn) catch e { fail refusal_of(file, e) }
-}
-
-fn read_drawing(file: cli.File, catalog: Catalog) -> List<DrawnShelf> {
   text = read_text(file)
-  drawing.parse(text, catalog) catch e { fail mistake_in(file, e) }
+  drawn = drawing.parse(text, catalog) catch e { fail mistake_in(file, e) }
+  layout.accept(drawn, role) catch e { fail refusal_of(file, e) }
 }
 
 fn read_text(file: cli.File) -> Text {

@@ -2,8 +2,8 @@
 import ./bays { are_spaced }
 import ./board_rules { fits_only_in_free_space, matches_by_location, takes_out_only_bare_boards }
 import ./boards { has_board, have_locations, is_same_board }
-import ./layout { Problem, Refusal }
 import ./plan { Plan }
+import ./refusal { Problem, Refusal }
 import ./rules { bring_steady_stacks }
 import ./shelf { Fixture, Shelf }
 
