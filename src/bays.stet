@@ -1,23 +1,16 @@
 // Finds the shelves that get in each other's way in a bay. A board's thickness isn't counted.
 part proofs/bays
 
-import ./bay { Bay }
 import ./drawing { DrawnShelf }
 import ./input { Millimeters }
+import ./location { Location }
 import ./refusal { Problem }
 import ./shelf { Fixture, Shelf }
 
 // The part of a bay that a shelf takes up. `line` is where its board is drawn.
-type Space {
-  line: Int,
-  name: Text,
-  bay: Bay,
-  bay_spelling: Text,
-  height: Millimeters,
-  headroom: Millimeters,
-}
+type Space { line: Int, name: Text, location: Location, headroom: Millimeters }
 
-fn Space.top(self) -> Int { @height + @headroom }
+fn Space.top(self) -> Int { @location.height + @headroom }
 
 // `upper` is the next board up from `lower`, or at the same height.
 type Clash { lower: Space, upper: Space }
@@ -52,14 +45,15 @@ fn clashes(drawing: [DrawnShelf]) -> List<Clash> {
 
   // Of shelves that share a height, the one with the most headroom is compared with the next up.
   spaces = drawing.filter_map(space_of)
-    .sorted_by(space => (space.bay.key[..], space.height, space.headroom))
+    .sorted_by(space => (space.location.bay.key[..], space.location.height, space.headroom))
   proof spaces_show_clashes(drawing)
   proof permutation_all_pairs(spaces, drawing.filter_map(space_of), are_apart)
   prove has_no_clash(drawing) == are_all_apart(spaces)
   prove every j in 0..spaces.size {
     every i in 0..j {
-      if spaces[i].bay == spaces[j].bay {
-        spaces[j - 1].bay == spaces[j].bay and spaces[i].height <= spaces[j].height
+      if spaces[i].location.bay == spaces[j].location.bay {
+        spaces[j - 1].location.bay == spaces[j].location.bay
+          and spaces[i].location.height <= spaces[j].location.height
       }
     }
   }
@@ -69,7 +63,9 @@ fn clashes(drawing: [DrawnShelf]) -> List<Clash> {
     invariant found.is_empty() == are_all_apart(spaces.first_items(at))
 
     (lower, upper) = (spaces[at - 1], spaces[at])
-    if lower.bay == upper.bay and lower.top() > upper.height { found.push(Clash { lower, upper }) }
+    if lower.location.bay == upper.location.bay and lower.top() > upper.location.height {
+      found.push(Clash { lower, upper })
+    }
   }
 
   found
@@ -78,20 +74,13 @@ fn clashes(drawing: [DrawnShelf]) -> List<Clash> {
 fn space_of(drawn: DrawnShelf) -> Space? {
   fixture = drawn.fixture
   location = try fixture.location
-  Space {
-    line: drawn.line,
-    name: fixture.name,
-    bay: location.bay,
-    bay_spelling: fixture.bay_spelling,
-    height: location.height,
-    headroom: fixture.headroom,
-  }
+  Space { line: drawn.line, name: fixture.name, location, headroom: fixture.headroom }
 }
 
 fn explain(clash: Clash) -> Problem {
   Clash { lower, upper } = clash
-  place = "at height {upper.height} mm in bay {upper.bay_spelling}"
-  if lower.height == upper.height {
+  place = "at height {upper.location.height} mm in bay {upper.location.bay_spelling}"
+  if lower.location.height == upper.location.height {
     return Problem {
       line: max(lower.line, upper.line),
       message: "shelves {lower.name} and {upper.name} are both {place}",
@@ -99,7 +88,7 @@ fn explain(clash: Clash) -> Problem {
   }
 
   reach = "shelf {lower.name}: its headroom reaches {lower.top()} mm"
-  excess = lower.top() - upper.height
+  excess = lower.top() - upper.location.height
   Problem {
     line: lower.line,
     message: "{reach} and shelf {upper.name} is {place}, so it's {excess} mm over",

@@ -1,5 +1,3 @@
-import ./shelf { Location }
-
 type Short = Int where 1 <= it <= 6
 data Sample { is_left: Bool, height: Short, headroom: Short }
 
@@ -13,7 +11,7 @@ test "there's a clash exactly when two shelves need the same millimeter of a bay
       taken.add((sample.is_left, level))
     }
 
-    location = Location { bay: Bay(if sample.is_left { "A" } else { "Á" }), height: sample.height }
+    location = Location(if sample.is_left { "A" } else { "Á" }, sample.height)
     fixture = Fixture { name: "{line}", width: 1, headroom: sample.headroom, depth: 1, location }
     drawing.push(DrawnShelf { line, fixture, items: [] })
     expect clashes(drawing).is_empty() != is_crowded

@@ -1,5 +1,5 @@
 // The rules that a schedule has to keep when both drawings have heights.
-import ./boards { has_board, is_same_board, lists_missing }
+import ./boards { has_board, is_same_board, lists_missing, place_of }
 import ./plan { Plan }
 import ./rules { stands_after }
 import ./schedule { Schedule }
@@ -55,7 +55,7 @@ pub spec fn takes_out_only_bare_boards(schedule: Schedule) -> Bool {
 
 // No board goes in where another has just gone, or where an old one or its goods still are.
 pub spec fn fits_only_in_free_space(schedule: Schedule) -> Bool {
-  schedule.to_fit.all_distinct(fitted => fitted.location) and every plan in schedule.to_clear {
+  schedule.to_fit.all_distinct(fitted => place_of(fitted)) and every plan in schedule.to_clear {
     schedule.to_take_out.has(plan.before.fixture)
       or every fitted in schedule.to_fit { is_out_of_the_way(plan.value, fitted) }
   }

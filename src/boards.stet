@@ -1,6 +1,6 @@
 // The boards that come out or go in, when both drawings say where their boards are.
-import ./bay { Bay }
-import ./shelf { BoardSize, Fixture, Location, Shelf }
+import ./location { Bay }
+import ./shelf { BoardSize, Fixture, Shelf }
 
 pub fn have_locations(shelves: [Shelf]) -> Bool {
   claim result == every shelf in shelves { shelf.fixture.location is not none }
@@ -8,8 +8,13 @@ pub fn have_locations(shelves: [Shelf]) -> Bool {
   shelves.all(shelf => shelf.fixture.location is not none)
 }
 
+// Where the board is, apart from how its bay is spelled.
+pub spec fn place_of(fixture: Fixture) -> (Bay, Int)? {
+  if fixture.location is some(here) { (here.bay, here.height) } else { none }
+}
+
 pub spec fn is_same_board(a: Fixture, b: Fixture) -> Bool {
-  a.location == b.location and a.width == b.width and a.depth == b.depth
+  place_of(a) == place_of(b) and a.width == b.width and a.depth == b.depth
 }
 
 pub spec fn has_board(shelves: [Shelf], fixture: Fixture) -> Bool {
@@ -18,7 +23,7 @@ pub spec fn has_board(shelves: [Shelf], fixture: Fixture) -> Bool {
 
 // The list has each of the shelves whose board `others` lacks, once, and nothing else.
 pub spec fn lists_missing(list: [Fixture], others: [Shelf], shelves: [Shelf]) -> Bool {
-  list.all_distinct(fixture => fixture.location)
+  list.all_distinct(fixture => place_of(fixture))
     and list.all(fixture => shelves.any(shelf => shelf.fixture == fixture))
     and shelves.all(shelf => list.has(shelf.fixture) != has_board(others, shelf.fixture))
 }
@@ -33,7 +38,7 @@ type Turn { order: (Int, Int), fixture: Fixture }
 // The shelves whose boards `others` lacks. They go bay by bay, as `shelves` first names the bays.
 pub fn missing_from(others: [Shelf], shelves: [Shelf], direction: Direction) -> List<Fixture> {
   proved require have_locations(others) and have_locations(shelves)
-  proved require shelves.all_distinct(shelf => shelf.fixture.location)
+  proved require shelves.all_distinct(shelf => place_of(shelf.fixture))
   claim lists_missing(result, others, shelves)
   claim never panics
 
@@ -43,10 +48,10 @@ pub fn missing_from(others: [Shelf], shelves: [Shelf], direction: Direction) -> 
     invariant lists_missing(turns.map(turn => turn.fixture), others, shelves[..at])
 
     board = shelf.fixture.board()
-    bay_rank: Int = first_named.get_or_insert(board.location.bay, at)
+    bay_rank: Int = first_named.get_or_insert(board.bay, at)
     prove staying.has(board) == has_board(others, shelf.fixture)
     if staying.has(board) { continue }
-    order = (bay_rank, direction.sign * board.location.height)
+    order = (bay_rank, direction.sign * board.height)
     turns.push(Turn { order, fixture: shelf.fixture })
   }
 

@@ -7,10 +7,10 @@
 //
 // A board's line may also give its location, as in "depth 400, bay A, height 1200 ===".
 import unicode
-import ./bay { Bay }
 import ./input { Millimeters, Mistake, parse_millimeters }
+import ./location { Location }
 import ./packs { Catalog, Pack, is_keyed_by_code }
-import ./shelf { Fixture, Item, Location }
+import ./shelf { Fixture, Item }
 import ./stack { Stack }
 
 // A shelf as it was drawn, which may not fit. `line` is where its board is.
@@ -150,40 +150,44 @@ fn single_line(raw: Str, line: Int) -> Str {
 }
 
 fn parse_board(text: Str, line: Int) -> Fixture {
-  malformed = Mistake { line, message: "a board is drawn like this: {board_example}" }
-  if not text.ends_with("=") { fail malformed }  // Its last number may have been cut short.
-  (label, some(measurements)) = text.trim_chars("=").cut_last(':') else fail malformed
+  if not text.ends_with("=") { fail malformed(line) }  // Its last number may have been cut short.
+  (label, some(measurements)) = text.trim_chars("=").cut_last(':') else fail malformed(line)
   name = unicode.words(label).join(" ")
-  if name.is_empty() { fail malformed }
+  if name.is_empty() { fail malformed(line) }
   if has_measurements(name) {
     fail Mistake { line, message: "a line has one board, with one set of measurements" }
   }
 
   spaced = measurements.replace(",", " ")
   words = unicode.words(spaced)
-  ["width", width, "headroom", headroom, "depth", depth, ..] = words else fail malformed
+  ["width", width, "headroom", headroom, "depth", depth, ..] = words else fail malformed(line)
 
   Fixture {
     name,
     width: parse_millimeters(width, "the width", line),
     headroom: parse_millimeters(headroom, "the headroom", line),
     depth: parse_millimeters(depth, "the depth", line),
-    location: match words[6..] {
-      [] => none
-      ["bay" | "height", ..] => parse_location(words[6..], line)
-      else => fail malformed
-    },
-    bay_spelling: if words[6..] is ["bay", spelling, ..] { spelling } else { "" },
+    location: parse_location(words[6..], line),
   }
 }
 
-fn parse_location(words: [Str], line: Int) -> Location {
-  ["bay", spelling, "height", height] = words else fail Mistake {
-    line,
-    message: "give a one-word bay and a height, like this: bay A, height 1200",
+// `words` are those that follow the depth.
+fn parse_location(words: [Str], line: Int) -> Location? {
+  match words {
+    [] => none
+    ["bay", spelling, "height", height] => {
+      Location(spelling, parse_millimeters(height, "the height", line))
+    }
+    ["bay" | "height", ..] => fail Mistake {
+      line,
+      message: "give a one-word bay and a height, like this: bay A, height 1200",
+    }
+    else => fail malformed(line)
   }
+}
 
-  Location { bay: Bay(spelling), height: parse_millimeters(height, "the height", line) }
+fn malformed(line: Int) -> Mistake {
+  Mistake { line, message: "a board is drawn like this: {board_example}" }
 }
 
 fn check_located_alike(first: Fixture, fixture: Fixture, line: Int) {

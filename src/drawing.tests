@@ -89,9 +89,9 @@ const sizes = "width 1, headroom 2, depth 3"
 test "a board may end with a bay and a height" {
   spelling = each("A", "a", "12", "Süd-2", "height", "=")
   ending = each(", bay {spelling}, height 1200 ===", " bay\u{a0}{spelling},height 1200=")
-  fixture = parse("= Top: {sizes}{ending}", catalog)[0].fixture
-  expect fixture.location == Location { bay: Bay(spelling), height: 1200 }
-  expect fixture.bay_spelling == spelling
+  found = parse("= Top: {sizes}{ending}", catalog)[0].fixture.location
+  expect found == Location(spelling, 1200)
+  expect found?.bay_spelling == spelling and found?.height == 1200
 }
 
 test "a bay or a height in a shelf's name is only part of the name" {

@@ -74,7 +74,7 @@ fn Page.add_quantities(edit self, heading: Str, packs: [Quantity], boards: [Boar
 
 fn Page.label(self, fixture: Fixture) -> Text {
   if @shows_locations and fixture.location is some(location) {
-    "{fixture.name} (bay {fixture.bay_spelling}, height {location.height} mm)"
+    "{fixture.name} (bay {location.bay_spelling}, height {location.height} mm)"
   } else {
     fixture.name
   }

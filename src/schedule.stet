@@ -1,7 +1,7 @@
 // Matches the old drawing's shelves with the new one's, and puts the work on them in order.
 import ./bays { are_spaced }
 import ./board_rules { fits_only_in_free_space, matches_by_location, takes_out_only_bare_boards }
-import ./boards { has_board, have_locations, is_same_board }
+import ./boards { has_board, have_locations, is_same_board, place_of }
 import ./plan { Plan }
 import ./refusal { Problem, Refusal }
 import ./rules { bring_steady_stacks }
@@ -153,8 +153,8 @@ pub fn Schedule.by_location(before: [Shelf], after: [Shelf]) -> Schedule {
   claim fits_only_in_free_space(result)
 
   old_shelves = Map.of(before, shelf => (shelf.fixture.board(), shelf))
-  prove before.all_distinct(shelf => shelf.fixture.location)
-  prove after.all_distinct(shelf => shelf.fixture.location)
+  prove before.all_distinct(shelf => place_of(shelf.fixture))
+  prove after.all_distinct(shelf => place_of(shelf.fixture))
   prove every wanted in after {
     old_shelves.has(wanted.fixture.board()) == has_board(before, wanted.fixture)
   }

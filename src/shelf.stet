@@ -1,11 +1,8 @@
 // A shelf with goods on it. Only this module can make or change one, so every Shelf fits.
-import ./bay { Bay }
 import ./input { Millimeters, max_millimeters }
+import ./location { Bay, Location }
 import ./packs { Pack }
 import ./stack { PlacedStack, Stack }
-
-// Where a board is. Its height is measured from the floor.
-pub data Location { bay: Bay, height: Millimeters }
 
 // The shelf itself, without its goods.
 pub data Fixture {
@@ -14,7 +11,6 @@ pub data Fixture {
   headroom: Millimeters,
   depth: Millimeters,
   location: Location? = none,
-  bay_spelling: Text = "",  // As the board's line has it. It's only for printing.
 }
 
 pub data BoardSize { width: Millimeters, depth: Millimeters }
@@ -22,12 +18,13 @@ pub data BoardSize { width: Millimeters, depth: Millimeters }
 pub fn Fixture.board_size(self) -> BoardSize { BoardSize { width: @width, depth: @depth } }
 
 // A board stays through a reset if all of this is the same in both drawings.
-pub data Board { location: Location, size: BoardSize }
+pub data Board { bay: Bay, height: Millimeters, size: BoardSize }
 
 pub fn Fixture.board(self) -> Board {
   proved require @location is not none
 
-  Board { location: @location else panic("the drawing has heights"), size: @board_size() }
+  place = @location else panic("the drawing has heights")
+  Board { bay: place.bay, height: place.height, size: @board_size() }
 }
 
 // What a drawing puts along a shelf, from left to right.

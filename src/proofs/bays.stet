@@ -2,7 +2,7 @@
 part of bays
 
 spec fn are_apart(a: Space, b: Space) -> Bool {
-  a.bay != b.bay or a.top() <= b.height or b.top() <= a.height
+  a.location.bay != b.location.bay or a.top() <= b.location.height or b.top() <= a.location.height
 }
 
 spec fn are_all_apart(spaces: [Space]) -> Bool {
