@@ -16,6 +16,8 @@ import ./stack { Stack }
 // A shelf as it was drawn, which may not fit. `line` is where its board is.
 pub data DrawnShelf { line: Int, fixture: Fixture, items: List<Item> }
 
+pub spec fn fixtures_in(drawing: [DrawnShelf]) -> [Fixture] { drawing.map(drawn => drawn.fixture) }
+
 type LineKind = blank | comment | row | board
 
 type Row { line: Int, text: Str }

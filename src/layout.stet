@@ -1,7 +1,7 @@
 // Decides whether a whole drawing is accepted, and says why if it isn't.
 import ./balance { are_steady }
-import ./bays { has_no_clash }
-import ./drawing { DrawnShelf }
+import ./clashes { has_no_clash }
+import ./drawing { DrawnShelf, fixtures_in }
 import ./min_stock { has_one_pack_per_code, holds_min_stock }
 import ./refusal { Problem, Refusal }
 import ./shelf { Fixture, Misfit, Shelf, fits }
@@ -27,7 +27,7 @@ pub fn accept(drawing: [DrawnShelf], role: Role) -> List<Shelf> {
     if are_as_drawn(shelves, drawing) { has_one_pack_per_code(shelves) }
   }
 
-  spec is_possible = has_no_misfit(drawing) and has_no_clash(drawing)
+  spec is_possible = has_no_misfit(drawing) and has_no_clash(fixtures_in(drawing))
   spec is_steady = every drawn in drawing { are_steady(drawn.items) }
   claim if succeeds { is_possible and are_as_drawn(result, drawing) }
   claim if succeeds and role is :proposed { is_steady and holds_min_stock(result) }
@@ -41,7 +41,7 @@ pub fn accept(drawing: [DrawnShelf], role: Role) -> List<Shelf> {
   }
 
   (shelves, misfits) = arrange(drawing)
-  var problems = misfits + bays.problems_in(drawing)
+  var problems = misfits + clashes.problems_in(drawing)
   if role is :proposed {
     // Stock is only counted once the shelves can be set up as they're drawn.
     if problems.is_empty() { problems.append(min_stock.problems_in(shelves)) }

@@ -1,8 +1,8 @@
 // The command line. This is the only module that reads files or prints.
 import cli
 import io
-import ./bays { are_spaced }
 import ./boards { have_locations }
+import ./clashes { has_no_clash }
 import ./drawing
 import ./fit_report
 import ./input { Mistake }
@@ -13,7 +13,7 @@ import ./refusal { Refusal }
 import ./reset { Reset }
 import ./reset_list
 import ./schedule { has_distinct_names }
-import ./shelf { Shelf, have_steady_stacks }
+import ./shelf { Shelf, fixtures_of, have_steady_stacks }
 
 // Checks drawings of supermarket shelves, and lists the steps from one drawing to the next.
 type Command =
@@ -85,7 +85,10 @@ fn read_catalog(file: cli.File) -> Catalog {
 
 fn read_shelves(file: cli.File, catalog: Catalog, role: Role) -> List<Shelf> {
   proved require is_keyed_by_code(catalog)
-  claim if succeeds { has_distinct_names(result) and are_spaced(result) }
+  claim if succeeds {
+    has_distinct_names(result) and has_no_clash(fixtures_of(result))
+  }
+
   claim if succeeds { has_one_pack_per_code(result) }
   claim if succeeds and role is :proposed { holds_min_stock(result) and have_steady_stacks(result) }
 

@@ -1,10 +1,10 @@
 // The reset of a whole drawing: the work on the shelves, and the stock that comes and goes.
-import ./bays { are_spaced }
 import ./board_rules { fits_only_in_free_space, matches_by_location, takes_out_only_bare_boards }
 import ./boards { BoardQuantity, boards_listed, count_of_size, have_locations }
+import ./clashes { has_no_clash }
 import ./packs { Pack }
 import ./schedule { Schedule, are_same_shelves, has_distinct_names }
-import ./shelf { BoardSize, Shelf, have_steady_stacks }
+import ./shelf { BoardSize, Shelf, fixtures_of, have_steady_stacks }
 import ./stock { Stock, capacity_of }
 
 pub data Quantity { pack: Pack, count: Int }
@@ -24,7 +24,7 @@ spec fn amount_of(quantities: [Quantity], code: Str) -> Int {
 // Shelves are matched by location if both drawings give one, and otherwise by name.
 pub fn Reset.new(before: [Shelf], after: [Shelf]) -> Reset {
   proved require has_distinct_names(before) and has_distinct_names(after)
-  proved require are_spaced(before) and are_spaced(after)
+  proved require has_no_clash(fixtures_of(before)) and has_no_clash(fixtures_of(after))
   spec are_located = have_locations(before) and have_locations(after)
   claim succeeds == (are_located or are_same_shelves(before, after))
 

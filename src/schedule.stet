@@ -1,11 +1,11 @@
 // Matches the old drawing's shelves with the new one's, and puts the work on them in order.
-import ./bays { are_spaced }
 import ./board_rules { fits_only_in_free_space, matches_by_location, takes_out_only_bare_boards }
 import ./boards { has_board, have_locations, is_same_board, place_of }
+import ./clashes { has_no_clash }
 import ./plan { Plan }
 import ./refusal { Problem, Refusal }
 import ./rules { bring_steady_stacks }
-import ./shelf { Fixture, Shelf }
+import ./shelf { Fixture, Shelf, fixtures_of }
 
 // The staff go through these lists in turn. A board that stays has the same plan in the first and
 // the last. One that comes out has a plan that ends bare, and one that goes in has one that starts
@@ -147,7 +147,7 @@ fn sizes(fixture: Fixture) -> Text {
 
 pub fn Schedule.by_location(before: [Shelf], after: [Shelf]) -> Schedule {
   proved require have_locations(before) and have_locations(after)
-  proved require are_spaced(before) and are_spaced(after)
+  proved require has_no_clash(fixtures_of(before)) and has_no_clash(fixtures_of(after))
   claim matches_by_location(result, before, after)
   claim takes_out_only_bare_boards(result)
   claim fits_only_in_free_space(result)

@@ -1,11 +1,11 @@
 // Finds the shelves that get in each other's way in a bay. A board's thickness isn't counted.
-part proofs/bays
+part proofs/clashes
 
-import ./drawing { DrawnShelf }
+import ./drawing { DrawnShelf, fixtures_in }
 import ./input { Millimeters }
 import ./location { Location }
 import ./refusal { Problem }
-import ./shelf { Fixture, Shelf }
+import ./shelf { Fixture }
 
 // The part of a bay that a shelf takes up. `line` is where its board is drawn.
 type Space { line: Int, name: Text, location: Location, headroom: Millimeters }
@@ -15,40 +15,33 @@ fn Space.top(self) -> Int { @location.height + @headroom }
 // `upper` is the next board up from `lower`, or at the same height.
 type Clash { lower: Space, upper: Space }
 
-pub spec fn are_clear(a: Fixture, b: Fixture) -> Bool {
+spec fn are_clear(a: Fixture, b: Fixture) -> Bool {
   if a.location is some(here) and b.location is some(there) and here.bay == there.bay {
     here.height + a.headroom <= there.height or there.height + b.headroom <= here.height
   }
 }
 
-pub spec fn has_no_clash(drawing: [DrawnShelf]) -> Bool {
-  every j in 0..drawing.size {
-    every i in 0..j { are_clear(drawing[i].fixture, drawing[j].fixture) }
-  }
-}
-
-// The same, once the goods are arranged.
-pub spec fn are_spaced(shelves: [Shelf]) -> Bool {
-  every j in 0..shelves.size {
-    every i in 0..j { are_clear(shelves[i].fixture, shelves[j].fixture) }
+pub spec fn has_no_clash(fixtures: [Fixture]) -> Bool {
+  every j in 0..fixtures.size {
+    every i in 0..j { are_clear(fixtures[i], fixtures[j]) }
   }
 }
 
 pub fn problems_in(drawing: [DrawnShelf]) -> List<Problem> {
-  claim result.is_empty() == has_no_clash(drawing)
+  claim result.is_empty() == has_no_clash(fixtures_in(drawing))
 
-  clashes(drawing).map(explain)
+  clashes_in(drawing).map(explain)
 }
 
-fn clashes(drawing: [DrawnShelf]) -> List<Clash> {
-  claim result.is_empty() == has_no_clash(drawing)
+fn clashes_in(drawing: [DrawnShelf]) -> List<Clash> {
+  claim result.is_empty() == has_no_clash(fixtures_in(drawing))
 
   // Of shelves that share a height, the one with the most headroom is compared with the next up.
   spaces = drawing.filter_map(space_of)
     .sorted_by(space => (space.location.bay.key[..], space.location.height, space.headroom))
   proof spaces_show_clashes(drawing)
-  proof permutation_all_pairs(spaces, drawing.filter_map(space_of), are_apart)
-  prove has_no_clash(drawing) == are_all_apart(spaces)
+  proof permutation_all_pairs(spaces, drawing.filter_map(space_of), spaces_are_clear)
+  prove has_no_clash(fixtures_in(drawing)) == spaces_have_no_clash(spaces)
   prove every j in 0..spaces.size {
     every i in 0..j {
       if spaces[i].location.bay == spaces[j].location.bay {
@@ -60,7 +53,7 @@ fn clashes(drawing: [DrawnShelf]) -> List<Clash> {
 
   var found = List<Clash>()
   for at in 1..spaces.size {
-    invariant found.is_empty() == are_all_apart(spaces.first_items(at))
+    invariant found.is_empty() == spaces_have_no_clash(spaces.first_items(at))
 
     (lower, upper) = (spaces[at - 1], spaces[at])
     if lower.location.bay == upper.location.bay and lower.top() > upper.location.height {

@@ -14,6 +14,6 @@ test "there's a clash exactly when two shelves need the same millimeter of a bay
     location = Location(if sample.is_left { "A" } else { "Á" }, sample.height)
     fixture = Fixture { name: "{line}", width: 1, headroom: sample.headroom, depth: 1, location }
     drawing.push(DrawnShelf { line, fixture, items: [] })
-    expect clashes(drawing).is_empty() != is_crowded
+    expect problems_in(drawing).is_empty() != is_crowded
   }
 }
