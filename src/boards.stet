@@ -1,6 +1,23 @@
-// The boards that come out or go in, when both drawings say where their boards are.
+// What makes two shelves one board, and which boards come out or go in during a reset.
+import ./input { Millimeters }
 import ./location { Bay }
-import ./shelf { BoardSize, Fixture, Shelf }
+import ./shelf { Fixture, Shelf }
+
+pub data BoardSize { width: Millimeters, depth: Millimeters }
+
+pub fn BoardSize.of(fixture: Fixture) -> BoardSize {
+  BoardSize { width: fixture.width, depth: fixture.depth }
+}
+
+// A board stays through a reset if all of this is the same in both drawings.
+pub data Board { bay: Bay, height: Millimeters, size: BoardSize }
+
+pub fn Board.of(fixture: Fixture) -> Board {
+  proved require fixture.location is not none
+
+  place = fixture.location else panic("the drawing has heights")
+  Board { bay: place.bay, height: place.height, size: BoardSize.of(fixture) }
+}
 
 pub fn have_locations(shelves: [Shelf]) -> Bool {
   claim result == every shelf in shelves { shelf.fixture.location is not none }
@@ -42,12 +59,12 @@ pub fn missing_from(others: [Shelf], shelves: [Shelf], direction: Direction) -> 
   claim lists_missing(result, others, shelves)
   claim never panics
 
-  staying = Set.of(others.map(other => other.fixture.board()))
+  staying = Set.of(others.map(other => Board.of(other.fixture)))
   var first_named = Map<Bay, Int>(), turns = List<Turn>()
   for at, shelf in shelves {
     invariant lists_missing(turns.map(turn => turn.fixture), others, shelves[..at])
 
-    board = shelf.fixture.board()
+    board = Board.of(shelf.fixture)
     bay_rank: Int = first_named.get_or_insert(board.bay, at)
     prove staying.has(board) == has_board(others, shelf.fixture)
     if staying.has(board) { continue }
@@ -98,6 +115,6 @@ fn count_by_size(fixtures: [Fixture]) -> Map<BoardSize, Int> {
   claim every _, count in result { count > 0 }
 
   var counts = Map<BoardSize, Int>()
-  for fixture in fixtures { counts.increment(fixture.board_size()) }
+  for fixture in fixtures { counts.increment(BoardSize.of(fixture)) }
   counts
 }

@@ -1,5 +1,6 @@
 // The steps that reset one shelf. They're proved to keep the rules, and also tried on a copy.
 import ./block { Block, blocks_of }
+import ./boards { BoardSize }
 import ./matching { pair_up, shelf_can_be_scored }
 import ./rules {
   bare_shelf_starts_by_placing, bring_steady_stacks, is_unchanged, leads_to, leaves_unchanged_alone,
@@ -20,7 +21,7 @@ pub type Plan {
   pub readonly filling: List<Step>,
   pub readonly staying: List<Block>,
 }
-  claim @before.fixture.board_size() == @after.fixture.board_size()
+  claim BoardSize.of(@before.fixture) == BoardSize.of(@after.fixture)
   claim every step in @clearing { step.suits(@before.fixture) }
   claim every step in @filling { step.suits(@after.fixture) }
   claim every block in @staying { block.is_in_range() }
@@ -42,7 +43,7 @@ pub type Plan {
 
 // The shelf's name and headroom may change.
 pub fn Plan.new(before: Shelf, after: Shelf) -> Plan {
-  require before.fixture.board_size() == after.fixture.board_size()
+  require BoardSize.of(before.fixture) == BoardSize.of(after.fixture)
   claim result.before == before and result.after == after
 
   // Any two layouts of a shelf get a plan. The only recursion halves the old stacks each time.

@@ -1,10 +1,10 @@
 // The reset of a whole drawing: the work on the shelves, and the stock that comes and goes.
 import ./board_rules { fits_only_in_free_space, matches_by_location, takes_out_only_bare_boards }
-import ./boards { BoardQuantity, boards_listed, count_of_size, have_locations }
+import ./boards { BoardQuantity, BoardSize, boards_listed, count_of_size, have_locations }
 import ./clashes { has_no_clash }
 import ./packs { Pack }
 import ./schedule { Schedule, are_same_shelves, has_distinct_names }
-import ./shelf { BoardSize, Shelf, fixtures_of, have_steady_stacks }
+import ./shelf { Shelf, fixtures_of, have_steady_stacks }
 import ./stock { Stock, capacity_of }
 
 pub data Quantity { pack: Pack, count: Int }

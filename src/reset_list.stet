@@ -4,12 +4,12 @@
 // they're needed. Boards are changed in between.
 import printf
 import ./block { Block }
-import ./boards { BoardQuantity }
+import ./boards { BoardQuantity, BoardSize }
 import ./input { max_millimeters }
 import ./plan { Plan }
 import ./reset { Quantity, Reset }
 import ./schedule { Schedule }
-import ./shelf { BoardSize, Fixture, Shelf, has_room, height_limits_packs }
+import ./shelf { Fixture, Shelf, has_room, height_limits_packs }
 import ./step { Step }
 import ./stock
 import ./stretch { Stretch }
@@ -103,7 +103,7 @@ fn Page.add_board_changes(edit self, schedule: Schedule) {
 }
 
 fn Page.add_board_step(edit self, verb: Str, fixture: Fixture) {
-  @add_step("{verb} shelf {@label(fixture)}, a board of {dimensions(fixture.board_size())}")
+  @add_step("{verb} shelf {@label(fixture)}, a board of {dimensions(BoardSize.of(fixture))}")
 }
 
 fn dimensions(size: BoardSize) -> Text { "{size.width} x {size.depth} mm" }

@@ -3,6 +3,7 @@
 part proofs/rules
 
 import ./block { blocks_of, is_whole_block, stacks_in }
+import ./boards { BoardSize }
 import ./shelf { Shelf, same_stacks_are_equal }
 import ./stack { PlacedStack }
 import ./step { Step, keeps_clear_of_block }
@@ -80,7 +81,7 @@ pub proof fn unchanged_goes_by_block(
 
 // Whether each step is possible in its turn, and the last leaves exactly the new goods.
 pub fn leads_to(before: Shelf, steps: [Step], after: Shelf) -> Bool {
-  proved require before.fixture.board_size() == after.fixture.board_size()
+  proved require BoardSize.of(before.fixture) == BoardSize.of(after.fixture)
   proved require every step in steps { step.suits(before.fixture) or step.suits(after.fixture) }
   claim result == produces(before.stacks, steps, after.stacks)
 

@@ -1,6 +1,6 @@
 // Matches the old drawing's shelves with the new one's, and puts the work on them in order.
 import ./board_rules { fits_only_in_free_space, matches_by_location, takes_out_only_bare_boards }
-import ./boards { has_board, have_locations, is_same_board, place_of }
+import ./boards { Board, BoardSize, has_board, have_locations, is_same_board, place_of }
 import ./clashes { has_no_clash }
 import ./plan { Plan }
 import ./refusal { Problem, Refusal }
@@ -122,7 +122,7 @@ fn check_same_fixtures(before: [Shelf], after: [Shelf]) {
 }
 
 fn has_same_sizes(before: Fixture, after: Fixture) -> Bool {
-  before.board_size() == after.board_size() and before.headroom == after.headroom
+  BoardSize.of(before) == BoardSize.of(after) and before.headroom == after.headroom
 }
 
 fn only_in(drawing: Str, fixture: Fixture) -> Problem {
@@ -152,14 +152,14 @@ pub fn Schedule.by_location(before: [Shelf], after: [Shelf]) -> Schedule {
   claim takes_out_only_bare_boards(result)
   claim fits_only_in_free_space(result)
 
-  old_shelves = Map.of(before, shelf => (shelf.fixture.board(), shelf))
+  old_shelves = Map.of(before, shelf => (Board.of(shelf.fixture), shelf))
   prove before.all_distinct(shelf => place_of(shelf.fixture))
   prove after.all_distinct(shelf => place_of(shelf.fixture))
   prove every wanted in after {
-    old_shelves.has(wanted.fixture.board()) == has_board(before, wanted.fixture)
+    old_shelves.has(Board.of(wanted.fixture)) == has_board(before, wanted.fixture)
   }
 
-  prove every board, shelf in old_shelves { before.has(shelf) and shelf.fixture.board() == board }
+  prove every board, shelf in old_shelves { before.has(shelf) and Board.of(shelf.fixture) == board }
   var to_fill = List<Frozen<Plan>>()
   for done, wanted in after {
     invariant to_fill.size == done and every at, plan in to_fill {
@@ -172,17 +172,17 @@ pub fn Schedule.by_location(before: [Shelf], after: [Shelf]) -> Schedule {
         }
     }
 
-    current = old_shelves.get(wanted.fixture.board()) else Shelf.bare(wanted.fixture)
+    current = old_shelves.get(Board.of(wanted.fixture)) else Shelf.bare(wanted.fixture)
     to_fill.push(Frozen.of(Plan(current, wanted)))
   }
 
-  plans = Map.of(to_fill, plan => (plan.after.fixture.board(), plan))
-  prove every plan in to_fill { plans.get(plan.after.fixture.board()) == plan }
+  plans = Map.of(to_fill, plan => (Board.of(plan.after.fixture), plan))
+  prove every plan in to_fill { plans.get(Board.of(plan.after.fixture)) == plan }
   prove every current in before {
-    plans.has(current.fixture.board()) == has_board(after, current.fixture)
+    plans.has(Board.of(current.fixture)) == has_board(after, current.fixture)
   }
 
-  to_clear = before.map(current => match plans.get(current.fixture.board()) {
+  to_clear = before.map(current => match plans.get(Board.of(current.fixture)) {
     some(plan) => plan
     none => Frozen.of(Plan(current, Shelf.bare(current.fixture)))
   })

@@ -1,6 +1,6 @@
 // A shelf with goods on it. Only this module can make or change one, so every Shelf fits.
 import ./input { Millimeters, max_millimeters }
-import ./location { Bay, Location }
+import ./location { Location }
 import ./packs { Pack }
 import ./stack { PlacedStack, Stack }
 
@@ -11,20 +11,6 @@ pub data Fixture {
   headroom: Millimeters,
   depth: Millimeters,
   location: Location? = none,
-}
-
-pub data BoardSize { width: Millimeters, depth: Millimeters }
-
-pub fn Fixture.board_size(self) -> BoardSize { BoardSize { width: @width, depth: @depth } }
-
-// A board stays through a reset if all of this is the same in both drawings.
-pub data Board { bay: Bay, height: Millimeters, size: BoardSize }
-
-pub fn Fixture.board(self) -> Board {
-  proved require @location is not none
-
-  place = @location else panic("the drawing has heights")
-  Board { bay: place.bay, height: place.height, size: @board_size() }
 }
 
 // What a drawing puts along a shelf, from left to right.
