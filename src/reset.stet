@@ -1,6 +1,9 @@
 // The reset of a whole drawing: the work on the shelves, and the stock that comes and goes.
-import ./board_rules { fits_only_in_free_space, matches_by_location, takes_out_only_bare_boards }
 import ./boards { BoardQuantity, BoardSize, boards_listed, count_of_size, have_locations }
+import ./by_location
+import ./by_location_rules {
+  fits_only_in_free_space, matches_by_location, takes_out_only_bare_boards,
+}
 import ./clashes { has_no_clash }
 import ./packs { Pack }
 import ./schedule { Schedule, are_same_shelves, has_distinct_names }
@@ -57,7 +60,7 @@ pub fn Reset.new(before: [Shelf], after: [Shelf]) -> Reset {
   }
 
   schedule = if have_locations(before) and have_locations(after) {
-    Schedule.by_location(before, after)
+    by_location.schedule(before, after)
   } else {
     Schedule.by_name(before, after)
   }

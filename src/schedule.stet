@@ -1,11 +1,9 @@
 // Matches the old drawing's shelves with the new one's, and puts the work on them in order.
-import ./board_rules { fits_only_in_free_space, matches_by_location, takes_out_only_bare_boards }
-import ./boards { Board, BoardSize, has_board, have_locations, is_same_board, place_of }
-import ./clashes { has_no_clash }
+import ./boards { BoardSize }
 import ./plan { Plan }
 import ./refusal { Problem, Refusal }
 import ./rules { bring_steady_stacks }
-import ./shelf { Fixture, Shelf, fixtures_of }
+import ./shelf { Fixture, Shelf }
 
 // The staff go through these lists in turn. A board that stays has the same plan in the first and
 // the last. One that comes out has a plan that ends bare, and one that goes in has one that starts
@@ -143,63 +141,4 @@ fn out_of_order(before: Fixture, after: Fixture) -> Problem {
 
 fn sizes(fixture: Fixture) -> Text {
   "width {fixture.width}, headroom {fixture.headroom}, depth {fixture.depth}"
-}
-
-pub fn Schedule.by_location(before: [Shelf], after: [Shelf]) -> Schedule {
-  proved require have_locations(before) and have_locations(after)
-  proved require has_no_clash(fixtures_of(before)) and has_no_clash(fixtures_of(after))
-  claim matches_by_location(result, before, after)
-  claim takes_out_only_bare_boards(result)
-  claim fits_only_in_free_space(result)
-
-  old_shelves = Map.of(before, shelf => (Board.of(shelf.fixture), shelf))
-  prove before.all_distinct(shelf => place_of(shelf.fixture))
-  prove after.all_distinct(shelf => place_of(shelf.fixture))
-  prove every wanted in after {
-    old_shelves.has(Board.of(wanted.fixture)) == has_board(before, wanted.fixture)
-  }
-
-  prove every board, shelf in old_shelves { before.has(shelf) and Board.of(shelf.fixture) == board }
-  var to_fill = List<Frozen<Plan>>()
-  for done, wanted in after {
-    invariant to_fill.size == done and every at, plan in to_fill {
-      plan.after == after[at]
-        and is_same_board(plan.before.fixture, plan.after.fixture)
-        and if has_board(before, plan.after.fixture) {
-          before.has(plan.before)
-        } else {
-          plan.before.stacks.is_empty()
-        }
-    }
-
-    current = old_shelves.get(Board.of(wanted.fixture)) else Shelf.bare(wanted.fixture)
-    to_fill.push(Frozen.of(Plan(current, wanted)))
-  }
-
-  plans = Map.of(to_fill, plan => (Board.of(plan.after.fixture), plan))
-  prove every plan in to_fill { plans.get(Board.of(plan.after.fixture)) == plan }
-  prove every current in before {
-    plans.has(Board.of(current.fixture)) == has_board(after, current.fixture)
-  }
-
-  to_clear = before.map(current => match plans.get(Board.of(current.fixture)) {
-    some(plan) => plan
-    none => Frozen.of(Plan(current, Shelf.bare(current.fixture)))
-  })
-
-  prove every at, current in before {
-    every plan in to_fill {
-      if is_same_board(current.fixture, plan.after.fixture) {
-        to_clear[at] == plan and plan.before == current
-      }
-    }
-  }
-
-  Schedule {
-    to_clear,
-    to_take_out: boards.missing_from(after, before, :downward),
-    to_fit: boards.missing_from(before, after, :upward),
-    to_fill,
-    is_by_location: true,
-  }
 }

@@ -1,4 +1,4 @@
-// The rules that a schedule has to keep when both drawings have heights.
+// The rules that a schedule has to keep when shelves are matched by location.
 import ./boards { has_board, is_same_board, lists_missing, place_of }
 import ./plan { Plan }
 import ./rules { stands_after }
