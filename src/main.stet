@@ -12,8 +12,7 @@ import ./packs { Catalog, is_keyed_by_code }
 import ./refusal { Refusal }
 import ./reset { Reset }
 import ./reset_list
-import ./schedule { has_distinct_names }
-import ./shelf { Shelf, fixtures_of, have_steady_stacks }
+import ./shelf { Shelf, fixtures_of, has_distinct_names, have_steady_stacks }
 
 // Checks drawings of supermarket shelves, and lists the steps from one drawing to the next.
 type Command =

@@ -4,10 +4,12 @@ import ./by_location
 import ./by_location_rules {
   fits_only_in_free_space, matches_by_location, takes_out_only_bare_boards,
 }
+import ./by_name
+import ./by_name_rules { are_same_shelves, matches_by_name }
 import ./clashes { has_no_clash }
 import ./packs { Pack }
-import ./schedule { Schedule, are_same_shelves, has_distinct_names }
-import ./shelf { Shelf, fixtures_of, have_steady_stacks }
+import ./schedule { Schedule }
+import ./shelf { Shelf, fixtures_of, has_distinct_names, have_steady_stacks }
 import ./stock { Stock, capacity_of }
 
 pub data Quantity { pack: Pack, count: Int }
@@ -34,7 +36,7 @@ pub fn Reset.new(before: [Shelf], after: [Shelf]) -> Reset {
   claim never panics except ["deep recursion", stock.too_many_packs]
   claim terminates
 
-  claim if succeeds and not are_located { result.schedule.matches_by_name(before, after) }
+  claim if succeeds and not are_located { matches_by_name(result.schedule, before, after) }
   claim if succeeds and are_located { matches_by_location(result.schedule, before, after) }
   claim if succeeds { takes_out_only_bare_boards(result.schedule) }
   claim if succeeds { fits_only_in_free_space(result.schedule) }
@@ -62,7 +64,7 @@ pub fn Reset.new(before: [Shelf], after: [Shelf]) -> Reset {
   schedule = if have_locations(before) and have_locations(after) {
     by_location.schedule(before, after)
   } else {
-    Schedule.by_name(before, after)
+    by_name.schedule(before, after)
   }
 
   (old_stock, new_stock) = (stock.count(before), stock.count(after))

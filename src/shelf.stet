@@ -34,6 +34,10 @@ pub type Shelf { pub readonly fixture: Fixture, pub readonly stacks: List<Placed
 
 pub spec fn fixtures_of(shelves: [Shelf]) -> [Fixture] { shelves.map(shelf => shelf.fixture) }
 
+pub spec fn has_distinct_names(shelves: [Shelf]) -> Bool {
+  shelves.all_distinct(shelf => shelf.fixture.name)
+}
+
 pub spec fn has_room(fixture: Fixture, stack: Stack) -> Bool {
   stack.packs.sum(pack => Int(pack.height)) <= fixture.headroom
     and every pack in stack.packs { pack.depth <= fixture.depth }
