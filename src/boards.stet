@@ -75,46 +75,3 @@ pub fn missing_from(others: [Shelf], shelves: [Shelf], direction: Direction) -> 
   prove lists_missing(turns.map(turn => turn.fixture), others, shelves)
   turns.sorted_by(turn => turn.order).map(turn => turn.fixture)
 }
-
-pub data BoardQuantity { size: BoardSize, count: Int }
-
-pub spec fn boards_listed(quantities: [BoardQuantity], size: BoardSize) -> Int {
-  quantities.sum(quantity => if quantity.size == size { quantity.count } else { 0 })
-}
-
-pub spec fn count_of_size(fixtures: [Fixture], size: BoardSize) -> Int {
-  fixtures.count(fixture => fixture.width == size.width and fixture.depth == size.depth)
-}
-
-// The sizes of which `held` has more boards than `other`, by rising width and then depth.
-pub fn surplus(held: [Fixture], other: [Fixture]) -> List<BoardQuantity> {
-  claim every size: BoardSize {
-    boards_listed(result, size) == max(count_of_size(held, size) - count_of_size(other, size), 0)
-  }
-
-  (held_counts, other_counts) = (count_by_size(held), count_by_size(other))
-  quantities = held_counts.filter_map((size, held_count) => {
-    count = held_count - (other_counts.get(size) else 0)
-    if count > 0 { BoardQuantity { size, count } } else { none }
-  })
-
-  prove every size: BoardSize {
-    boards_listed(quantities, size)
-      == if held_counts.get(size) is some(count) {
-        max(count - (other_counts.get(size) else 0), 0)
-      } else {
-        0
-      }
-  }
-
-  quantities.sorted_by(quantity => (quantity.size.width, quantity.size.depth))
-}
-
-fn count_by_size(fixtures: [Fixture]) -> Map<BoardSize, Int> {
-  claim every size: BoardSize { (result.get(size) else 0) == count_of_size(fixtures, size) }
-  claim every _, count in result { count > 0 }
-
-  var counts = Map<BoardSize, Int>()
-  for fixture in fixtures { counts.increment(BoardSize.of(fixture)) }
-  counts
-}

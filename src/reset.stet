@@ -1,5 +1,5 @@
 // The reset of a whole drawing: the work on the shelves, and the stock that comes and goes.
-import ./boards { BoardQuantity, BoardSize, boards_listed, count_of_size, have_locations }
+import ./boards { BoardSize, have_locations }
 import ./by_location
 import ./by_location_rules {
   fits_only_in_free_space, matches_by_location, takes_out_only_bare_boards,
@@ -7,23 +7,20 @@ import ./by_location_rules {
 import ./by_name
 import ./by_name_rules { are_same_shelves, matches_by_name }
 import ./clashes { has_no_clash }
-import ./packs { Pack }
 import ./schedule { Schedule }
 import ./shelf { Shelf, fixtures_of, has_distinct_names, have_steady_stacks }
-import ./stock { Stock, capacity_of }
-
-pub data Quantity { pack: Pack, count: Int }
+import ./stock { capacity_of }
+import ./stockroom {
+  BoardQuantity, PackQuantity, boards_listed, count_of_size, packs_listed, surplus_boards,
+  surplus_packs,
+}
 
 pub data Reset {
   schedule: Schedule,
-  to_fetch: List<Quantity>,
-  to_return: List<Quantity>,
+  to_fetch: List<PackQuantity>,
+  to_return: List<PackQuantity>,
   boards_to_fetch: List<BoardQuantity>,
   boards_to_return: List<BoardQuantity>,
-}
-
-spec fn amount_of(quantities: [Quantity], code: Str) -> Int {
-  quantities.sum(quantity => if quantity.pack.code == code { quantity.count } else { 0 })
 }
 
 // Shelves are matched by location if both drawings give one, and otherwise by name.
@@ -46,8 +43,8 @@ pub fn Reset.new(before: [Shelf], after: [Shelf]) -> Reset {
   claim if succeeds {
     every code: Text {
       gain = capacity_of(after, code) - capacity_of(before, code)
-      amount_of(result.to_fetch, code) == max(gain, 0)
-        and amount_of(result.to_return, code) == max(-gain, 0)
+      packs_listed(result.to_fetch, code) == max(gain, 0)
+        and packs_listed(result.to_return, code) == max(-gain, 0)
     }
   }
 
@@ -69,31 +66,10 @@ pub fn Reset.new(before: [Shelf], after: [Shelf]) -> Reset {
 
   (old_stock, new_stock) = (stock.count(before), stock.count(after))
   Reset {
-    to_fetch: surplus(new_stock, old_stock),
-    to_return: surplus(old_stock, new_stock),
-    boards_to_fetch: boards.surplus(schedule.to_fit, schedule.to_take_out),
-    boards_to_return: boards.surplus(schedule.to_take_out, schedule.to_fit),
+    to_fetch: surplus_packs(new_stock, old_stock),
+    to_return: surplus_packs(old_stock, new_stock),
+    boards_to_fetch: surplus_boards(schedule.to_fit, schedule.to_take_out),
+    boards_to_return: surplus_boards(schedule.to_take_out, schedule.to_fit),
     schedule,
   }
-}
-
-// The products of which `held` has more than `other`, and by how many packs.
-fn surplus(held: Stock, other: Stock) -> List<Quantity> {
-  proved require every code, holding in held { holding.pack.code == code }
-  proved require every code: Text { (held.get(code)?.capacity else 0) >= 0 }
-  proved require every code: Text { (other.get(code)?.capacity else 0) >= 0 }
-  claim never panics
-  claim every code: Text {
-    amount_of(result, code)
-      == if held.get(code) is some(holding) {
-        max(holding.capacity - (other.get(code)?.capacity else 0), 0)
-      } else {
-        0
-      }
-  }
-
-  held.filter_map((code, holding) => {
-    count = holding.capacity - (other.get(code)?.capacity else 0)
-    if count > 0 { Quantity { pack: holding.pack, count } } else { none }
-  })
 }

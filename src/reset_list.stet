@@ -4,14 +4,15 @@
 // they're needed. Boards are changed in between.
 import printf
 import ./block { Block }
-import ./boards { BoardQuantity, BoardSize }
+import ./boards { BoardSize }
 import ./input { max_millimeters }
 import ./plan { Plan }
-import ./reset { Quantity, Reset }
+import ./reset { Reset }
 import ./schedule { Schedule }
 import ./shelf { Fixture, Shelf, has_room, height_limits_packs }
 import ./step { Step }
 import ./stock
+import ./stockroom { BoardQuantity, PackQuantity }
 import ./stretch { Stretch }
 
 // The steps are numbered through the whole list.
@@ -60,7 +61,7 @@ fn Page.add_heading(edit self, heading: Str) {
   @add_line(heading)
 }
 
-fn Page.add_quantities(edit self, heading: Str, packs: [Quantity], boards: [BoardQuantity]) {
+fn Page.add_quantities(edit self, heading: Str, packs: [PackQuantity], boards: [BoardQuantity]) {
   if packs.is_empty() and boards.is_empty() { return }
   @add_heading(heading)
   for quantity in packs {
