@@ -1,4 +1,6 @@
 // The steps that reset one shelf. They're proved to keep the rules, and also tried on a copy.
+part proofs/plan
+
 import ./block { Block, blocks_of }
 import ./boards { BoardSize }
 import ./matching { pair_up, shelf_can_be_scored }
@@ -54,55 +56,28 @@ pub fn Plan.new(before: Shelf, after: Shelf) -> Plan {
   removals = tops_above(before, kept.old_bases).map(top => top.removal())
   slides = slide_into_place(kept.remnants, before.fixture)
   placements = tops_above(after, kept.new_bases).map(top => top.placement())
+  proof steps_keep_the_rules(before, after, kept, removals, slides, placements)
+  check_steps(before, removals + slides + placements, after)
 
-  // Each kind of step starts from the stacks that the one before it leaves.
-  proof {
-    cleared = trimmed(before.stacks, kept.old_bases, 0, before.stacks.size)
-    unslid = kept.remnants.map(each => each.placed)
-    slid = kept.remnants.map(each => each.moved())
-    unfilled = trimmed(after.stacks, kept.new_bases, 0, after.stacks.size)
-    no_steps(cleared, unslid)
-    no_steps(slid, unfilled)
-    steps_join(before.stacks, removals, cleared, [], unslid)
-    steps_join(before.stacks, removals, unslid, slides, slid)
-    steps_join(before.stacks, removals + slides, slid, [], unfilled)
-    steps_join(before.stacks, removals + slides, unfilled, placements, after.stacks)
-  }
+  staying = blocks_of(kept.remnants.filter(each => each.shift == 0).map(each => each.placed))
+  Plan { before, after, clearing: removals + slides, filling: placements, staying }
+}
 
-  prove every placed: PlacedStack {
-    if stands_after(before.stacks, removals + slides, placed) {
-      kept.remnants.any(each => each.moved() == placed)
-    }
-  }
+// These checks are proved never to fail, and no proof rests on them. They still run because
+// `stet build` and `stet test` don't wait for the proofs, and because a proof can't see a fault in
+// the compiler. Either way a wrong plan stops here, before the staff follow it, and a test that
+// makes a plan fails.
+fn check_steps(before: Shelf, steps: [Step], after: Shelf) {
+  proved require BoardSize.of(before.fixture) == BoardSize.of(after.fixture)
+  proved require every step in steps { step.suits(before.fixture) or step.suits(after.fixture) }
+  proved require produces(before.stacks, steps, after.stacks)
+  proved require leaves_unchanged_alone(before.stacks, steps, after.stacks)
+  claim never panics
 
-  // An unchanged stack has no top and no shift, so each kind of step keeps clear of it.
-  prove leaves_unchanged_alone(before.stacks, removals, after.stacks)
-    and leaves_unchanged_alone(before.stacks, slides, after.stacks)
-    and leaves_unchanged_alone(before.stacks, placements, after.stacks)
-
-  // Whatever stays or slides is the lower part of a new stack.
-  prove if after.has_steady_stacks() { bring_steady_stacks(removals + slides + placements) } by {
-    prove every each in kept.remnants { each.moved().stack.is_steady() }
-    removals_leave_bases(tops_above(before, kept.old_bases), before, kept.old_bases)
-    prove bring_steady_stacks(slides)
-    prove bring_steady_stacks(placements)
-  }
-
-  steps = removals + slides + placements
-
-  // The plan's rules are proved here, so they don't rest on the checks below.
-  prove produces(before.stacks, steps, after.stacks)
-    and leaves_unchanged_alone(before.stacks, steps, after.stacks)
-    and every step in steps { step.suits(before.fixture) or step.suits(after.fixture) }
-
-  proof bare_shelf_starts_by_placing(before.stacks, steps, after.stacks)
   if not leads_to(before, steps, after) { panic("the steps must produce the new shelf") }
   if not spares_unchanged_blocks(before, steps, after) {
     panic("unchanged blocks must be left alone")
   }
-
-  staying = blocks_of(kept.remnants.filter(each => each.shift == 0).map(each => each.placed))
-  Plan { before, after, clearing: removals + slides, filling: placements, staying }
 }
 
 pub fn Plan.has_steps(self) -> Bool { not @clearing.is_empty() or not @filling.is_empty() }
