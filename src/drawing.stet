@@ -10,6 +10,7 @@ import unicode
 import ./input { Millimeters, Mistake, parse_millimeters }
 import ./location { Location }
 import ./packs { Catalog, Pack, is_keyed_by_code }
+import ./section { Line, Section, are_whole_shelves, has_split_shelf }
 import ./shelf { Fixture, Item }
 import ./stack { Stack }
 
@@ -17,10 +18,6 @@ import ./stack { Stack }
 pub data DrawnShelf { line: Int, fixture: Fixture, items: List<Item> }
 
 pub spec fn fixtures_in(drawing: [DrawnShelf]) -> [Fixture] { drawing.map(drawn => drawn.fixture) }
-
-type LineKind = blank | comment | row | board
-
-type Row { line: Int, text: Str }
 
 // `column` counts places on screen and not bytes, so words that look lined up are lined up.
 type Word { column: Int, text: Str }
@@ -31,30 +28,6 @@ spec fn are_listed(items: [Item], catalog: Catalog) -> Bool {
   every item in items {
     if item is :stack(stack) {
       every pack in stack.packs { catalog.get(pack.code) == pack }
-    }
-  }
-}
-
-spec fn has_no_board(lines: [Str], from: Int, to: Int) -> Bool {
-  every at, line in lines {
-    if from <= at < to { kind_of(line) != :board }
-  }
-}
-
-// Whether two rows of one shelf, both before the line `end`, have a blank line between them.
-spec fn has_split_shelf(lines: [Str], end: Int) -> Bool {
-  any lower in 0..min(end, lines.size) {
-    kind_of(lines[lower]) == :row and has_row_over_blank(lines, lower)
-  }
-}
-
-// Whether a row and then a blank come between the line `end` and the latest board before it.
-spec fn has_row_over_blank(lines: [Str], end: Int) -> Bool {
-  any blank in 0..min(end, lines.size) {
-    any upper in 0..blank {
-      kind_of(lines[upper]) == :row
-        and kind_of(lines[blank]) == :blank
-        and has_no_board(lines, upper, end)
     }
   }
 }
@@ -71,84 +44,47 @@ pub fn parse(text: Str, catalog: Catalog) -> List<DrawnShelf> {
     every drawn in result { are_listed(drawn.items, catalog) }
   }
 
-  var shelves = List<DrawnShelf>(), names = Set<Text>(), rows = List<Row>()
-  var is_below_blank = false  // Whether there's been a blank line since the latest row.
-  var split_at: Int? = none   // The line of the first row with a blank between it and the next.
   lines = text.lines()
-  for index, raw in lines {
+  var shelves = List<DrawnShelf>(), names = Set<Text>(), lines_read = 0
+  loop {
+    invariant are_whole_shelves(lines, lines_read)
     invariant every drawn in shelves { names.has(drawn.fixture.name) }
-    invariant every upper in 0..index {
-      if kind_of(lines[upper]) == :row and has_no_board(lines, upper, index) { not rows.is_empty() }
+
+    section = Section.read(lines, lines_read)
+    board = section.board else {
+      check_ending(shelves, section.rows)
+      return shelves
     }
 
-    invariant if has_row_over_blank(lines, index) { is_below_blank or split_at is not none }
-    invariant if has_split_shelf(lines, index) { split_at is not none and not rows.is_empty() }
-
-    line = index + 1
-    written = single_line(raw, line)
-    kind = kind_of(raw)
-    if kind is :blank { is_below_blank = true }
-    if kind is :blank | :comment { continue }
-    if kind is :row {
-      if is_below_blank and split_at is none { split_at = rows.last()?.line }
-      is_below_blank = false
-      rows.push(Row { line, text: written })
-      continue
-    }
-
-    if split_at is some(upper) { fail split_shelf(upper) }
-    fixture = parse_board(unicode.trim(written), line)
+    line = board.number
+    fixture = parse_board(unicode.trim(board.text), line)
     if shelves.first() is some(first) { check_located_alike(first.fixture, fixture, line) }
-    if names.has(fixture.name) {
-      fail Mistake { line, message: "there's already a shelf named {fixture.name}" }
-    }
+    add_name(edit names, fixture.name, line)
+    shelves.push(DrawnShelf { line, fixture, items: parse_goods(section.rows, catalog) })
+    lines_read = line
+  }
+}
 
-    names.add(fixture.name)
-    shelves.push(DrawnShelf { line, fixture, items: parse_goods(rows, catalog) })
-    rows.clear()
+fn add_name(edit names: Set<Text>, name: Str, line: Int) {
+  if names.has(name) {
+    fail Mistake { line, message: "there's already a shelf named {name}" }
   }
 
+  names.add(name)
+}
+
+// `rows` are those below the last board.
+fn check_ending(shelves: [DrawnShelf], rows: [Line]) {
   if rows.last() is some(row) {
-    fail Mistake { line: row.line, message: "these goods need a board below them: {board_example}" }
+    fail Mistake {
+      line: row.number,
+      message: "these goods need a board below them: {board_example}",
+    }
   }
 
   if shelves.is_empty() {
     fail Mistake { line: 1, message: "there are no shelves. Draw one like this: {board_example}" }
   }
-
-  shelves
-}
-
-fn kind_of(line: Str) -> LineKind {
-  match unicode.trim(line).get(0) {
-    none => :blank
-    some('#') => :comment
-    some('=') => :board
-    else => :row
-  }
-}
-
-fn split_shelf(line: Int) -> Mistake {
-  advice = "Add a board or take out the blank line"
-  Mistake { line, message: "there's a blank line between this row and the next. {advice}" }
-}
-
-// Only some editors start a new line at these.
-fn is_unusual_break(c: Char) -> Bool {
-  c is '\r' | '\u{b}' | '\u{c}' | '\u{85}' | '\u{2028}' | '\u{2029}'
-}
-
-// Drops such breaks from a line's ends. With one inside it, there's no telling what the buyer saw.
-fn single_line(raw: Str, line: Int) -> Str {
-  text = unicode.trim_where(raw, is_unusual_break)
-  if text.chars.any(is_unusual_break) {
-    fail Mistake {
-      line,
-      message: "this line has an unusual line break. End each line with LF or CR LF",
-    }
-  }
-
-  text
 }
 
 fn parse_board(text: Str, line: Int) -> Fixture {
@@ -213,30 +149,30 @@ fn has_measurements(name: Str) -> Bool {
 }
 
 // The bottom row sets the order of the stacks, and each row above it adds a pack to some of them.
-fn parse_goods(rows: [Row], catalog: Catalog) -> List<Item> {
+fn parse_goods(rows: [Line], catalog: Catalog) -> List<Item> {
   claim if succeeds and is_keyed_by_code(catalog) { are_listed(result, catalog) }
 
   bottom = rows.last() else return []
   var items = List<Item>()
   var below = Map<Int, Int>()  // For each column of the row below, the index of its item.
-  for word in bottom.words() {
+  for word in words_in(bottom) {
     below[word.column] = items.size
-    items.push(parse_item(word.text, bottom.line, catalog))
+    items.push(parse_item(word.text, bottom.number, catalog))
   }
 
   for row in reverse rows[..rows.size - 1] {
     var reached = Map<Int, Int>()
-    for word in row.words() {
+    for word in words_in(row) {
       if word.text.starts_with("[") {
-        fail Mistake { line: row.line, message: "a gap belongs in the bottom row" }
+        fail Mistake { line: row.number, message: "a gap belongs in the bottom row" }
       }
 
-      pack = find_pack(word.text, row.line, catalog)
-      at = below.get(word.column) else fail unsupported(word, row.line)
+      pack = find_pack(word.text, row.number, catalog)
+      at = below.get(word.column) else fail unsupported(word, row.number)
       if edit items[at] is :stack(stack) {
         stack.packs.push(pack)
       } else {
-        fail unsupported(word, row.line)
+        fail unsupported(word, row.number)
       }
 
       reached[word.column] = at
@@ -253,12 +189,15 @@ fn unsupported(word: Word, line: Int) -> Mistake {
   Mistake { line, message: "{what} sits on nothing. Line its first letter up with a code below" }
 }
 
-fn Row.words(self) -> List<Word> {
-  if @text.trim_end().has('\t') {
-    fail Mistake { line: @line, message: "line codes up with spaces, since tabs vary in width" }
+fn words_in(row: Line) -> List<Word> {
+  if row.text.trim_end().has('\t') {
+    fail Mistake {
+      line: row.number,
+      message: "line codes up with spaces, since tabs vary in width",
+    }
   }
 
-  var words = List<Word>(), rest = @text, column = 0
+  var words = List<Word>(), rest = row.text, column = 0
   loop {
     (spaces, from_word) = unicode.split_prefix_where(rest, c => c.is_space())
     (text, after) = unicode.split_prefix_where(from_word, c => not c.is_space())
