@@ -1,4 +1,8 @@
+import unicode
+import ./location { Location }
+import ./packs { Pack }
 import ./samples { all_pictures, jam, oats, tea }
+import ./stack { Stack }
 
 const cheese = Pack { ..jam, code: "KÄSE" }
 const matcha = Pack { ..tea, code: "抹茶" }
