@@ -31,6 +31,7 @@ pub fn parse(text: Str, catalog: Catalog) -> List<DrawnShelf> {
   lines = text.lines()
   var shelves = List<DrawnShelf>(), names = Set<Text>(), lines_read = 0
   loop {
+    // Each turn reads one whole shelf.
     invariant are_whole_shelves(lines, lines_read)
     invariant every drawn in shelves { names.has(drawn.fixture.name) }
 

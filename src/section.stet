@@ -51,12 +51,10 @@ pub fn Section.read(lines: [Str], first: Int) -> Section {
 
   var rows = List<Line>()
   for index in first..lines.size {
-    invariant has_no_board(lines, first, index)
     invariant every row in rows {
       first < row.number <= index and kind_of(lines[row.number - 1]) == :row
     }
 
-    invariant every at in 1..rows.size { rows[at - 1].number < rows[at].number }
     invariant every at in first..index {
       if kind_of(lines[at]) == :row {
         not rows.is_empty() and rows[0].number <= at + 1 <= rows[rows.size - 1].number
@@ -89,9 +87,6 @@ fn check_no_blank_between(rows: [Line], lines: [Str]) {
   }
 
   for at in 1..rows.size {
-    invariant rows.is_empty()
-      or every index in rows[0].number..rows[at - 1].number { kind_of(lines[index]) != :blank }
-
     (upper, lower) = (rows[at - 1].number, rows[at].number)
     if lines[upper..lower - 1].any(line => kind_of(line) is :blank) { fail split_shelf(upper) }
   }

@@ -28,15 +28,12 @@ proof fn steps_keep_the_rules(
   // Whatever stays or slides is the lower part of a new stack.
   claim if after.has_steady_stacks() {
     every each in kept.remnants { each.placed.stack.is_steady() }
-  } by {
-    prove every each in kept.remnants { each.moved().stack.is_steady() }
   }
 
   claim if after.has_steady_stacks() { bring_steady_stacks(steps) } by {
     prove every each in kept.remnants { each.moved().stack.is_steady() }
     removals_leave_bases(tops_above(before, kept.old_bases), before, kept.old_bases)
     prove bring_steady_stacks(slides)
-    prove bring_steady_stacks(placements)
   }
 
   // Each kind of step starts from the stacks that the one before it leaves.
@@ -44,10 +41,16 @@ proof fn steps_keep_the_rules(
   unslid = kept.remnants.map(each => each.placed)
   slid = kept.remnants.map(each => each.moved())
   unfilled = trimmed(after.stacks, kept.new_bases, 0, after.stacks.size)
+
+  // The removals leave the remnants.
   no_steps(cleared, unslid)
-  no_steps(slid, unfilled)
   steps_join(before.stacks, removals, cleared, [], unslid)
+
+  // The slides take those to where the new stacks' bases are.
   steps_join(before.stacks, removals, unslid, slides, slid)
+
+  // The placements build the new stacks on them.
+  no_steps(slid, unfilled)
   steps_join(before.stacks, removals + slides, slid, [], unfilled)
   steps_join(before.stacks, removals + slides, unfilled, placements, after.stacks)
 
@@ -56,5 +59,6 @@ proof fn steps_keep_the_rules(
     and leaves_unchanged_alone(before.stacks, slides, after.stacks)
     and leaves_unchanged_alone(before.stacks, placements, after.stacks)
 
+  // A shelf that starts bare has nothing to remove or slide.
   bare_shelf_starts_by_placing(before.stacks, steps, after.stacks)
 }
