@@ -1,36 +1,36 @@
 # Shelf Picture Reset Lists
 
-`shelves` checks text drawings of supermarket shelves against real pack sizes, and turns the
-difference between two drawings into instructions for the staff who move the goods.
+`shelves` is a command for a supermarket's category buyers, who decide what goes on each shelf. A
+buyer draws the shelves as text, and the command checks that the goods really fit. Given this
+season's drawing and the next one's, it prints a reset list, which tells the store's staff what to
+remove, slide and place.
 
-Build it with `stet build -o tmp/shelves`.
+## Your first reset
 
-## The files
-
-The pack list is CSV, with sizes in whole millimeters. `name` and `min_stock`, the fewest packs that
-a drawing with that product must hold, are optional.
-
-```
-code,name,width,height,depth,min_stock
-TEA,Green tea,70,140,60,24
-COF,Coffee,100,180,80,10
-COCO,Cocoa,90,150,90,
-```
-
-Other columns are ignored, and the command doesn't guess what a heading means. `Min stock` and
-`min-stock` are read, but a minimum under `Minimum` or `MinStock` isn't checked. So if a pack list has
-ignored columns and no `min_stock`, both commands say so on standard error:
+These commands run as shown from the top of this project. Build the program first.
 
 ```
-packs.csv: minimum stock isn't checked, since there's no min_stock column. Ignored columns: Minimum, Price
+$ stet build -o tmp/shelves
 ```
 
-That's only a warning. It changes neither the output nor the exit code, so a drawing that's short of
-stock can still get "Everything fits". A column with a blank heading gets no warning.
-
-A drawing shows the shelves from the front, with a code for each pack that you'd see.
+A drawing shows the shelves from the front, with a product's code for each pack that you'd see. Here
+is a bay in winter, and the same bay as the buyer wants it in spring.
 
 ```
+$ cat examples/winter.txt
+# Breakfast bay, winter
+
+TEA TEA
+TEA TEA COCO COCO COF COF COF [40] HON HON
+=== Top: width 900, headroom 300, depth 400 ===
+
+                JAM JAM JAM
+OAT OAT OAT OAT JAM JAM JAM
+=== Bottom: width 900, headroom 280, depth 450 ===
+```
+
+```
+$ cat examples/spring.txt
 # Breakfast bay, spring
 
 TEA TEA TEA
@@ -42,56 +42,8 @@ OAT OAT OAT HON [65] JAM JAM JAM
 === Bottom: width 900, headroom 280, depth 450 ===
 ```
 
-- A line that begins with `=` is a shelf's board, and the rows above it stand on it. Bays go one
-  below the other, since a line has only one board.
-- A board's line must also end with `=`, apart from trailing spaces, or it's refused with exit code 2.
-  That catches a line that's cut short. But **a drawing that's cut just after a board, or a pack list
-  that's cut short, may go unnoticed.**
-- A code sits on the code below it that starts in the same column. **A pack can't lie across two.**
-- A stack would topple if a pack is at least twice as wide as the narrowest pack anywhere below it, so
-  139 mm may stand on 70 mm, and 140 mm may not. That's refused with exit code 1, except in a reset's
-  old drawing, so that it can be taken down. **Nothing else about balance is checked.**
-- Packs stand side by side from the left end. `[40]` leaves a gap of 40 mm, and spaces take no room.
-- A line that begins with `#` is a comment, and may go anywhere.
-- A blank line between two rows of one shelf is refused with exit code 2, since a board may have
-  been left out. Blank lines are harmless anywhere else.
-
-A board's line may also give its bay and its height from the floor, which lets a reset
-[change the boards](#changing-the-boards).
-
-```
-=== Top: width 900, headroom 300, depth 400, bay A, height 1200 ===
-```
-
-- Give both for every board of a drawing, or for none. Anything else is refused with exit code 2.
-- A bay is one word without commas or colons. Bays that differ only in case, in how the same letters
-  are encoded, or by invisible characters are one bay, but `Cafe` and `Café` are two. Each board's bay
-  is printed as its own line spells it.
-- Shelves need different names, even in different bays.
-- A shelf's height plus its headroom may reach the next board up in its bay, but not pass it, and two
-  boards in a bay can't share a height. Either mistake is refused with exit code 1.
-- **A board's thickness isn't counted,** so allow for it in the headroom that you give.
-
-## Checking a drawing
-
-```
-$ tmp/shelves check examples/packs.csv examples/spring.txt
-Shelf   Width  Filled  Free  Headroom  Tallest  Packs
-Top       900     830    70       300      280     61
-Bottom    900     735   165       280      260     57
-
-Product          Facings  Capacity  Minimum
-TEA (Green tea)        6        36       24
-COF (Coffee)           3        15       10
-MUS (Muesli)           2        10        -
-OAT (Oats)             3        15       12
-HON (Honey)            2        12        -
-JAM (Plum jam)         6        30        -
-
-Everything fits. Lengths are in millimeters.
-```
-
-## Resetting the shelves
+The sizes of the packs are in examples/packs.csv. Give `reset` that pack list, the old drawing and
+the new one, and it prints the list for the staff.
 
 ```
 $ tmp/shelves reset examples/packs.csv examples/winter.txt examples/spring.txt
@@ -125,14 +77,74 @@ RETURN TO THE STOCKROOM
   5 packs of OAT (Oats)
 ```
 
-Unless both drawings give heights, shelves are matched by name, and must have the same width, headroom
-and depth. They must also be drawn in the same order, or the reset is refused with exit code 1. If
-just one drawing has heights, a warning on standard error names the other. It changes neither the
-output nor the exit code.
+Before you rely on a list, read [how far you can trust it](#how-far-you-can-trust-it).
+
+## Checking a drawing
+
+While you work on a drawing, `check` tells you how much room is left and how many packs the shelves
+hold. If the goods don't fit, are short of their minimum stock or would topple, it says so instead.
+A reset's new drawing has to pass the same checks. Its old one may be short of stock or topple, since
+that can be the reason for the reset.
 
 ```
-old.txt: this drawing has no heights, so shelves are matched by name and no board is moved
+$ tmp/shelves check examples/packs.csv examples/spring.txt
+Shelf   Width  Filled  Free  Headroom  Tallest  Packs
+Top       900     830    70       300      280     61
+Bottom    900     735   165       280      260     57
+
+Product          Facings  Capacity  Minimum
+TEA (Green tea)        6        36       24
+COF (Coffee)           3        15       10
+MUS (Muesli)           2        10        -
+OAT (Oats)             3        15       12
+HON (Honey)            2        12        -
+JAM (Plum jam)         6        30        -
+
+Everything fits. Lengths are in millimeters.
 ```
+
+## Writing a pack list
+
+The pack list is CSV, with sizes in whole millimeters. `name` and `min_stock`, the fewest packs that
+a drawing with that product must hold, are optional.
+
+```
+code,name,width,height,depth,min_stock
+TEA,Green tea,70,140,60,24
+COF,Coffee,100,180,80,10
+COCO,Cocoa,90,150,90,
+```
+
+Other columns are ignored, and the command doesn't guess what a heading means. `Min stock` and
+`min-stock` are read, but a minimum under `Minimum` or `MinStock` isn't checked. So if a pack list has
+ignored columns and no `min_stock`, both commands say so on standard error:
+
+```
+packs.csv: minimum stock isn't checked, since there's no min_stock column. Ignored columns: Minimum, Price
+```
+
+That's only a warning. It changes neither the output nor the exit code, so a drawing that's short of
+stock can still get "Everything fits". A column with a blank heading gets no warning.
+
+## Drawing the shelves
+
+The drawings in [the first reset](#your-first-reset) follow these rules.
+
+- A line that begins with `=` is a shelf's board, and the rows above it stand on it. Bays go one
+  below the other, since a line has only one board.
+- A board's line must also end with `=`, apart from trailing spaces, or it's refused with exit code 2.
+  That catches a line that's cut short. But **a drawing that's cut just after a board, or a pack list
+  that's cut short, may go unnoticed.**
+- A code sits on the code below it that starts in the same column. **A pack can't lie across two.**
+- A stack would topple if a pack is at least twice as wide as the narrowest pack anywhere below it, so
+  139 mm may stand on 70 mm, and 140 mm may not. That's refused with exit code 1, except in a reset's
+  old drawing, so that it can be taken down. **Nothing else about balance is checked.**
+- Packs stand side by side from the left end. `[40]` leaves a gap of 40 mm, and spaces take no room.
+- A line that begins with `#` is a comment, and may go anywhere.
+- A blank line between two rows of one shelf is refused with exit code 2, since a board may have
+  been left out. Blank lines are harmless anywhere else.
+
+## Reading a reset list
 
 A step handles one block: identical stacks that stand side by side. But neighboring blocks that slide
 the same distance in the same direction share a step:
@@ -151,26 +163,70 @@ stacked packs differ in width, line up their left edges."
 
 ## Changing the boards
 
+A board's line may also give its bay and its height from the floor, which lets a reset
+move the boards as well as the goods.
+
+```
+=== Top: width 900, headroom 300, depth 400, bay A, height 1200 ===
+```
+
+- Give both for every board of a drawing, or for none. Anything else is refused with exit code 2.
+- A bay is one word without commas or colons. Bays that differ only in case, in how the same letters
+  are encoded, or by invisible characters are one bay, but `Cafe` and `Café` are two. Each board's bay
+  is printed as its own line spells it.
+- Shelves need different names, even in different bays.
+- A shelf's height plus its headroom may reach the next board up in its bay, but not pass it, and two
+  boards in a bay can't share a height. Either mistake is refused with exit code 1.
+- **A board's thickness isn't counted,** so allow for it in the headroom that you give.
+
 When both drawings give heights, shelves are matched by where they are. A board stays if both have
 one with the same bay, height, width and depth, though its name and headroom may change. Every other
 old board is emptied and taken out, and every other new one is fitted and filled.
 
+In this example the top shelf is raised and made deeper, and the middle one only gains headroom.
+
 ```
+$ cat examples/boards-old.txt
+# Preserves bay, as it stands
+
+JAM JAM
+=== Top: width 900, headroom 300, depth 400, bay A, height 1200 ===
+
+HON HON HON
+=== Middle: width 900, headroom 300, depth 400, bay A, height 850 ===
+```
+
+```
+$ cat examples/boards-new.txt
+# Preserves bay, with a higher and deeper top shelf
+
+JAM JAM
+=== Top: width 900, headroom 300, depth 480, bay A, height 1250 ===
+
+HON HON HON
+=== Middle: width 900, headroom 350, depth 400, bay A, height 850 ===
+```
+
+```
+$ tmp/shelves reset examples/packs.csv examples/boards-old.txt examples/boards-new.txt
+Measure from the left end of each shelf. Pack counts are for full shelves.
+
 FETCH FROM THE STOCKROOM
-  1 pack of TEA (Green tea)
-  1 board of 900 x 450 mm
+  2 packs of JAM (Plum jam)
+  1 board of 900 x 480 mm
 
 MAKE ROOM
   Shelf Top (bay A, height 1200 mm)
-    1. Remove TEA (Green tea), 1 wide, from 0-70 mm (6 packs)
+    1. Remove JAM (Plum jam), 2 wide, from 0-160 mm (10 packs)
+  Shelf Middle (bay A, height 850 mm): no changes
 
 CHANGE THE BOARDS
     2. Take out shelf Top (bay A, height 1200 mm), a board of 900 x 400 mm
-    3. Fit shelf Top (bay A, height 1250 mm), a board of 900 x 450 mm
+    3. Fit shelf Top (bay A, height 1250 mm), a board of 900 x 480 mm
 
 FILL
   Shelf Top (bay A, height 1250 mm)
-    4. Place  TEA (Green tea), 1 wide, at 0-70 mm (7 packs)
+    4. Place  JAM (Plum jam), 2 wide, at 0-160 mm (12 packs)
 
 RETURN TO THE STOCKROOM
   1 board of 900 x 400 mm
@@ -180,6 +236,15 @@ MAKE ROOM has the old drawing's order and names, and FILL has the new one's. All
 before any goes in. They come out bay by bay, highest first, and go in lowest first. A board's size is
 its width and then its depth. Boards of one size are reused in any bay, so the stockroom lists give
 the net number.
+
+Unless both drawings give heights, shelves are matched by name, and must have the same width, headroom
+and depth. They must also be drawn in the same order, or the reset is refused with exit code 1. If
+just one drawing has heights, a warning on standard error names the other. It changes neither the
+output nor the exit code.
+
+```
+old.txt: this drawing has no heights, so shelves are matched by name and no board is moved
+```
 
 ## Exit codes
 

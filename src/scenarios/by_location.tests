@@ -2,7 +2,7 @@
 import server/scenarios
 import ../clerk
 import ../fitter
-import ../main { printed, run_reset, run_steadied }
+import ../main { examples, printed, run_reset, run_steadied, run_with }
 
 test "with heights, new names, order and headroom are nothing to do" with scenarios {
   before = """
@@ -51,6 +51,33 @@ test "a raised board is emptied, taken out, fitted and filled" with scenarios {
         4. Place  TEA (Green tea), 1 wide, at 0-70 mm (6 packs)
     """
   expect run_reset(before, after) == printed(list)
+}
+
+test "the README's example changes one board and leaves the other" with scenarios {
+  list = """
+    Measure from the left end of each shelf. Pack counts are for full shelves.
+
+    FETCH FROM THE STOCKROOM
+      2 packs of JAM (Plum jam)
+      1 board of 900 x 480 mm
+
+    MAKE ROOM
+      Shelf Top (bay A, height 1200 mm)
+        1. Remove JAM (Plum jam), 2 wide, from 0-160 mm (10 packs)
+      Shelf Middle (bay A, height 850 mm): no changes
+
+    CHANGE THE BOARDS
+        2. Take out shelf Top (bay A, height 1200 mm), a board of 900 x 400 mm
+        3. Fit shelf Top (bay A, height 1250 mm), a board of 900 x 480 mm
+
+    FILL
+      Shelf Top (bay A, height 1250 mm)
+        4. Place  JAM (Plum jam), 2 wide, at 0-160 mm (12 packs)
+
+    RETURN TO THE STOCKROOM
+      1 board of 900 x 400 mm
+    """
+  expect run_with(examples, "reset packs.csv boards-old.txt boards-new.txt") == printed(list)
 }
 
 test "a deeper board in the same place is a new board" with scenarios {
