@@ -77,7 +77,8 @@ RETURN TO THE STOCKROOM
   5 packs of OAT (Oats)
 ```
 
-Before you rely on a list, read [how far you can trust it](#how-far-you-can-trust-it).
+Before you rely on a list, read [the limits](#limits) and
+[how far you can trust it](#how-far-you-can-trust-it).
 
 ## Checking a drawing
 
@@ -123,8 +124,7 @@ ignored columns and no `min_stock`, both commands say so on standard error:
 packs.csv: minimum stock isn't checked, since there's no min_stock column. Ignored columns: Minimum, Price
 ```
 
-That's only a warning. It changes neither the output nor the exit code, so a drawing that's short of
-stock can still get "Everything fits". A column with a blank heading gets no warning.
+That's only a warning, and it changes neither the output nor the exit code.
 
 ## Drawing the shelves
 
@@ -133,12 +133,11 @@ The drawings in [the first reset](#your-first-reset) follow these rules.
 - A line that begins with `=` is a shelf's board, and the rows above it stand on it. Bays go one
   below the other, since a line has only one board.
 - A board's line must also end with `=`, apart from trailing spaces, or it's refused with exit code 2.
-  That catches a line that's cut short. But **a drawing that's cut just after a board, or a pack list
-  that's cut short, may go unnoticed.**
-- A code sits on the code below it that starts in the same column. **A pack can't lie across two.**
+  That catches a line that's cut short.
+- A code sits on the code below it that starts in the same column.
 - A stack would topple if a pack is at least twice as wide as the narrowest pack anywhere below it, so
   139 mm may stand on 70 mm, and 140 mm may not. That's refused with exit code 1, except in a reset's
-  old drawing, so that it can be taken down. **Nothing else about balance is checked.**
+  old drawing, so that it can be taken down.
 - Packs stand side by side from the left end. `[40]` leaves a gap of 40 mm, and spaces take no room.
 - A line that begins with `#` is a comment, and may go anywhere.
 - A blank line between two rows of one shelf is refused with exit code 2, since a board may have
@@ -177,7 +176,6 @@ move the boards as well as the goods.
 - Shelves need different names, even in different bays.
 - A shelf's height plus its headroom may reach the next board up in its bay, but not pass it, and two
   boards in a bay can't share a height. Either mistake is refused with exit code 1.
-- **A board's thickness isn't counted,** so allow for it in the headroom that you give.
 
 When both drawings give heights, shelves are matched by where they are. A board stays if both have
 one with the same bay, height, width and depth, though its name and headroom may change. Every other
@@ -252,10 +250,48 @@ The exit code is 1 if a drawing is understood but refused, 2 if a file or the co
 understood, and 3 if the report or the list couldn't be written. A closed pipe, as with `| head`,
 ends it quietly with 141.
 
+## Limits
+
+**Some mistakes in the files go unnoticed.**
+- A forgotten board, with no blank line left in its place, makes two shelves into one.
+- A row that begins with `#` is a comment, even if it looks like goods.
+- Two boards on a line are read as one if the first lacks its colon.
+- A drawing that's cut off just after a board is still read, and so may be a pack list that's cut short.
+- A stray quote that's valid CSV can join two rows of the pack list, which gives one product another's
+  sizes.
+- Codes are placed from the left in the order that they're typed, even in a right-to-left script.
+- Shelf names that only look alike are different names.
+
+**The shelves are simpler than real ones.**
+- A board's thickness isn't counted, so allow for it in the headroom that you give.
+- A pack can't lie across two others.
+- Balance is judged by the packs' widths alone.
+- A level of a stack is counted as far back as the one just below it reaches, even if that one overhangs.
+
+**Minimum stock isn't always checked.**
+- A product that isn't drawn needn't meet its minimum.
+- A minimum under any heading but `min_stock` is ignored, so a drawing that's short of stock can still
+  get "Everything fits". There's no warning if that heading is blank, or if there's also a `min_stock`
+  column, even an empty one.
+
+**A reset may ask more than you expect.**
+- A block that loses a facing has changed, so it may come off and go back in the same place.
+- The old drawing has to fit too, even if the reset would take off what doesn't fit.
+- One pack list serves both drawings, so a pack can't have an old size and a new one.
+
 ## How far you can trust it
 
-The proofs start from the shelves as they were read, and stop at the steps and totals that are handed
-over to be printed. They treat a board as having no thickness.
+The program's main promises are proved, which means that a computer has checked them for every
+possible drawing, and not just for examples. If a drawing is accepted, its goods fit the shelves. If
+the staff follow a list, they end with exactly the new layout. They never have to put goods where
+others stand, and on a board that stays they never touch a block that hasn't changed.
+
+Reading your files and wording the list are only tested, on many examples. So is the search for the
+least work. And no proof can tell whether your sizes are right, or whether you drew what you meant,
+so look over `check`'s tables before you hand out a list.
+
+The rest of this section gives the details. The proofs start from the shelves as they were read, and
+stop at the steps and totals that are handed over to be printed.
 
 **Proved of every drawing:**
 - No accepted shelf exceeds its width, headroom or depth, and no two stacks on it overlap.
@@ -294,7 +330,8 @@ over to be printed. They treat a board as having no thickness.
   boards of each size.
 
 The rules for steps are stated in src/rules.stet and src/step.stet, apart from the code that plans
-them. Every run also tries each shelf's steps on a copy, and those checks are proved never to fail.
+them. Every run also tries each shelf's steps on a copy. Those checks are proved never to fail, and
+are there in case the program was built without its proofs, or the compiler has a fault.
 
 **Only tested:**
 - Reading the files: that the sizes, products and stacks are the ones that you wrote, that blank lines,
@@ -303,7 +340,7 @@ them. Every run also tries each shelf's steps on a copy, and those checks are pr
   comes from the pack list, and that no accepted shelf has a blank line between two of its rows.
 - That a drawing that's cut short is refused, or gives just its first shelves, unchanged.
 - That the command passes the right drawings on, and its messages and exit codes, including the
-  warnings about minimum stock and heights.
+  warnings about minimum stock and heights, and the order of its complaints.
 - Which spellings mean the same bay, and that respelling one changes nothing else. The proofs take the
   bays as they were read.
 - That a block's bottom product stays when only the products on top of it change.
@@ -317,3 +354,5 @@ them. Every run also tries each shelf's steps on a copy, and those checks are pr
   It also checks that a list has the line about left edges exactly when it should.
 - The order of the printed sections, and of the boards in their steps and in the stockroom lists. A
   model of a fitter follows generated lists along with the clerk.
+
+To run the proofs, use `stet prove --thorough`. To run the tests, use `stet test --thorough --scripts`.
